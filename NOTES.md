@@ -1,0 +1,15 @@
+# Notes
+
+## Open questions
+- **Are bike moves limited too?** The spec limits only docks. Bikes are set out again each morning, so here they move freely.
+- **Is a failed return as bad as a failed rental?** Here they count the same. A model can weight its answers.
+- **What if a station is outside its site limits today?** It's refused, since the limits couldn't then hold at every step.
+
+## Rules that must always hold
+1. No dock and no bike is ever added or lost.
+2. After every exchange, each station is within its site limits, and has no more bikes than docks.
+3. Every listed exchange lowers the modeled number of failures.
+4. The crew never moves more docks than the city allowed.
+5. The benefit shown beside an exchange is what the model says you get if you stop there.
+6. Each exchange is the best one on offer, and the list doesn't end while an allowed one would help.
+7. After an exchange, the model is asked only about the stations that it touched, and it's never asked the same thing twice.
