@@ -1,0 +1,63 @@
+// Asks the caller's demand model, and turns its answers into exact numbers.
+
+import ./station { Station }
+
+// The caller's model of demand.
+pub port Demand {
+  // How many riders the station at this position in the list would turn away, with these docks and
+  // starting bikes. It's only asked about numbers that the station's site allows.
+  estimate(station: Size, docks: u32, bikes: u32) pure -> Estimate
+}
+
+// The riders that a station is expected to turn away. Neither number may be negative.
+pub data Estimate {
+  // Riders who find no bike.
+  failed_rentals: F64,
+  // Riders who find no empty dock.
+  failed_returns: F64,
+}
+
+// Failed rentals plus failed returns, to a millionth. Sums of these are exact, so a circle of
+// exchanges can never seem to gain something, as it could with floats.
+pub type Failures = Decimal(6)
+
+// Above this, adding two floats is no longer accurate to well within a millionth.
+const max_estimate = 1_000_000_000.0
+
+// The model gave an answer that can't be a number of riders.
+pub data BadEstimate { station: Size, docks: u32, bikes: u32, estimate: Estimate }
+
+pub BadEstimate is Shown {
+  fn text(self) -> Text {
+    "for station {@station} with {@docks} docks and {@bikes} bikes, the model gave "
+      + "{@estimate.failed_rentals} failed rentals and {@estimate.failed_returns} failed returns, "
+      + "but each must be at least 0, and their sum at most {max_estimate}"
+  }
+}
+
+fn Estimate.total(self) -> Failures? {
+  total = @failed_rentals + @failed_returns
+
+  // A NaN fails each of these comparisons.
+  if not (@failed_rentals >= 0.0 and @failed_returns >= 0.0 and total <= max_estimate) {
+    return none
+  }
+
+  Failures.from_float(total, :half_even)
+}
+
+// What the model has said so far. A model is slow, so no question is put to it twice. That also
+// keeps a plan consistent when the model samples, and wouldn't repeat an answer exactly.
+pub type Answers { known: Map<(Size, u32, u32), Failures> }
+
+pub fn Answers.new() -> Answers { Answers { known: Map() } }
+
+pub fn Answers.failures(edit self, index: Size, station: Station) -> Failures {
+  Station { docks, bikes, .. } = station
+  if @known.get((index, docks, bikes)) is some(failures) { return failures }
+
+  estimate = Demand.estimate(index, docks, bikes)
+  failures = estimate.total() else fail BadEstimate { station: index, docks, bikes, estimate }
+  @known[(index, docks, bikes)] = failures
+  failures
+}

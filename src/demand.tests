@@ -1,0 +1,45 @@
+const plaza = Station { docks: 10, bikes: 4, min_docks: 0, max_docks: 20 }
+
+// Spells out each question in the digits of its answer.
+type Echo {}
+
+Echo is Demand {
+  fn estimate(self, index: Size, docks: u32, bikes: u32) -> Estimate {
+    Estimate { failed_rentals: F64(index * 100 + docks), failed_returns: F64(bikes) / 10.0 }
+  }
+}
+
+fn total_of(failed_rentals: F64, failed_returns: F64) -> Failures? {
+  Estimate { failed_rentals, failed_returns }.total()
+}
+
+test "rentals and returns are added, and rounded to a millionth" {
+  expect total_of(0.1, 0.2) == 0.3
+  expect total_of(1.0 / 3.0, 1.0 / 3.0) == 0.666667
+  expect total_of(1e-300, -0.0) == 0
+  expect total_of(999_999_999.0, 1.0) == 1_000_000_000
+}
+
+test "a bad number is refused, even if the other would hide it" {
+  bad = each(-0.5, 0.0 / 0.0, F64.infinity(), -F64.infinity(), 1e9)
+  expect total_of(bad, 1.0) is none and total_of(1.0, bad) is none
+}
+
+test "each question is asked once" with Demand = Echo {} {
+  var answers = Answers.new()
+  for _ in 0..2 {
+    expect answers.failures(1, plaza) == 110.4
+    expect answers.failures(2, plaza) == 210.4
+    expect answers.failures(1, Station { ..plaza, docks: 11 }) == 111.4
+    expect answers.failures(1, Station { ..plaza, bikes: 5 }) == 110.5
+  }
+
+  expect Demand.estimate.calls.size == 4
+}
+
+test "a bad answer is reported with its question" with Demand = Echo {} {
+  estimate = Estimate { failed_rentals: 2.5, failed_returns: -1.0 }
+  Demand.estimate.answer_next(estimate)
+  var answers = Answers.new()
+  expect answers.failures(7, plaza) fails BadEstimate { station: 7, docks: 10, bikes: 4, .. }
+}
