@@ -1,2 +1,70 @@
 // Plans which of a bike share's docks and morning bikes to move, so that fewer riders are turned
 // away.
+
+import ./src/demand { BadEstimate, Failures }
+import ./src/exchange { Exchange }
+import ./src/network { Network }
+import ./src/station { Flaw, Station }
+
+// One line of the work list.
+pub data Step {
+  exchange: Exchange,
+  // The failures that this exchange saves, once those before it are done.
+  saving: Failures,
+  // The failures that it saves together with those before it.
+  total_saving: Failures,
+}
+
+pub data Plan {
+  // The exchanges, in the order in which to do them. It's safe to stop after any one.
+  steps: List<Step>,
+  // The stations after the last step.
+  stations: List<Station>,
+  failures_before: Failures,
+  failures_after: Failures,
+}
+
+// A station breaks its limits before anything has moved.
+pub data BadStation { station: Size, flaw: Flaw }
+
+BadStation is Shown {
+  fn text(self) -> Text { "station {@station} {@flaw.description}" }
+}
+
+// The stations' failures add up to more than `Failures` holds, which is about nine trillion.
+pub data TooManyFailures {}
+
+TooManyFailures is Shown {
+  fn text(self) -> Text {
+    "the model's estimates add up to more failures than can be counted"
+  }
+}
+
+// Lists the exchanges that cut the modeled failures, moving at most `dock_budget` docks.
+//
+// Each step moves the bike that saves most or, if no bike alone would help, the dock that saves
+// most. The list ends when no exchange within the budget would help.
+export fn plan(stations: [Station], dock_budget: u32) -> Plan
+    fails BadStation | BadEstimate | TooManyFailures {
+  for index, station in stations {
+    if station.flaw() is some(flaw) { fail BadStation { station: index, flaw } }
+  }
+
+  var network = Network.new(stations)
+  failures_before = network.failures() else fail TooManyFailures {}
+
+  var steps = List<Step>(), docks_moved = 0, total_saving: Failures = 0
+  while network.best_offer(may_move_a_dock: docks_moved < dock_budget) is some(offer) {
+    network.carry_out(offer.exchange)
+    if offer.exchange.moves_a_dock() { docks_moved += 1 }
+    total_saving += offer.saving
+    steps.push(Step { exchange: offer.exchange, saving: offer.saving, total_saving })
+  }
+
+  Plan {
+    steps,
+    stations: network.stations(),
+    failures_before,
+    failures_after: failures_before - total_saving,
+  }
+}

@@ -1,0 +1,83 @@
+import ./src/demand { Demand, Estimate, Need, Shortages }
+import ./src/station { fixed, roomy }
+
+// A quiet station with bikes to spare, and a small one that needs five.
+const two_stations = [roomy(6, 6), roomy(2, 1)]
+
+with Demand = Shortages { needs: [Need {}, Need { bikes: 5 }] }
+
+test "a plan fills the empty dock, and then moves docks until the budget is spent" {
+  expect plan(two_stations, 2) == Plan {
+    steps: [
+      Step { exchange: :bike(0, 1), saving: 7, total_saving: 7 },
+      Step { exchange: :occupied_dock(0, 1), saving: 5, total_saving: 12 },
+      Step { exchange: :occupied_dock(0, 1), saving: 3, total_saving: 15 },
+    ],
+    stations: [roomy(4, 3), roomy(4, 4)],
+    failures_before: 16,
+    failures_after: 1,
+  }
+}
+
+test "bikes still move when no dock may" {
+  expect plan(two_stations, 0).stations == [roomy(6, 5), roomy(2, 2)]
+}
+
+test "budget that wouldn't help is left unspent" {
+  expect plan(two_stations, u32.max_value()).stations == [roomy(3, 2), roomy(5, 5)]
+}
+
+test "either site's limit stops docks that would still help" {
+  stations = each(
+    [Station { ..two_stations[0], min_docks: 5 }, two_stations[1]],
+    [two_stations[0], Station { ..two_stations[1], max_docks: 3 }],
+  )
+  expect plan(stations, 9).stations.map(station => station.docks) == [5, 3]
+}
+
+test "there's nothing to exchange with fewer than two stations" {
+  stations = two_stations[..each(0, 1)]
+  expect plan(stations, 9) == Plan { steps: [], stations, failures_before: 0, failures_after: 0 }
+}
+
+test "a station outside its limits is refused before the model is asked" {
+  expect plan([roomy(6, 6), roomy(2, 3)], 9) fails BadStation { station: 1, flaw: :too_many_bikes }
+  expect Demand.estimate never called
+}
+
+// Every station turns away the same number, less so many for each of its bikes.
+type Linear { with_no_bikes: F64, per_bike: F64 }
+
+Linear is Demand {
+  fn estimate(self, _index: Size, _docks: u32, bikes: u32) -> Estimate {
+    Estimate { failed_rentals: @with_no_bikes - @per_bike * F64(bikes), failed_returns: 0.0 }
+  }
+}
+
+test "rounding doesn't make a useless move look useful"
+    with Demand = Linear { with_no_bikes: 9.0, per_bike: 1.0 / 3.0 } {
+  expect plan([roomy(9, u32(each(0..6))), roomy(9, u32(each(0..6)))], 9).steps.is_empty()
+}
+
+// Station 1 gains from every bike, and its estimate goes negative at the fourth.
+type Overshooting {}
+
+Overshooting is Demand {
+  fn estimate(self, index: Size, _docks: u32, bikes: u32) -> Estimate {
+    Estimate {
+      failed_rentals: if index == 1 { 3.0 - F64(bikes) } else { 0.0 },
+      failed_returns: 0.0,
+    }
+  }
+}
+
+test "a bad answer partway through fails the whole plan" with Demand = Overshooting {} {
+  expect plan(two_stations, 0).steps.size == 1
+  expect plan(two_stations, 1) fails BadEstimate { station: 1, docks: 4, bikes: 4, .. }
+}
+
+test "a total that can't be counted is refused"
+    with Demand = Linear { with_no_bikes: 1e9, per_bike: 0.0 } {
+  expect plan(List.filled(9223, fixed(0, 0)), 0).failures_before == 9_223_000_000_000
+  expect plan(List.filled(9224, fixed(0, 0)), 0) fails TooManyFailures {}
+}
