@@ -18,6 +18,9 @@ pub data Step {
 pub data Plan {
   // The exchanges, in the order in which to do them. It's safe to stop after any one.
   steps: List<Step>,
+  // Item n is the total saving with a budget of n docks, so item 0 is what bikes alone achieve. It
+  // ends at the number of docks that the plan moves.
+  saving_by_docks_moved: List<Failures>,
   // The stations after the last step.
   stations: List<Station>,
   failures_before: Failures,
@@ -62,9 +65,21 @@ export fn plan(stations: [Station], dock_budget: u32) -> Plan
   }
 
   Plan {
+    saving_by_docks_moved: saving_by_docks_moved(steps),
     steps,
     stations: network.stations(),
     failures_before,
     failures_after: failures_before - total_saving,
   }
+}
+
+// A smaller budget would have ended the list just before the first dock that it couldn't pay for.
+fn saving_by_docks_moved(steps: [Step]) -> List<Failures> {
+  var savings = List<Failures>(), so_far: Failures = 0
+  for step in steps {
+    if step.exchange.moves_a_dock() { savings.push(so_far) }
+    so_far = step.total_saving
+  }
+
+  savings + [so_far]
 }

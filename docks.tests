@@ -13,6 +13,7 @@ test "a plan fills the empty dock, and then moves docks until the budget is spen
       Step { exchange: :occupied_dock(0, 1), saving: 5, total_saving: 12 },
       Step { exchange: :occupied_dock(0, 1), saving: 3, total_saving: 15 },
     ],
+    saving_by_docks_moved: [7, 12, 15],
     stations: [roomy(4, 3), roomy(4, 4)],
     failures_before: 16,
     failures_after: 1,
@@ -37,7 +38,13 @@ test "either site's limit stops docks that would still help" {
 
 test "there's nothing to exchange with fewer than two stations" {
   stations = two_stations[..each(0, 1)]
-  expect plan(stations, 9) == Plan { steps: [], stations, failures_before: 0, failures_after: 0 }
+  expect plan(stations, 9) == Plan {
+    steps: [],
+    saving_by_docks_moved: [0],
+    stations,
+    failures_before: 0,
+    failures_after: 0,
+  }
 }
 
 test "a station outside its limits is refused before the model is asked" {
