@@ -6,7 +6,7 @@ import ./station { Station }
 pub port Demand {
   // How many riders the station at this position in the list would turn away, with these docks and
   // starting bikes. It's only asked about numbers that the station's site allows.
-  estimate(station: Size, docks: u32, bikes: u32) pure -> Estimate
+  estimate(station: Size, docks: u32, bikes: u32) readonly -> Estimate
 }
 
 // The riders that a station is expected to turn away. Neither number may be negative.
