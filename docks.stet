@@ -4,6 +4,7 @@
 import ./src/demand { BadEstimate, Failures }
 import ./src/exchange { Exchange }
 import ./src/network { Network }
+import ./src/rules { after_steps, has_same_limits, has_same_totals, is_within_limits, layout_of }
 import ./src/station { Flaw, Station }
 
 // One line of the work list.
@@ -49,6 +50,25 @@ TooManyFailures is Shown {
 // most. The list ends when no exchange within the budget would help.
 export fn plan(stations: [Station], dock_budget: u32) -> Plan
     fails BadStation | BadEstimate | TooManyFailures {
+  claim (fails BadStation) == not is_within_limits(layout_of(stations), stations)
+
+  // Wherever the crew stops, nothing has been added or lost, and every station is within its
+  // limits.
+  claim if succeeds {
+    every done in 0..=result.steps.size {
+      has_same_totals(after_steps(stations, result.steps[..done]), layout_of(stations))
+        and is_within_limits(after_steps(stations, result.steps[..done]), stations)
+    }
+  }
+
+  claim if succeeds {
+    result.steps.count(step => step.exchange is not :bike(_, _)) <= dock_budget
+  }
+
+  claim if succeeds {
+    layout_of(result.stations) == after_steps(stations, result.steps)
+  }
+
   for index, station in stations {
     if station.flaw() is some(flaw) { fail BadStation { station: index, flaw } }
   }
@@ -58,10 +78,22 @@ export fn plan(stations: [Station], dock_budget: u32) -> Plan
 
   var steps = List<Step>(), docks_moved = 0, total_saving: Failures = 0
   while network.best_offer(may_move_a_dock: docks_moved < dock_budget) is some(offer) {
+    invariant docks_moved == steps.count(step => step.exchange is not :bike(_, _))
+    invariant docks_moved <= dock_budget
+    invariant has_same_limits(network.stations(), stations)
+    invariant layout_of(network.stations()) == after_steps(stations, steps)
+    invariant every done in 0..=steps.size {
+      is_within_limits(after_steps(stations, steps[..done]), stations)
+    }
+
     network.carry_out(offer.exchange)
     if offer.exchange.moves_a_dock() { docks_moved += 1 }
     total_saving += offer.saving
+    spec earlier = steps
     steps.push(Step { exchange: offer.exchange, saving: offer.saving, total_saving })
+    prove every done in 0..=earlier.size { steps[..done] == earlier[..done] }
+    prove layout_of(network.stations()) == after_steps(stations, steps)
+    prove is_within_limits(layout_of(network.stations()), stations)
   }
 
   Plan {

@@ -10,8 +10,16 @@ pub type Outlook {
   // One for each Change, in order.
   savings: List<Failures?>,
 }
+  claim @station.flaw() is none
+  claim @savings.size == Change.all.size
+  claim every change: Change {
+    (@savings[Int(change)] is none) == (@station.after(change) is none)
+  }
 
 pub fn Outlook.new(index: Size, station: Station, edit answers: Answers) -> Outlook {
+  proved require station.flaw() is none
+  claim if succeeds { result.index == index and result.station == station }
+
   failures = answers.failures(index, station)
   var savings = List<Failures?>()
   for change in Change.all {

@@ -1,0 +1,70 @@
+// The terms in which `plan` makes its promises. They're written from what a crew does, and call
+// none of the planner's code.
+
+import /docks { Step }
+import ./exchange { Exchange }
+import ./station { Station }
+
+// What stands at one station. A layout is a list of these.
+pub spec data Stock { docks: Int, bikes: Int }
+
+pub spec fn layout_of(stations: [Station]) -> [Stock] {
+  stations.map(station => Stock { docks: station.docks, bikes: station.bikes })
+}
+
+// A trip to a station that doesn't exist leaves no layout, which can't be within the limits.
+spec fn after_trip(layout: [Stock], from: Size, to: Size, docks: Int, bikes: Int) -> [Stock] {
+  claim result.is_empty() or (result.size == layout.size and has_same_totals(result, layout))
+
+  if from >= layout.size or to >= layout.size { return [] }
+  loaded = layout.with_item_at(from, Stock {
+    docks: layout[from].docks - docks,
+    bikes: layout[from].bikes - bikes,
+  })
+
+  loaded.with_item_at(to, Stock {
+    docks: loaded[to].docks + docks,
+    bikes: loaded[to].bikes + bikes,
+  })
+}
+
+pub spec fn after_exchange(layout: [Stock], exchange: Exchange) -> [Stock] {
+  opaque
+
+  claim result.is_empty() or (result.size == layout.size and has_same_totals(result, layout))
+
+  match exchange {
+    :bike(from, to) => after_trip(layout, from, to, 0, 1)
+    :empty_dock(from, to) => after_trip(layout, from, to, 1, 0)
+    :occupied_dock(from, to) => after_trip(layout, from, to, 1, 1)
+    :dock_then_bike(dock_from, bike_from, to) =>
+      after_trip(after_trip(layout, dock_from, to, 1, 0), bike_from, to, 0, 1)
+    :bike_then_dock(from, bike_to, dock_to) =>
+      after_trip(after_trip(layout, from, bike_to, 0, 1), from, dock_to, 1, 0)
+  }
+}
+
+pub spec fn after_steps(stations: [Station], steps: [Step]) -> [Stock] {
+  claim result.is_empty() or has_same_totals(result, layout_of(stations))
+
+  last = steps.last() else return layout_of(stations)
+  after_exchange(after_steps(stations, steps[..steps.size - 1]), last.exchange)
+}
+
+pub spec fn has_same_totals(a: [Stock], b: [Stock]) -> Bool {
+  a.sum(stock => stock.docks) == b.sum(stock => stock.docks)
+    and a.sum(stock => stock.bikes) == b.sum(stock => stock.bikes)
+}
+
+pub spec fn is_within_limits(layout: [Stock], sites: [Station]) -> Bool {
+  layout.size == sites.size and every index, stock in layout {
+    sites[index].min_docks <= stock.docks <= sites[index].max_docks
+      and 0 <= stock.bikes <= stock.docks
+  }
+}
+
+pub spec fn has_same_limits(a: [Station], b: [Station]) -> Bool {
+  a.size == b.size and every index, station in a {
+    station.min_docks == b[index].min_docks and station.max_docks == b[index].max_docks
+  }
+}
