@@ -1,10 +1,13 @@
 // Plans which of a bike share's docks and morning bikes to move, so that fewer riders are turned
 // away.
 
-import ./src/demand { BadEstimate, Failures }
+import ./src/demand { BadEstimate, Failures, Model, is_answered_by }
 import ./src/exchange { Exchange }
 import ./src/network { Network }
-import ./src/rules { after_steps, has_same_limits, has_same_totals, is_within_limits, layout_of }
+import ./src/rules {
+  failures_in, saved_by, saves_as_listed, after_steps, has_same_limits, has_same_totals,
+  is_within_limits, layout_of,
+}
 import ./src/station { Flaw, Station }
 
 // One line of the work list.
@@ -69,6 +72,15 @@ export fn plan(stations: [Station], dock_budget: u32) -> Plan
     layout_of(result.stations) == after_steps(stations, result.steps)
   }
 
+  // These hold for any model that would have given the answers that the caller gave.
+  claim every model: Model {
+    if succeeds and is_answered_by(model) {
+      saves_as_listed(model, stations, result.steps)
+        and result.failures_before.units == failures_in(model, layout_of(stations))
+        and result.failures_after.units == failures_in(model, layout_of(result.stations))
+    }
+  }
+
   for index, station in stations {
     if station.flaw() is some(flaw) { fail BadStation { station: index, flaw } }
   }
@@ -84,6 +96,15 @@ export fn plan(stations: [Station], dock_budget: u32) -> Plan
     invariant layout_of(network.stations()) == after_steps(stations, steps)
     invariant every done in 0..=steps.size {
       is_within_limits(after_steps(stations, steps[..done]), stations)
+    }
+
+    invariant every model: Model {
+      if is_answered_by(model) {
+        network.agrees_with(model)
+          and failures_before.units == failures_in(model, layout_of(stations))
+          and total_saving.units == saved_by(model, stations, steps)
+          and saves_as_listed(model, stations, steps)
+      }
     }
 
     network.carry_out(offer.exchange)

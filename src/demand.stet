@@ -46,13 +46,33 @@ fn Estimate.total(self) -> Failures? {
   Failures.from_float(total, :half_even)
 }
 
+// A model as a table, from a station's index, docks and bikes to its failures.
+pub type Model = Map<(Size, u32, u32), Failures>
+
+// The caller has answered each question just as this table would.
+pub spec fn is_answered_by(model: Model) -> Bool {
+  every Demand.estimate(index, docks, bikes) returned estimate {
+    model.get((index, docks, bikes)) == estimate.total()
+  }
+}
+
 // What the model has said so far. A model is slow, so no question is put to it twice. That also
 // keeps a plan consistent when the model samples, and wouldn't repeat an answer exactly.
-pub type Answers { known: Map<(Size, u32, u32), Failures> }
+pub type Answers { known: Model }
+
+pub spec fn Answers.agree_with(self, model: Model) -> Bool {
+  every question, failures in @known { model.get(question) == failures }
+}
 
 pub fn Answers.new() -> Answers { Answers { known: Map() } }
 
 pub fn Answers.failures(edit self, index: Size, station: Station) -> Failures {
+  claim every model: Model {
+    if succeeds and is_answered_by(model) and (old self).agree_with(model) {
+      @agree_with(model) and model.get((index, station.docks, station.bikes)) == result
+    }
+  }
+
   Station { docks, bikes, .. } = station
   if @known.get((index, docks, bikes)) is some(failures) { return failures }
 

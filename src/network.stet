@@ -1,10 +1,14 @@
 // The stations as a plan has left them so far, and the choice of the next exchange.
 
-import ./demand { Answers, Failures }
+part proofs/network
+
+import ./demand { Answers, Failures, Model, is_answered_by }
 import ./exchange { Exchange, Stop }
 import ./outlook { Outlook }
 import ./ranking { Ranking }
-import ./rules { Stock, after_exchange, has_same_limits, has_same_totals, layout_of }
+import ./rules {
+  failures_at, failures_in, Stock, after_exchange, has_same_limits, has_same_totals, layout_of,
+}
 import ./station { Station }
 
 // A saving comes from up to six answers, each rounded by up to half a millionth. A smaller one than
@@ -14,13 +18,27 @@ const min_saving: Failures = 0.000004
 pub data Offer { exchange: Exchange, saving: Failures }
 
 pub type Network { outlooks: List<Outlook>, ranking: Ranking, answers: Answers }
+  claim every index, outlook in @outlooks { outlook.index == index }
+
+pub spec fn Network.agrees_with(self, model: Model) -> Bool {
+  @answers.agree_with(model) and every outlook in @outlooks { outlook.agrees_with(model) }
+}
 
 pub fn Network.new(stations: [Station]) -> Network {
   proved require every station in stations { station.flaw() is none }
   claim if succeeds { result.stations() == stations }
+  claim every model: Model {
+    if succeeds and is_answered_by(model) { result.agrees_with(model) }
+  }
 
   var outlooks = List<Outlook>(), ranking = Ranking.new(), answers = Answers.new()
   for index, station in stations {
+    invariant every model: Model {
+      if is_answered_by(model) {
+        answers.agree_with(model) and every outlook in outlooks { outlook.agrees_with(model) }
+      }
+    }
+
     outlook = Outlook.new(index, station, edit answers)
     ranking.add(outlook)
     outlooks.push(outlook)
@@ -31,15 +49,40 @@ pub fn Network.new(stations: [Station]) -> Network {
 
 pub fn Network.stations(self) -> List<Station> { @outlooks.map(outlook => outlook.station) }
 
+spec fn Network.layout(self) -> [Stock] { layout_of(@stations()) }
+
 // Returns the failures at all the stations together, or none if that's too many to count.
 pub fn Network.failures(self) -> Failures? {
+  claim every model: Model {
+    if @agrees_with(model) and result is some(total) {
+      total.units == failures_in(model, @layout())
+    }
+  }
+
   var total: Failures = 0
-  for outlook in @outlooks { total = try total.checked_add(outlook.failures) }
+  for done, outlook in @outlooks {
+    invariant every model: Model {
+      if @agrees_with(model) { total.units == failures_in(model, @layout()[..done]) }
+    }
+
+    total = try total.checked_add(outlook.failures)
+  }
+
   total
 }
 
 pub spec fn Network.offers(self, offer: Offer) -> Bool {
-  @allows(offer.exchange) and offer.saving >= min_saving
+  @allows(offer.exchange)
+    and offer.saving >= min_saving
+    and offer.saving.units == @quoted(offer.exchange.stops())
+}
+
+// What the outlooks say that these stops would save, in millionths.
+pub spec fn Network.quoted(self, stops: [Stop]) -> Int { stops.sum(stop => @quoted_at(stop)) }
+
+spec fn Network.quoted_at(self, stop: Stop) -> Int {
+  outlook = @outlooks.get(stop.index) else return 0
+  outlook.saving(stop.change)?.units else 0
 }
 
 pub spec fn Network.allows(self, exchange: Exchange) -> Bool {
@@ -75,6 +118,7 @@ fn Network.best_of(self, shortlist: [Exchange]) -> Offer? {
 // Returns how many failures an exchange would save, or none if it can't be carried out.
 fn Network.saving(self, exchange: Exchange) -> Failures? {
   claim (result is not none) == @allows(exchange)
+  claim if result is some(saving) { saving.units == @quoted(exchange.stops()) }
 
   if exchange.repeats_a_station() { return none }
 
@@ -86,59 +130,59 @@ fn Network.saving(self, exchange: Exchange) -> Failures? {
 // Carries out an exchange that was just offered, and refreshes only the stations that it touches.
 pub fn Network.carry_out(edit self, exchange: Exchange) {
   proved require @allows(exchange)
-  claim if succeeds {
-    layout_of(@stations()) == after_exchange(layout_of(old @stations()), exchange)
-  }
+  claim if succeeds { @layout() == after_exchange(old @layout(), exchange) }
 
   claim if succeeds { has_same_limits(@stations(), old @stations()) }
+  claim every model: Model {
+    if succeeds and is_answered_by(model) and (old self).agrees_with(model) {
+      @agrees_with(model)
+        and failures_in(model, @layout())
+          == failures_in(model, old @layout()) - (old self).quoted(exchange.stops())
+    }
+  }
 
   stops = exchange.stops()
   for done, stop in stops {
     invariant has_same_limits(@stations(), old @stations())
-    invariant layout_of(@stations()) == after_stops(layout_of(old @stations()), stops[..done])
+    invariant @layout() == after_stops(old @layout(), stops[..done])
     invariant every later in stops[done..] {
-      @outlooks[later.index].station == (old @outlooks)[later.index].station
+      identical(@outlooks[later.index], (old @outlooks)[later.index])
     }
 
+    invariant every model: Model {
+      if is_answered_by(model) and (old self).agrees_with(model) {
+        @agrees_with(model)
+          and failures_in(model, @layout())
+            == failures_in(model, old @layout()) - (old self).quoted(stops[..done])
+      }
+    }
+
+    // No earlier stop has touched this station, so its quote still stands.
+    prove (old self).quoted(stops[..done + 1])
+      == (old self).quoted(stops[..done]) + @quoted_at(stop)
     @change_station(stop)
   }
 
-  proof stops_make_the_exchange(layout_of(old @stations()), exchange)
+  proof stops_make_the_exchange(old @layout(), exchange)
 }
 
 fn Network.change_station(edit self, stop: Stop) {
-  claim if succeeds {
-    layout_of(@stations()) == after_stop(layout_of(old @stations()), stop)
-  }
+  claim if succeeds { @layout() == after_stop(old @layout(), stop) }
 
   claim if succeeds { has_same_limits(@stations(), old @stations()) }
+  claim every model: Model {
+    if succeeds and is_answered_by(model) and (old self).agrees_with(model) {
+      @agrees_with(model)
+        and failures_in(model, @layout())
+          == failures_in(model, old @layout()) - (old self).quoted_at(stop)
+    }
+  }
 
+  proof one_station_changes(@layout(), stop)
   station = @outlooks[stop.index].station.after(stop.change)
     else panic("an offer only has changes that its stations can take")
   refreshed = Outlook.new(stop.index, station, edit @answers)
   @ranking.remove(@outlooks[stop.index])
   @ranking.add(refreshed)
   @outlooks[stop.index] = refreshed
-}
-
-spec fn after_stop(layout: [Stock], stop: Stop) -> [Stock] {
-  stock = layout.get(stop.index) else return layout
-  layout.with_item_at(stop.index, Stock {
-    docks: stock.docks + stop.change.docks,
-    bikes: stock.bikes + stop.change.bikes,
-  })
-}
-
-spec fn after_stops(layout: [Stock], stops: [Stop]) -> [Stock] {
-  last = stops.last() else return layout
-  after_stop(after_stops(layout, stops[..stops.size - 1]), last)
-}
-
-proof fn stops_make_the_exchange(layout: [Stock], exchange: Exchange) {
-  require not exchange.repeats_a_station(),
-    every stop in exchange.stops() { stop.index < layout.size }
-  claim after_stops(layout, exchange.stops()) == after_exchange(layout, exchange) by {
-    cases exchange
-    unfold after_stops(layout, exchange.stops()) 4
-  }
 }

@@ -1,6 +1,7 @@
 // What the model says of one station, as it is and after each change that it could take.
 
-import ./demand { Answers, Failures }
+import ./demand { Answers, Failures, Model, is_answered_by }
+import ./rules { failures_at }
 import ./station { Change, Station }
 
 pub type Outlook {
@@ -16,9 +17,28 @@ pub type Outlook {
     (@savings[Int(change)] is none) == (@station.after(change) is none)
   }
 
+pub spec fn Outlook.agrees_with(self, model: Model) -> Bool {
+  @failures.units == failures_at(model, @index, @station.docks, @station.bikes)
+    and every change: Change {
+      if @savings[Int(change)] is some(saving) {
+        saving.units == modeled_saving(model, @index, @station, change)
+      }
+    }
+}
+
+pub spec fn modeled_saving(model: Model, index: Int, station: Station, change: Change) -> Int {
+  failures_at(model, index, station.docks, station.bikes)
+    - failures_at(model, index, station.docks + change.docks, station.bikes + change.bikes)
+}
+
 pub fn Outlook.new(index: Size, station: Station, edit answers: Answers) -> Outlook {
   proved require station.flaw() is none
   claim if succeeds { result.index == index and result.station == station }
+  claim every model: Model {
+    if succeeds and is_answered_by(model) and (old answers).agree_with(model) {
+      answers.agree_with(model) and result.agrees_with(model)
+    }
+  }
 
   failures = answers.failures(index, station)
   var savings = List<Failures?>()

@@ -2,6 +2,7 @@
 // none of the planner's code.
 
 import /docks { Step }
+import ./demand { Model }
 import ./exchange { Exchange }
 import ./station { Station }
 
@@ -66,5 +67,32 @@ pub spec fn is_within_limits(layout: [Stock], sites: [Station]) -> Bool {
 pub spec fn has_same_limits(a: [Station], b: [Station]) -> Bool {
   a.size == b.size and every index, station in a {
     station.min_docks == b[index].min_docks and station.max_docks == b[index].max_docks
+  }
+}
+
+// A station's failures, in millionths. The claims hold whatever a table has for the questions that
+// were never asked, so none of them rests on the 0 that fills a gap.
+pub spec fn failures_at(model: Model, index: Int, docks: Int, bikes: Int) -> Int {
+  if not (0 <= index <= 1 << 56 and 0 <= bikes <= docks <= u32.max_value()) { return 0 }
+  model.get((index, u32(docks), u32(bikes)))?.units else 0
+}
+
+// The whole city's failures, in millionths.
+pub spec fn failures_in(model: Model, layout: [Stock]) -> Int {
+  last = layout.last() else return 0
+  failures_in(model, layout[..layout.size - 1])
+    + failures_at(model, layout.size - 1, last.docks, last.bikes)
+}
+
+pub spec fn saved_by(model: Model, stations: [Station], steps: [Step]) -> Int {
+  failures_in(model, layout_of(stations)) - failures_in(model, after_steps(stations, steps))
+}
+
+// Each step lowers the model's failures, by just the amounts that are listed beside it.
+pub spec fn saves_as_listed(model: Model, stations: [Station], steps: [Step]) -> Bool {
+  every at, step in steps {
+    step.saving > 0
+      and saved_by(model, stations, steps[..at + 1]) == step.total_saving.units
+      and saved_by(model, stations, steps[..at]) == step.total_saving.units - step.saving.units
   }
 }

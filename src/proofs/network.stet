@@ -1,0 +1,46 @@
+// Shows that changing one station at a time does what a whole exchange should.
+
+part of network
+
+spec fn after_stop(layout: [Stock], stop: Stop) -> [Stock] {
+  stock = layout.get(stop.index) else return layout
+  layout.with_item_at(stop.index, Stock {
+    docks: stock.docks + stop.change.docks,
+    bikes: stock.bikes + stop.change.bikes,
+  })
+}
+
+spec fn after_stops(layout: [Stock], stops: [Stop]) -> [Stock] {
+  last = stops.last() else return layout
+  after_stop(after_stops(layout, stops[..stops.size - 1]), last)
+}
+
+proof fn stops_make_the_exchange(layout: [Stock], exchange: Exchange) {
+  require not exchange.repeats_a_station(),
+    every stop in exchange.stops() { stop.index < layout.size }
+  claim after_stops(layout, exchange.stops()) == after_exchange(layout, exchange) by {
+    cases exchange
+    unfold after_stops(layout, exchange.stops()) 4
+  }
+}
+
+proof fn one_station_changes(layout: [Stock], stop: Stop) {
+  claim every model: Model {
+    if layout.get(stop.index) is some(stock) {
+      failures_in(model, after_stop(layout, stop))
+        == failures_in(model, layout)
+          - failures_at(model, stop.index, stock.docks, stock.bikes)
+          + failures_at(
+            model,
+            stop.index,
+            stock.docks + stop.change.docks,
+            stock.bikes + stop.change.bikes,
+          )
+    }
+  }
+
+  if layout.size > 0 {
+    one_station_changes(layout[..layout.size - 1], stop)
+    prove after_stop(layout, stop)[..layout.size - 1] == after_stop(layout[..layout.size - 1], stop)
+  }
+}
