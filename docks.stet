@@ -5,8 +5,8 @@ import ./src/demand { BadEstimate, Failures, Model, is_answered_by }
 import ./src/exchange { Exchange }
 import ./src/network { Network }
 import ./src/rules {
-  failures_in, saved_by, saves_as_listed, after_steps, has_same_limits, has_same_totals,
-  is_within_limits, layout_of,
+  failures_in, saved_by, docks_moved_by, is_curve_of, saves_as_listed, after_steps, has_same_limits,
+  has_same_totals, is_within_limits, layout_of,
 }
 import ./src/station { Flaw, Station }
 
@@ -53,6 +53,7 @@ TooManyFailures is Shown {
 // most. The list ends when no exchange within the budget would help.
 export fn plan(stations: [Station], dock_budget: u32) -> Plan
     fails BadStation | BadEstimate | TooManyFailures {
+  claim terminates
   claim (fails BadStation) == not is_within_limits(layout_of(stations), stations)
 
   // Wherever the crew stops, nothing has been added or lost, and every station is within its
@@ -64,13 +65,13 @@ export fn plan(stations: [Station], dock_budget: u32) -> Plan
     }
   }
 
-  claim if succeeds {
-    result.steps.count(step => step.exchange is not :bike(_, _)) <= dock_budget
-  }
+  claim if succeeds { docks_moved_by(result.steps) <= dock_budget }
 
   claim if succeeds {
     layout_of(result.stations) == after_steps(stations, result.steps)
   }
+
+  claim if succeeds { is_curve_of(result.saving_by_docks_moved, result.steps) }
 
   // These hold for any model that would have given the answers that the caller gave.
   claim every model: Model {
@@ -90,7 +91,8 @@ export fn plan(stations: [Station], dock_budget: u32) -> Plan
 
   var steps = List<Step>(), docks_moved = 0, total_saving: Failures = 0
   while network.best_offer(may_move_a_dock: docks_moved < dock_budget) is some(offer) {
-    invariant docks_moved == steps.count(step => step.exchange is not :bike(_, _))
+    decreases Int.max_value() - total_saving.units
+    invariant docks_moved == docks_moved_by(steps)
     invariant docks_moved <= dock_budget
     invariant has_same_limits(network.stations(), stations)
     invariant layout_of(network.stations()) == after_steps(stations, steps)
@@ -128,8 +130,19 @@ export fn plan(stations: [Station], dock_budget: u32) -> Plan
 
 // A smaller budget would have ended the list just before the first dock that it couldn't pay for.
 fn saving_by_docks_moved(steps: [Step]) -> List<Failures> {
+  claim is_curve_of(result, steps)
+
   var savings = List<Failures>(), so_far: Failures = 0
-  for step in steps {
+  for done, step in steps {
+    invariant is_curve_of(savings + [so_far], steps[..done])
+
+    prove every fewer in 0..=done { steps[..done + 1][..fewer] == steps[..done][..fewer] }
+    prove every fewer in 0..done {
+      if steps[fewer].exchange is not :bike(_, _) {
+        docks_moved_by(steps[..done][..fewer]) < docks_moved_by(steps[..done])
+      }
+    }
+
     if step.exchange.moves_a_dock() { savings.push(so_far) }
     so_far = step.total_saving
   }

@@ -2,7 +2,7 @@
 // none of the planner's code.
 
 import /docks { Step }
-import ./demand { Model }
+import ./demand { Failures, Model }
 import ./exchange { Exchange }
 import ./station { Station }
 
@@ -94,5 +94,18 @@ pub spec fn saves_as_listed(model: Model, stations: [Station], steps: [Step]) ->
     step.saving > 0
       and saved_by(model, stations, steps[..at + 1]) == step.total_saving.units
       and saved_by(model, stations, steps[..at]) == step.total_saving.units - step.saving.units
+  }
+}
+
+pub spec fn docks_moved_by(steps: [Step]) -> Int {
+  steps.count(step => step.exchange is not :bike(_, _))
+}
+
+// Item n is the running total at the last point in the list where just n docks have moved.
+pub spec fn is_curve_of(curve: [Failures], steps: [Step]) -> Bool {
+  curve.size == docks_moved_by(steps) + 1 and every done in 0..=steps.size {
+    if done == steps.size or steps[done].exchange is not :bike(_, _) {
+      curve.get(docks_moved_by(steps[..done])) == (steps[..done].last()?.total_saving else 0)
+    }
   }
 }
