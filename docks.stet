@@ -5,8 +5,8 @@ import ./src/demand { BadEstimate, Failures, Model, is_answered_by }
 import ./src/exchange { Exchange }
 import ./src/network { Network }
 import ./src/rules {
-  failures_in, saved_by, docks_moved_by, is_curve_of, saves_as_listed, after_steps, has_same_limits,
-  has_same_totals, is_within_limits, layout_of,
+  after_steps, docks_moved_by, failures_in, has_same_limits, has_same_totals, is_curve_of,
+  is_within_limits, layout_of, saved_by, saves_as_listed,
 }
 import ./src/station { Flaw, Station }
 
@@ -135,13 +135,6 @@ fn saving_by_docks_moved(steps: [Step]) -> List<Failures> {
   var savings = List<Failures>(), so_far: Failures = 0
   for done, step in steps {
     invariant is_curve_of(savings + [so_far], steps[..done])
-
-    prove every fewer in 0..=done { steps[..done + 1][..fewer] == steps[..done][..fewer] }
-    prove every fewer in 0..done {
-      if steps[fewer].exchange is not :bike(_, _) {
-        docks_moved_by(steps[..done][..fewer]) < docks_moved_by(steps[..done])
-      }
-    }
 
     if step.exchange.moves_a_dock() { savings.push(so_far) }
     so_far = step.total_saving

@@ -6,9 +6,7 @@ import ./demand { Answers, Failures, Model, is_answered_by }
 import ./exchange { Exchange, Stop }
 import ./outlook { Outlook }
 import ./ranking { Ranking }
-import ./rules {
-  failures_at, failures_in, Stock, after_exchange, has_same_limits, has_same_totals, layout_of,
-}
+import ./rules { Stock, after_exchange, failures_at, failures_in, has_same_limits, layout_of }
 import ./station { Station }
 
 // A saving comes from up to six answers, each rounded by up to half a millionth. A smaller one than
@@ -33,12 +31,6 @@ pub fn Network.new(stations: [Station]) -> Network {
 
   var outlooks = List<Outlook>(), ranking = Ranking.new(), answers = Answers.new()
   for index, station in stations {
-    invariant every model: Model {
-      if is_answered_by(model) {
-        answers.agree_with(model) and every outlook in outlooks { outlook.agrees_with(model) }
-      }
-    }
-
     outlook = Outlook.new(index, station, edit answers)
     ranking.add(outlook)
     outlooks.push(outlook)

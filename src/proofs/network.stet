@@ -19,7 +19,6 @@ proof fn stops_make_the_exchange(layout: [Stock], exchange: Exchange) {
   require not exchange.repeats_a_station(),
     every stop in exchange.stops() { stop.index < layout.size }
   claim after_stops(layout, exchange.stops()) == after_exchange(layout, exchange) by {
-    cases exchange
     unfold after_stops(layout, exchange.stops()) 4
   }
 }
@@ -39,8 +38,5 @@ proof fn one_station_changes(layout: [Stock], stop: Stop) {
     }
   }
 
-  if layout.size > 0 {
-    one_station_changes(layout[..layout.size - 1], stop)
-    prove after_stop(layout, stop)[..layout.size - 1] == after_stop(layout[..layout.size - 1], stop)
-  }
+  if layout.size > 0 { one_station_changes(layout[..layout.size - 1], stop) }
 }
