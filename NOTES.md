@@ -13,3 +13,10 @@
 5. The benefit shown beside an exchange is what the model says you get if you stop there.
 6. Each exchange is the best one on offer, and the list doesn't end while an allowed one would help.
 7. After an exchange, the model is asked only about the stations that it touched, and it's never asked the same thing twice.
+
+## Other rules
+- The same stations and answers always give the same plan. Of two equal exchanges, the one with fewer stops is chosen.
+- The budget counts dock moves, so a dock that's moved twice counts twice.
+- The list follows the benefit, and not a van's route. A station may get a bike early on and give it up later, once new docks have opened a better place for it.
+- Stations are checked before the model is asked anything, and the first bad one is reported.
+- A bad answer or an error from the model fails the whole plan. No part of a list is returned.
