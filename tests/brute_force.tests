@@ -3,12 +3,16 @@
 
 import random
 import /docks { plan }
-import /src/demand { Demand, Estimate, Failures }
+import /src/demand { Demand, Estimate }
 import /src/exchange { Exchange }
 import /src/station { Station }
 
 const most_docks = 5
 const cities_per_seed = 10
+
+// The searches count failures in millionths of a rider.
+const one_rider = 1_000_000
+const least_saving = 4
 
 fn random_stations(edit rng: random.Rng, count: Int) -> List<Station> {
   List.filled_by(count, _ => {
@@ -23,16 +27,23 @@ type Arbitrary { failures: List<List<List<Int>>> }
 
 fn Arbitrary.new(edit rng: random.Rng, count: Int) -> Arbitrary {
   spread = 2 + rng.below(30)  // A small spread makes for many ties.
+
+  // The finest answers put savings on both sides of the least one.
+  unit = [1, 2, 333_333, one_rider][rng.below(4)]
   Arbitrary {
     failures: List.filled_by(count, _ => {
-      List.filled_by(most_docks + 1, docks => List.filled_by(docks + 1, _ => rng.below(spread)))
+      List.filled_by(
+        most_docks + 1,
+        docks => List.filled_by(docks + 1, _ => unit * rng.below(spread)),
+      )
     }),
   }
 }
 
 Arbitrary is Demand {
   fn estimate(self, index: Size, docks: u32, bikes: u32) -> Estimate {
-    Estimate { failed_rentals: F64(@failures[index][docks][bikes]), failed_returns: 0.0 }
+    riders = F64(@failures[index][docks][bikes]) / F64(one_rider)
+    Estimate { failed_rentals: riders * 0.3, failed_returns: riders * 0.7 }
   }
 }
 
@@ -69,7 +80,8 @@ Replay is Demand {
 
 fn failures_at(index: Size, docks: Int, bikes: Int) -> Int {
   estimate = Demand.estimate(index, u32(docks), u32(bikes))
-  (estimate.failed_rentals + estimate.failed_returns).to_int() else panic("these models are small")
+  riders = estimate.failed_rentals + estimate.failed_returns
+  (riders * F64(one_rider)).round().to_int() else panic("these models are small")
 }
 
 fn failures(stations: [Station]) -> Int {
@@ -143,24 +155,24 @@ fn check_every_step(stations: [Station], budget: u32) {
   for step in planned.steps {
     best = best_savings(now)
     saved = saving(now, step.exchange)
-    expect saved > 0 and step.saving == Failures(saved)
+    expect saved >= least_saving and step.saving.units == saved
     if step.exchange is :bike(_, _) {
       expect saved == best.by_bike
     } else {
-      expect saved == best.by_dock and best.by_bike == 0
+      expect saved == best.by_dock and best.by_bike < least_saving
       docks_moved += 1
     }
 
     now = carry_out(now, step.exchange) else panic("it saved something, so it can be done")
-    expect step.total_saving == Failures(failures(stations) - failures(now))
+    expect step.total_saving.units == failures(stations) - failures(now)
   }
 
   left = best_savings(now)
-  expect left.by_bike == 0
-  expect docks_moved == budget or (docks_moved < budget and left.by_dock == 0)
+  expect left.by_bike < least_saving
+  expect docks_moved == budget or (docks_moved < budget and left.by_dock < least_saving)
   expect planned.stations == now and planned.saving_by_docks_moved.size == docks_moved + 1
-  expect planned.failures_before == Failures(failures(stations))
-  expect planned.failures_after == Failures(failures(now))
+  expect planned.failures_before.units == failures(stations)
+  expect planned.failures_after.units == failures(now)
 }
 
 test "for any model, each step is the best on offer, until none helps" (seed: u32) {

@@ -93,6 +93,79 @@ fn every_step_for_a_large_city_keeps_the_limits_and_lowers_the_unrounded_failure
     assert_eq!(plan.stations, stations);
 }
 
+/// What a station would save by each gain of docks and of bikes, from -1 to 1.
+type Savings = [[f64; 3]; 3];
+const IMPOSSIBLE: f64 = f64::NEG_INFINITY;
+
+fn savings_at(model: &Model, index: usize, station: &Station) -> Savings {
+    let failures = |docks_gained, bikes_gained| {
+        let docks = station.docks.checked_add_signed(docks_gained)?;
+        let bikes = station.bikes.checked_add_signed(bikes_gained)?;
+        let fits = (station.min_docks..=station.max_docks).contains(&docks) && bikes <= docks;
+        let estimate = fits.then(|| model.estimate(index, docks, bikes).unwrap())?;
+        Some(((estimate.failed_rentals + estimate.failed_returns) * 1e6).round())
+    };
+    let now = failures(0, 0).unwrap();
+    [-1, 0, 1].map(|docks| {
+        [-1, 0, 1].map(|bikes| failures(docks, bikes).map_or(IMPOSSIBLE, |after| now - after))
+    })
+}
+
+/// The most that an exchange of this kind would save, in millionths. It tries every station for
+/// every stop, where the library only tries a few leaders.
+fn best_saving(city: &[Savings], kind: &Exchange) -> f64 {
+    let stops = gains(kind);
+    // For each set of stops, the most that different stations among those seen could save there.
+    let mut best = vec![IMPOSSIBLE; 1 << stops.len()];
+    best[0] = 0.0;
+    for savings in city {
+        for set in (1..best.len()).rev() {
+            for (stop, &(_, docks, bikes)) in stops.iter().enumerate() {
+                if set & (1 << stop) != 0 {
+                    let here = savings[(docks + 1) as usize][(bikes + 1) as usize];
+                    best[set] = best[set].max(best[set ^ (1 << stop)] + here);
+                }
+            }
+        }
+    }
+    best[best.len() - 1]
+}
+
+#[test]
+fn every_step_for_a_large_city_is_the_best_on_offer_until_none_helps() {
+    const LEAST_SAVING: f64 = 4.0;
+    const BIKE: Exchange = Exchange::Bike { from: 0, to: 1 };
+    const DOCK_KINDS: [Exchange; 4] = [
+        Exchange::EmptyDock { from: 0, to: 1 },
+        Exchange::OccupiedDock { from: 0, to: 1 },
+        Exchange::DockThenBike { dock_from: 0, bike_from: 1, to: 2 },
+        Exchange::BikeThenDock { from: 0, bike_to: 1, dock_to: 2 },
+    ];
+    let best_by_dock = |city: &[Savings]| {
+        DOCK_KINDS.iter().map(|kind| best_saving(city, kind)).fold(IMPOSSIBLE, f64::max)
+    };
+
+    let (mut stations, model) = random_city(1_000);
+    let plan = plan(&stations, u32::MAX, &model).unwrap();
+    let mut city: Vec<_> =
+        (0..stations.len()).map(|index| savings_at(&model, index, &stations[index])).collect();
+
+    for step in &plan.steps {
+        let by_bike = best_saving(&city, &BIKE);
+        let is_bike = matches!(step.exchange, Exchange::Bike { .. });
+        assert_eq!(is_bike, by_bike >= LEAST_SAVING);
+        assert_eq!(step.saving.units() as f64, if is_bike { by_bike } else { best_by_dock(&city) });
+
+        for (index, docks, bikes) in gains(&step.exchange) {
+            let station = &mut stations[index];
+            station.docks = station.docks.checked_add_signed(docks).unwrap();
+            station.bikes = station.bikes.checked_add_signed(bikes).unwrap();
+            city[index] = savings_at(&model, index, station);
+        }
+    }
+    assert!(best_saving(&city, &BIKE) < LEAST_SAVING && best_by_dock(&city) < LEAST_SAVING);
+}
+
 #[test]
 fn planning_ends_even_if_the_model_answers_at_random() {
     let random = RefCell::new(Random(7));
