@@ -5,8 +5,8 @@ import ./src/demand { BadEstimate, Failures, Model, is_answered_by }
 import ./src/exchange { Exchange }
 import ./src/network { Network }
 import ./src/rules {
-  after_steps, docks_moved_by, failures_in, has_same_limits, has_same_totals, is_curve_of,
-  is_within_limits, layout_of, saved_by, saves_as_listed,
+  after_first_trip, after_steps, docks_moved_by, failures_in, has_same_limits, has_same_totals,
+  is_curve_of, is_within_limits, layout_of, saved_by, saves_as_listed,
 }
 import ./src/station { Flaw, Station }
 
@@ -65,6 +65,14 @@ export fn plan(stations: [Station], dock_budget: u32) -> Plan
     }
   }
 
+  // The same goes between the two trips of an exchange among three stations.
+  claim if succeeds {
+    every at, step in result.steps {
+      midway = after_first_trip(after_steps(stations, result.steps[..at]), step.exchange)
+      has_same_totals(midway, layout_of(stations)) and is_within_limits(midway, stations)
+    }
+  }
+
   claim if succeeds { docks_moved_by(result.steps) <= dock_budget }
 
   claim if succeeds {
@@ -100,6 +108,13 @@ export fn plan(stations: [Station], dock_budget: u32) -> Plan
       is_within_limits(after_steps(stations, steps[..done]), stations)
     }
 
+    invariant every at, step in steps {
+      is_within_limits(
+        after_first_trip(after_steps(stations, steps[..at]), step.exchange),
+        stations,
+      )
+    }
+
     invariant every model: Model {
       if is_answered_by(model) {
         network.agrees_with(model)
@@ -109,6 +124,7 @@ export fn plan(stations: [Station], dock_budget: u32) -> Plan
       }
     }
 
+    proof network.first_trip_is_safe(stations, offer.exchange)
     network.carry_out(offer.exchange)
     if offer.exchange.moves_a_dock() { docks_moved += 1 }
     total_saving += offer.saving

@@ -6,7 +6,10 @@ import ./demand { Answers, Failures, Model, is_answered_by }
 import ./exchange { Exchange, Stop }
 import ./outlook { Outlook }
 import ./ranking { Ranking }
-import ./rules { Stock, after_exchange, failures_at, failures_in, has_same_limits, layout_of }
+import ./rules {
+  Stock, after_exchange, after_first_trip, failures_at, failures_in, has_same_limits,
+  is_within_limits, layout_of,
+}
 import ./station { Station }
 
 // A saving comes from up to six answers, each rounded by up to half a millionth. A smaller one than

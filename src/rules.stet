@@ -45,6 +45,19 @@ pub spec fn after_exchange(layout: [Stock], exchange: Exchange) -> [Stock] {
   }
 }
 
+// An exchange among three stations takes two trips, and any other takes just one.
+pub spec fn after_first_trip(layout: [Stock], exchange: Exchange) -> [Stock] {
+  opaque
+
+  claim result.is_empty() or has_same_totals(result, layout)
+
+  match exchange {
+    :bike(_, _) | :empty_dock(_, _) | :occupied_dock(_, _) => after_exchange(layout, exchange)
+    :dock_then_bike(dock_from, _, to) => after_trip(layout, dock_from, to, 1, 0)
+    :bike_then_dock(from, bike_to, _) => after_trip(layout, from, bike_to, 0, 1)
+  }
+}
+
 pub spec fn after_steps(stations: [Station], steps: [Step]) -> [Stock] {
   claim result.is_empty() or has_same_totals(result, layout_of(stations))
 

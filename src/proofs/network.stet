@@ -40,3 +40,8 @@ proof fn one_station_changes(layout: [Stock], stop: Stop) {
 
   if layout.size > 0 { one_station_changes(layout[..layout.size - 1], stop) }
 }
+
+pub proof fn Network.first_trip_is_safe(self, sites: [Station], exchange: Exchange) {
+  require @allows(exchange), has_same_limits(@stations(), sites)
+  claim is_within_limits(after_first_trip(@layout(), exchange), sites)
+}
