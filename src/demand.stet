@@ -1,5 +1,6 @@
 // Asks the caller's demand model, and turns its answers into exact numbers.
 
+import ./rules { millionths_in }
 import ./station { Station }
 
 // The caller's model of demand.
@@ -36,6 +37,13 @@ pub BadEstimate is Shown {
 }
 
 fn Estimate.total(self) -> Failures? {
+  claim result?.units == millionths_in(self)
+
+  // The prover knows no bound this close on rounding.
+  tested claim if result is some(failures) {
+    (F64(failures.units) - (@failed_rentals + @failed_returns) * 1e6).abs() <= 0.5
+  }
+
   total = @failed_rentals + @failed_returns
 
   // A NaN fails each of these comparisons.
@@ -43,7 +51,8 @@ fn Estimate.total(self) -> Failures? {
     return none
   }
 
-  Failures.from_float(total, :half_even)
+  // `Failures.from_float` goes by a float's printed digits, which a proof can't follow.
+  Failures.units(try (total * 1e6).round_half_even().to_int())
 }
 
 // A model as a table, from a station's index, docks and bikes to its failures.
@@ -52,7 +61,7 @@ pub type Model = Map<(Size, u32, u32), Failures>
 // The caller has answered each question just as this table would.
 pub spec fn is_answered_by(model: Model) -> Bool {
   every Demand.estimate(index, docks, bikes) returned estimate {
-    model.get((index, docks, bikes)) == estimate.total()
+    model.get((index, docks, bikes))?.units == millionths_in(estimate)
   }
 }
 

@@ -20,6 +20,18 @@ test "rentals and returns are added, and rounded to a millionth" {
   expect total_of(999_999_999.0, 1.0) == 1_000_000_000
 }
 
+test "half a millionth goes to the even side" {
+  expect total_of(0.0000005, 0.0) == 0 and total_of(0.0, 0.0000015) == 0.000002
+  expect total_of(0.0078125, 0.0) == 0.007812 and total_of(0.0, 0.0234375) == 0.023438
+}
+
+test "a whole number of millionths is kept exactly, however large" (drawn: u64) {
+  most = 1_000_000_000_000_000
+  offset = Int(drawn % u64(most))
+  millionths = each(offset, most - offset)
+  expect total_of(F64(millionths) / 1e6, 0.0) == Failures.units(millionths)
+}
+
 test "a bad number is refused, even if the other would hide it" {
   bad = each(-0.5, 0.0 / 0.0, F64.infinity(), -F64.infinity(), 1e9)
   expect total_of(bad, 1.0) is none and total_of(1.0, bad) is none

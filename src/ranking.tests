@@ -4,6 +4,8 @@ import ./station { Station, fixed, roomy }
 with Demand = Shortages { needs: [2, 5, 3, 5, 9].map(bikes => Need { bikes }) }
 
 fn outlook_of(index: Size, station: Station) -> Outlook {
+  require station.flaw() is none
+
   var answers = Answers.new()
   Outlook.new(index, station, edit answers)
 }

@@ -2,7 +2,7 @@
 // none of the planner's code.
 
 import /docks { Step }
-import ./demand { Failures, Model }
+import ./demand { Estimate, Failures, Model }
 import ./exchange { Exchange }
 import ./station { Station }
 
@@ -81,6 +81,24 @@ pub spec fn has_same_limits(a: [Station], b: [Station]) -> Bool {
   a.size == b.size and every index, station in a {
     station.min_docks == b[index].min_docks and station.max_docks == b[index].max_docks
   }
+}
+
+// Neither number is negative or a NaN, and together they're at most a billion.
+pub spec fn is_usable(estimate: Estimate) -> Bool {
+  estimate.failed_rentals >= 0.0
+    and estimate.failed_returns >= 0.0
+    and estimate.failed_rentals + estimate.failed_returns <= 1e9
+}
+
+// What an answer counts as, or none if it isn't usable.
+pub spec fn millionths_in(estimate: Estimate) -> Int? {
+  opaque
+
+  claim (result is not none) == is_usable(estimate)
+  claim if result is some(millionths) { 0 <= millionths <= 1_000_000_000_000_000 }
+
+  if not is_usable(estimate) { return none }
+  ((estimate.failed_rentals + estimate.failed_returns) * 1e6).round_half_even().to_int()
 }
 
 // A station's failures, in millionths. The claims hold whatever a table has for the questions that
