@@ -1,7 +1,9 @@
 // Plans which of a bike share's docks and morning bikes to move, so that fewer riders are turned
 // away.
 
-import ./src/demand { BadEstimate, Failures, Model, is_answered_by }
+import ./src/demand {
+  BadEstimate, Failures, Model, are_all_answers_usable, is_answered_by, is_to_blame,
+}
 import ./src/exchange { Exchange }
 import ./src/network { Network }
 import ./src/rules {
@@ -55,6 +57,18 @@ export fn plan(stations: [Station], dock_budget: u32) -> Plan
     fails BadStation | BadEstimate | TooManyFailures {
   claim terminates
   claim (fails BadStation) == not is_within_limits(layout_of(stations), stations)
+
+  // An unusable answer is never let through, and the model is never blamed for one that it didn't
+  // give.
+  claim (fails BadEstimate) == not are_all_answers_usable()
+  claim if fails BadEstimate(bad) { is_to_blame(bad) }
+
+  // A total that fits is never refused. One that doesn't can't be `failures_before`, below.
+  claim every model: Model {
+    if (fails TooManyFailures) and is_answered_by(model) {
+      failures_in(model, layout_of(stations)) > Int.max_value()
+    }
+  }
 
   // Wherever the crew stops, nothing has been added or lost, and every station is within its
   // limits.

@@ -88,3 +88,12 @@ test "a total that can't be counted is refused"
   expect plan(List.filled(9223, fixed(0, 0)), 0).failures_before == 9_223_000_000_000
   expect plan(List.filled(9224, fixed(0, 0)), 0) fails TooManyFailures {}
 }
+
+test "the largest total is counted, and a millionth more isn't"
+    with Demand = Linear { with_no_bikes: 1e9, per_bike: 0.0 } {
+  stations = List.filled(9224, fixed(0, 0))
+  Demand.estimate.answer_next(Estimate { failed_rentals: 372_036_854.775807, failed_returns: 0.0 })
+  expect plan(stations, 0).failures_before.units == Int.max_value()
+  Demand.estimate.answer_next(Estimate { failed_rentals: 372_036_854.775808, failed_returns: 0.0 })
+  expect plan(stations, 0) fails TooManyFailures {}
+}

@@ -1,6 +1,6 @@
 // Asks the caller's demand model, and turns its answers into exact numbers.
 
-import ./rules { millionths_in }
+import ./rules { is_usable, millionths_in }
 import ./station { Station }
 
 // The caller's model of demand.
@@ -65,9 +65,22 @@ pub spec fn is_answered_by(model: Model) -> Bool {
   }
 }
 
+pub spec fn are_all_answers_usable() -> Bool {
+  every Demand.estimate(_, _, _) returned estimate { is_usable(estimate) }
+}
+
+// The caller gave this answer to this question, and it isn't usable.
+pub spec fn is_to_blame(bad: BadEstimate) -> Bool {
+  not is_usable(bad.estimate)
+    and any Demand.estimate(station, docks, bikes) returned estimate {
+      identical(bad, BadEstimate { station, docks, bikes, estimate })
+    }
+}
+
 // What the model has said so far. A model is slow, so no question is put to it twice. That also
 // keeps a plan consistent when the model samples, and wouldn't repeat an answer exactly.
 pub type Answers { known: Model }
+  claim every _, failures in @known { failures >= 0 }
 
 pub spec fn Answers.agree_with(self, model: Model) -> Bool {
   every question, failures in @known { model.get(question) == failures }
@@ -76,6 +89,7 @@ pub spec fn Answers.agree_with(self, model: Model) -> Bool {
 pub fn Answers.new() -> Answers { Answers { known: Map() } }
 
 pub fn Answers.failures(edit self, index: Size, station: Station) -> Failures {
+  claim if succeeds { result >= 0 }
   claim every model: Model {
     if succeeds and is_answered_by(model) and (old self).agree_with(model) {
       @agree_with(model) and model.get((index, station.docks, station.bikes)) == result

@@ -2,7 +2,9 @@
 
 part proofs/network
 
-import ./demand { Answers, Failures, Model, is_answered_by }
+import ./demand {
+  Answers, BadEstimate, Failures, Model, are_all_answers_usable, is_answered_by, is_to_blame,
+}
 import ./exchange { Exchange, Stop }
 import ./outlook { Outlook }
 import ./ranking { Ranking }
@@ -27,6 +29,8 @@ pub spec fn Network.agrees_with(self, model: Model) -> Bool {
 
 pub fn Network.new(stations: [Station]) -> Network {
   proved require every station in stations { station.flaw() is none }
+  claim succeeds == are_all_answers_usable()
+  claim if fails BadEstimate(bad) { is_to_blame(bad) }
   claim if succeeds { result.stations() == stations }
   claim every model: Model {
     if succeeds and is_answered_by(model) { result.agrees_with(model) }
@@ -49,8 +53,11 @@ spec fn Network.layout(self) -> [Stock] { layout_of(@stations()) }
 // Returns the failures at all the stations together, or none if that's too many to count.
 pub fn Network.failures(self) -> Failures? {
   claim every model: Model {
-    if @agrees_with(model) and result is some(total) {
-      total.units == failures_in(model, @layout())
+    if @agrees_with(model) {
+      match result {
+        some(total) => total.units == failures_in(model, @layout())
+        none => failures_in(model, @layout()) > Int.max_value()
+      }
     }
   }
 
@@ -60,6 +67,7 @@ pub fn Network.failures(self) -> Failures? {
       if @agrees_with(model) { total.units == failures_in(model, @layout()[..done]) }
     }
 
+    proof @no_part_exceeds_the_whole(done + 1)
     total = try total.checked_add(outlook.failures)
   }
 
@@ -125,6 +133,8 @@ fn Network.saving(self, exchange: Exchange) -> Failures? {
 // Carries out an exchange that was just offered, and refreshes only the stations that it touches.
 pub fn Network.carry_out(edit self, exchange: Exchange) {
   proved require @allows(exchange)
+  claim succeeds == are_all_answers_usable()
+  claim if fails BadEstimate(bad) { is_to_blame(bad) }
   claim if succeeds { @layout() == after_exchange(old @layout(), exchange) }
 
   claim if succeeds { has_same_limits(@stations(), old @stations()) }

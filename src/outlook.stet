@@ -1,6 +1,8 @@
 // What the model says of one station, as it is and after each change that it could take.
 
-import ./demand { Answers, Failures, Model, is_answered_by }
+import ./demand {
+  Answers, BadEstimate, Failures, Model, are_all_answers_usable, is_answered_by, is_to_blame,
+}
 import ./rules { failures_at }
 import ./station { Change, Station }
 
@@ -12,6 +14,7 @@ pub type Outlook {
   savings: List<Failures?>,
 }
   claim @station.flaw() is none
+  claim @failures >= 0
   claim @savings.size == Change.all.size
   claim every change: Change {
     (@savings[Int(change)] is none) == (@station.after(change) is none)
@@ -33,6 +36,8 @@ pub spec fn modeled_saving(model: Model, index: Int, station: Station, change: C
 
 pub fn Outlook.new(index: Size, station: Station, edit answers: Answers) -> Outlook {
   proved require station.flaw() is none
+  claim succeeds == are_all_answers_usable()
+  claim if fails BadEstimate(bad) { is_to_blame(bad) }
   claim if succeeds { result.index == index and result.station == station }
   claim every model: Model {
     if succeeds and is_answered_by(model) and (old answers).agree_with(model) {

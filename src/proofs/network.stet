@@ -45,3 +45,15 @@ pub proof fn Network.first_trip_is_safe(self, sites: [Station], exchange: Exchan
   require @allows(exchange), has_same_limits(@stations(), sites)
   claim is_within_limits(after_first_trip(@layout(), exchange), sites)
 }
+
+proof fn Network.no_part_exceeds_the_whole(self, count: Int) {
+  require 0 <= count <= @outlooks.size
+  decreases @outlooks.size - count
+  claim every model: Model {
+    if @agrees_with(model) {
+      failures_in(model, @layout()[..count]) <= failures_in(model, @layout())
+    }
+  }
+
+  if count < @outlooks.size { @no_part_exceeds_the_whole(count + 1) }
+}
