@@ -2,15 +2,18 @@
 // away.
 
 import ./src/demand {
-  BadEstimate, Failures, Model, are_all_answers_usable, is_answered_by, is_to_blame,
+  BadEstimate, Demand, Failures, Model, are_all_answers_usable, is_answered_by, is_to_blame,
 }
 import ./src/exchange { Exchange }
 import ./src/network { Network }
 import ./src/rules {
   after_first_trip, after_steps, docks_moved_by, failures_in, has_same_limits, has_same_totals,
-  is_curve_of, is_within_limits, layout_of, saved_by, saves_as_listed,
+  is_curve_of, is_within_limits, layout_of, saved_by, saves_as_listed, site_allows,
 }
 import ./src/station { Flaw, Station }
+
+// The claims on `plan` cover every question that the library asks.
+claim never uses Demand.estimate except [plan]
 
 // One line of the work list.
 pub data Step {
@@ -70,6 +73,19 @@ export fn plan(stations: [Station], dock_budget: u32) -> Plan
     }
   }
 
+  // The model is only asked about numbers that a site allows, and never the same thing twice.
+  claim before Demand.estimate(index, docks, bikes) { site_allows(stations, index, docks, bikes) }
+
+  claim before Demand.estimate(index, docks, bikes) {
+    Demand.estimate(index, docks, bikes) never called
+  }
+
+  // After one survey of the city, it's only asked by `carry_out`, which is called once for each
+  // step and only asks about that exchange's stations.
+  claim never uses Demand except [Network.new, Network.carry_out]
+  claim before Network.new(_) { Network.new never called and Network.carry_out never called }
+  claim if succeeds { Network.carry_out.calls.size == result.steps.size }
+
   // Wherever the crew stops, nothing has been added or lost, and every station is within its
   // limits.
   claim if succeeds {
@@ -115,6 +131,8 @@ export fn plan(stations: [Station], dock_budget: u32) -> Plan
   while network.best_offer(may_move_a_dock: docks_moved < dock_budget) is some(offer) {
     decreases Int.max_value() - total_saving.units
     invariant docks_moved == docks_moved_by(steps)
+    invariant network.has_every_answer()
+    invariant Network.carry_out.calls.size == steps.size
     invariant docks_moved <= dock_budget
     invariant has_same_limits(network.stations(), stations)
     invariant layout_of(network.stations()) == after_steps(stations, steps)
@@ -146,7 +164,7 @@ export fn plan(stations: [Station], dock_budget: u32) -> Plan
     steps.push(Step { exchange: offer.exchange, saving: offer.saving, total_saving })
     prove every done in 0..=earlier.size { steps[..done] == earlier[..done] }
     prove layout_of(network.stations()) == after_steps(stations, steps)
-    prove is_within_limits(layout_of(network.stations()), stations)
+    proof network.keeps_the_limits(stations)
   }
 
   Plan {

@@ -55,8 +55,11 @@ fn Estimate.total(self) -> Failures? {
   Failures.units(try (total * 1e6).round_half_even().to_int())
 }
 
-// A model as a table, from a station's index, docks and bikes to its failures.
-pub type Model = Map<(Size, u32, u32), Failures>
+// A station's index, docks and bikes.
+pub type Question = (Size, u32, u32)
+
+// A model as a table.
+pub type Model = Map<Question, Failures>
 
 // The caller has answered each question just as this table would.
 pub spec fn is_answered_by(model: Model) -> Bool {
@@ -86,10 +89,23 @@ pub spec fn Answers.agree_with(self, model: Model) -> Bool {
   every question, failures in @known { model.get(question) == failures }
 }
 
+pub spec fn Answers.has(self, question: Question) -> Bool { @known.has(question) }
+
+pub spec fn Answers.has_every_answer(self) -> Bool {
+  every Demand.estimate(index, docks, bikes) returned _ { @has((index, docks, bikes)) }
+}
+
+pub spec fn Answers.has_answers_of(self, earlier: Answers) -> Bool {
+  every question: Question {
+    if earlier.has(question) { @has(question) }
+  }
+}
+
 pub fn Answers.new() -> Answers { Answers { known: Map() } }
 
 pub fn Answers.failures(edit self, index: Size, station: Station) -> Failures {
   claim if succeeds { result >= 0 }
+  claim if succeeds { @has_every_answer() and @has_answers_of(old self) }
   claim every model: Model {
     if succeeds and is_answered_by(model) and (old self).agree_with(model) {
       @agree_with(model) and model.get((index, station.docks, station.bikes)) == result

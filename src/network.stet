@@ -3,14 +3,15 @@
 part proofs/network
 
 import ./demand {
-  Answers, BadEstimate, Failures, Model, are_all_answers_usable, is_answered_by, is_to_blame,
+  Answers, BadEstimate, Demand, Failures, Model, are_all_answers_usable, is_answered_by,
+  is_to_blame,
 }
 import ./exchange { Exchange, Stop }
 import ./outlook { Outlook }
 import ./ranking { Ranking }
 import ./rules {
   Stock, after_exchange, after_first_trip, failures_at, failures_in, has_same_limits,
-  is_within_limits, layout_of,
+  is_within_limits, layout_of, site_allows, touches,
 }
 import ./station { Station }
 
@@ -27,17 +28,25 @@ pub spec fn Network.agrees_with(self, model: Model) -> Bool {
   @answers.agree_with(model) and every outlook in @outlooks { outlook.agrees_with(model) }
 }
 
+pub spec fn Network.has_every_answer(self) -> Bool { @answers.has_every_answer() }
+
+pub spec fn Network.has_answers_of(self, earlier: Network) -> Bool {
+  @answers.has_answers_of(earlier.answers)
+}
+
 pub fn Network.new(stations: [Station]) -> Network {
   proved require every station in stations { station.flaw() is none }
   claim succeeds == are_all_answers_usable()
   claim if fails BadEstimate(bad) { is_to_blame(bad) }
-  claim if succeeds { result.stations() == stations }
+  claim if succeeds { result.stations() == stations and result.has_every_answer() }
   claim every model: Model {
     if succeeds and is_answered_by(model) { result.agrees_with(model) }
   }
 
   var outlooks = List<Outlook>(), ranking = Ranking.new(), answers = Answers.new()
   for index, station in stations {
+    invariant answers.has_every_answer()
+
     outlook = Outlook.new(index, station, edit answers)
     ranking.add(outlook)
     outlooks.push(outlook)
@@ -133,10 +142,20 @@ fn Network.saving(self, exchange: Exchange) -> Failures? {
 // Carries out an exchange that was just offered, and refreshes only the stations that it touches.
 pub fn Network.carry_out(edit self, exchange: Exchange) {
   proved require @allows(exchange)
+  claim before Demand.estimate(index, _, _) { touches(exchange, index) }
+  claim before Demand.estimate(index, docks, bikes) {
+    site_allows(old @stations(), index, docks, bikes)
+  }
+
+  claim before Demand.estimate(index, docks, bikes) {
+    Demand.estimate(index, docks, bikes) never called
+      and not (old @answers).has((index, docks, bikes))
+  }
+
   claim succeeds == are_all_answers_usable()
   claim if fails BadEstimate(bad) { is_to_blame(bad) }
   claim if succeeds { @layout() == after_exchange(old @layout(), exchange) }
-
+  claim if succeeds { @has_every_answer() and @has_answers_of(old self) }
   claim if succeeds { has_same_limits(@stations(), old @stations()) }
   claim every model: Model {
     if succeeds and is_answered_by(model) and (old self).agrees_with(model) {
@@ -148,6 +167,7 @@ pub fn Network.carry_out(edit self, exchange: Exchange) {
 
   stops = exchange.stops()
   for done, stop in stops {
+    invariant @has_every_answer() and @has_answers_of(old self)
     invariant has_same_limits(@stations(), old @stations())
     invariant @layout() == after_stops(old @layout(), stops[..done])
     invariant every later in stops[done..] {
@@ -173,7 +193,7 @@ pub fn Network.carry_out(edit self, exchange: Exchange) {
 
 fn Network.change_station(edit self, stop: Stop) {
   claim if succeeds { @layout() == after_stop(old @layout(), stop) }
-
+  claim if succeeds { @has_every_answer() and @has_answers_of(old self) }
   claim if succeeds { has_same_limits(@stations(), old @stations()) }
   claim every model: Model {
     if succeeds and is_answered_by(model) and (old self).agrees_with(model) {

@@ -39,6 +39,10 @@ pub fn Outlook.new(index: Size, station: Station, edit answers: Answers) -> Outl
   claim succeeds == are_all_answers_usable()
   claim if fails BadEstimate(bad) { is_to_blame(bad) }
   claim if succeeds { result.index == index and result.station == station }
+  claim if succeeds {
+    answers.has_every_answer() and answers.has_answers_of(old answers)
+  }
+
   claim every model: Model {
     if succeeds and is_answered_by(model) and (old answers).agree_with(model) {
       answers.agree_with(model) and result.agrees_with(model)

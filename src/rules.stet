@@ -58,6 +58,13 @@ pub spec fn after_first_trip(layout: [Stock], exchange: Exchange) -> [Stock] {
   }
 }
 
+pub spec fn touches(exchange: Exchange, index: Size) -> Bool {
+  match exchange {
+    :bike(a, b) | :empty_dock(a, b) | :occupied_dock(a, b) => index == a or index == b
+    :dock_then_bike(a, b, c) | :bike_then_dock(a, b, c) => index == a or index == b or index == c
+  }
+}
+
 pub spec fn after_steps(stations: [Station], steps: [Step]) -> [Stock] {
   claim result.is_empty() or has_same_totals(result, layout_of(stations))
 
@@ -75,6 +82,12 @@ pub spec fn is_within_limits(layout: [Stock], sites: [Station]) -> Bool {
     sites[index].min_docks <= stock.docks <= sites[index].max_docks
       and 0 <= stock.bikes <= stock.docks
   }
+}
+
+pub spec fn site_allows(sites: [Station], index: Size, docks: u32, bikes: u32) -> Bool {
+  index < sites.size
+    and sites[index].min_docks <= docks <= sites[index].max_docks
+    and bikes <= docks
 }
 
 pub spec fn has_same_limits(a: [Station], b: [Station]) -> Bool {

@@ -200,6 +200,42 @@ test "a smaller budget gives the start of the same list, and the saving that was
   }
 }
 
+// The questions that it takes to price every exchange from this layout.
+fn questions_about(stations: [Station]) -> Set<(Int, Int, Int)> {
+  var questions = Set<(Int, Int, Int)>()
+  for index, station in stations {
+    for (more_docks, more_bikes) in [(0, 0), (0, 1), (0, -1), (1, 0), (-1, 0), (1, 1), (-1, -1)] {
+      docks = station.docks + more_docks
+      bikes = station.bikes + more_bikes
+      if station.min_docks <= docks <= station.max_docks and 0 <= bikes <= docks {
+        questions.add((index, docks, bikes))
+      }
+    }
+  }
+
+  questions
+}
+
+test "the model is asked just what each new layout needs, once and in turn" (seed: u32) {
+  var rng = random.new(seed)
+  var now = random_stations(edit rng, 12)
+  with Demand = Arbitrary.new(edit rng, now.size) {
+    steps = plan(now, 99).steps
+    asked = Demand.estimate.calls.map(
+      call => (Int(call.args.station), Int(call.args.docks), Int(call.args.bikes))
+    )
+
+    var needed = questions_about(now)
+    for step in steps {
+      expect Set.of(asked.first_items(needed.size)) == needed
+      now = carry_out(now, step.exchange) else panic("a listed exchange can be done")
+      needed.add_all(questions_about(now))
+    }
+
+    expect Set.of(asked) == needed and asked.size == needed.size
+  }
+}
+
 // The fewest failures of any way to share these docks and bikes among the stations from `index` on,
 // taking at most `budget` docks away from them.
 fn fewest_failures(stations: [Station], index: Size, docks: Int, bikes: Int, budget: Int) -> Int? {
