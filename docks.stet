@@ -134,8 +134,8 @@ export fn plan(stations: [Station], dock_budget: u32) -> Plan
     invariant network.has_every_answer()
     invariant Network.carry_out.calls.size == steps.size
     invariant docks_moved <= dock_budget
-    invariant has_same_limits(network.stations(), stations)
-    invariant layout_of(network.stations()) == after_steps(stations, steps)
+    invariant has_same_limits(network.sites(), stations)
+    invariant network.layout() == after_steps(stations, steps)
     invariant every done in 0..=steps.size {
       is_within_limits(after_steps(stations, steps[..done]), stations)
     }
@@ -163,7 +163,7 @@ export fn plan(stations: [Station], dock_budget: u32) -> Plan
     spec earlier = steps
     steps.push(Step { exchange: offer.exchange, saving: offer.saving, total_saving })
     prove every done in 0..=earlier.size { steps[..done] == earlier[..done] }
-    prove layout_of(network.stations()) == after_steps(stations, steps)
+    prove network.layout() == after_steps(stations, steps)
     proof network.keeps_the_limits(stations)
   }
 

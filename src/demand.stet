@@ -74,10 +74,11 @@ pub spec fn are_all_answers_usable() -> Bool {
 
 // The caller gave this answer to this question, and it isn't usable.
 pub spec fn is_to_blame(bad: BadEstimate) -> Bool {
-  not is_usable(bad.estimate)
-    and any Demand.estimate(station, docks, bikes) returned estimate {
-      identical(bad, BadEstimate { station, docks, bikes, estimate })
-    }
+  any Demand.estimate(index, docks, bikes) returned estimate {
+    (index, docks, bikes) == (bad.station, bad.docks, bad.bikes)
+      and identical(estimate, bad.estimate)
+      and not is_usable(estimate)
+  }
 }
 
 // What the model has said so far. A model is slow, so no question is put to it twice. That also

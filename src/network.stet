@@ -23,6 +23,7 @@ pub data Offer { exchange: Exchange, saving: Failures }
 
 pub type Network { outlooks: List<Outlook>, ranking: Ranking, answers: Answers }
   claim every index, outlook in @outlooks { outlook.index == index }
+  claim @ranking.is_up_to_date(@outlooks)
 
 pub spec fn Network.agrees_with(self, model: Model) -> Bool {
   @answers.agree_with(model) and every outlook in @outlooks { outlook.agrees_with(model) }
@@ -34,11 +35,18 @@ pub spec fn Network.has_answers_of(self, earlier: Network) -> Bool {
   @answers.has_answers_of(earlier.answers)
 }
 
+// The site allows these numbers, and the question is a new one.
+pub spec fn Network.may_ask(self, index: Size, docks: u32, bikes: u32) -> Bool {
+  site_allows(@sites(), index, docks, bikes)
+    and not @answers.has((index, docks, bikes))
+    and Demand.estimate(index, docks, bikes) never called
+}
+
 pub fn Network.new(stations: [Station]) -> Network {
   proved require every station in stations { station.flaw() is none }
   claim succeeds == are_all_answers_usable()
   claim if fails BadEstimate(bad) { is_to_blame(bad) }
-  claim if succeeds { result.stations() == stations and result.has_every_answer() }
+  claim if succeeds { result.sites() == stations and result.has_every_answer() }
   claim every model: Model {
     if succeeds and is_answered_by(model) { result.agrees_with(model) }
   }
@@ -46,6 +54,7 @@ pub fn Network.new(stations: [Station]) -> Network {
   var outlooks = List<Outlook>(), ranking = Ranking.new(), answers = Answers.new()
   for index, station in stations {
     invariant answers.has_every_answer()
+    invariant ranking.is_up_to_date(outlooks)
 
     outlook = Outlook.new(index, station, edit answers)
     ranking.add(outlook)
@@ -57,7 +66,10 @@ pub fn Network.new(stations: [Station]) -> Network {
 
 pub fn Network.stations(self) -> List<Station> { @outlooks.map(outlook => outlook.station) }
 
-spec fn Network.layout(self) -> [Stock] { layout_of(@stations()) }
+// The same, for proofs, which can't take it that code that builds a list returns.
+pub spec fn Network.sites(self) -> [Station] { @outlooks.map(outlook => outlook.station) }
+
+pub spec fn Network.layout(self) -> [Stock] { layout_of(@sites()) }
 
 // Returns the failures at all the stations together, or none if that's too many to count.
 pub fn Network.failures(self) -> Failures? {
@@ -143,20 +155,13 @@ fn Network.saving(self, exchange: Exchange) -> Failures? {
 pub fn Network.carry_out(edit self, exchange: Exchange) {
   proved require @allows(exchange)
   claim before Demand.estimate(index, _, _) { touches(exchange, index) }
-  claim before Demand.estimate(index, docks, bikes) {
-    site_allows(old @stations(), index, docks, bikes)
-  }
-
-  claim before Demand.estimate(index, docks, bikes) {
-    Demand.estimate(index, docks, bikes) never called
-      and not (old @answers).has((index, docks, bikes))
-  }
+  claim before Demand.estimate(index, docks, bikes) { (old self).may_ask(index, docks, bikes) }
 
   claim succeeds == are_all_answers_usable()
   claim if fails BadEstimate(bad) { is_to_blame(bad) }
   claim if succeeds { @layout() == after_exchange(old @layout(), exchange) }
   claim if succeeds { @has_every_answer() and @has_answers_of(old self) }
-  claim if succeeds { has_same_limits(@stations(), old @stations()) }
+  claim if succeeds { has_same_limits(@sites(), old @sites()) }
   claim every model: Model {
     if succeeds and is_answered_by(model) and (old self).agrees_with(model) {
       @agrees_with(model)
@@ -168,7 +173,7 @@ pub fn Network.carry_out(edit self, exchange: Exchange) {
   stops = exchange.stops()
   for done, stop in stops {
     invariant @has_every_answer() and @has_answers_of(old self)
-    invariant has_same_limits(@stations(), old @stations())
+    invariant has_same_limits(@sites(), old @sites())
     invariant @layout() == after_stops(old @layout(), stops[..done])
     invariant every later in stops[done..] {
       identical(@outlooks[later.index], (old @outlooks)[later.index])
@@ -192,9 +197,13 @@ pub fn Network.carry_out(edit self, exchange: Exchange) {
 }
 
 fn Network.change_station(edit self, stop: Stop) {
+  claim before Demand.estimate(index, docks, bikes) {
+    index == stop.index and (old self).may_ask(index, docks, bikes)
+  }
+
   claim if succeeds { @layout() == after_stop(old @layout(), stop) }
   claim if succeeds { @has_every_answer() and @has_answers_of(old self) }
-  claim if succeeds { has_same_limits(@stations(), old @stations()) }
+  claim if succeeds { has_same_limits(@sites(), old @sites()) }
   claim every model: Model {
     if succeeds and is_answered_by(model) and (old self).agrees_with(model) {
       @agrees_with(model)

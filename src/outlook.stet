@@ -1,7 +1,8 @@
 // What the model says of one station, as it is and after each change that it could take.
 
 import ./demand {
-  Answers, BadEstimate, Failures, Model, are_all_answers_usable, is_answered_by, is_to_blame,
+  Answers, BadEstimate, Demand, Failures, Model, are_all_answers_usable, is_answered_by,
+  is_to_blame,
 }
 import ./rules { failures_at }
 import ./station { Change, Station }
@@ -36,6 +37,14 @@ pub spec fn modeled_saving(model: Model, index: Int, station: Station, change: C
 
 pub fn Outlook.new(index: Size, station: Station, edit answers: Answers) -> Outlook {
   proved require station.flaw() is none
+  claim before Demand.estimate(asked, docks, bikes) {
+    asked == index
+      and station.min_docks <= docks <= station.max_docks
+      and bikes <= docks
+      and not (old answers).has((asked, docks, bikes))
+      and Demand.estimate(asked, docks, bikes) never called
+  }
+
   claim succeeds == are_all_answers_usable()
   claim if fails BadEstimate(bad) { is_to_blame(bad) }
   claim if succeeds { result.index == index and result.station == station }
@@ -52,6 +61,8 @@ pub fn Outlook.new(index: Size, station: Station, edit answers: Answers) -> Outl
   failures = answers.failures(index, station)
   var savings = List<Failures?>()
   for change in Change.all {
+    invariant answers.has_every_answer() and answers.has_answers_of(old answers)
+
     savings.push(match station.after(change) {
       some(changed) => failures - answers.failures(index, changed)
       none => none

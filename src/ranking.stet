@@ -1,7 +1,7 @@
 // Ranks the stations by what each change would save, so that finding the best exchange doesn't take
 // a pass over all of them.
 
-import sorted { SortedSet }
+import sorted { SortedMap }
 import ./demand { Failures }
 import ./exchange { Exchange }
 import ./outlook { Outlook }
@@ -11,21 +11,77 @@ import ./station { Change }
 // free to take it, and a fourth is never needed.
 const leader_count = 3
 
-// There's a set for each Change. Its keys are a negated saving and a station's index, so the
-// largest saving comes first, and a tie goes to the earlier station.
-pub type Ranking { by_change: List<SortedSet<(Failures, Size)>> }
+// A negated saving and a station's index, so the largest saving comes first, and a tie goes to the
+// earlier station.
+pub type Rank = (Failures, Size)
 
-pub fn Ranking.new() -> Ranking { Ranking { by_change: Change.all.map(_ => SortedSet.new()) } }
+// There's a set of ranks for each Change. Each is a SortedMap, since a SortedSet has no claims.
+pub type Ranking { by_change: List<SortedMap<Rank, ()>> }
+  claim @by_change.size == Change.all.size
+  claim every ranks in @by_change { ranks.is_valid() }
+
+pub spec fn Ranking.has(self, change: Change, rank: Rank) -> Bool {
+  @by_change[Int(change)].has(rank)
+}
+
+pub spec fn is_rank_of(outlook: Outlook, change: Change, rank: Rank) -> Bool {
+  rank.1 == outlook.index and outlook.saving(change)?.units == -rank.0.units
+}
+
+// It has each station at the rank that its outlook gives it, and nothing else.
+pub spec fn Ranking.is_up_to_date(self, outlooks: [Outlook]) -> Bool {
+  opaque
+
+  every change: Change {
+    every rank: Rank {
+      @has(change, rank) == (rank.1 < outlooks.size and is_rank_of(outlooks[rank.1], change, rank))
+    }
+  }
+}
+
+pub fn Ranking.new() -> Ranking {
+  claim result.is_up_to_date([])
+
+  Ranking { by_change: Change.all.map(_ => SortedMap.new()) }
+}
 
 pub fn Ranking.add(edit self, outlook: Outlook) {
-  for change in Change.all {
+  claim every change: Change {
+    every rank: Rank {
+      @has(change, rank) == ((old self).has(change, rank) or is_rank_of(outlook, change, rank))
+    }
+  }
+
+  for done, change in Change.all {
+    invariant every other: Change {
+      every rank: Rank {
+        @has(other, rank)
+          == ((old self).has(other, rank)
+            or (Int(other) < done and is_rank_of(outlook, other, rank)))
+      }
+    }
+
     saving = outlook.saving(change) else continue
-    _ = @by_change[Int(change)].add((-saving, outlook.index))
+    _ = @by_change[Int(change)].put((-saving, outlook.index), ())
   }
 }
 
 pub fn Ranking.remove(edit self, outlook: Outlook) {
-  for change in Change.all {
+  claim every change: Change {
+    every rank: Rank {
+      @has(change, rank) == ((old self).has(change, rank) and not is_rank_of(outlook, change, rank))
+    }
+  }
+
+  for done, change in Change.all {
+    invariant every other: Change {
+      every rank: Rank {
+        @has(other, rank)
+          == ((old self).has(other, rank)
+            and not (Int(other) < done and is_rank_of(outlook, other, rank)))
+      }
+    }
+
     saving = outlook.saving(change) else continue
     _ = @by_change[Int(change)].remove((-saving, outlook.index))
   }
@@ -33,8 +89,8 @@ pub fn Ranking.remove(edit self, outlook: Outlook) {
 
 fn Ranking.leaders(self, change: Change) -> List<Size> {
   var leaders = List<Size>()
-  for (_, index) in @by_change[Int(change)].iter() {
-    leaders.push(index)
+  for entry in @by_change[Int(change)].iter() {
+    leaders.push(entry.key.1)
     if leaders.size == leader_count { break }
   }
 

@@ -78,6 +78,8 @@ pub spec fn has_same_totals(a: [Stock], b: [Stock]) -> Bool {
 }
 
 pub spec fn is_within_limits(layout: [Stock], sites: [Station]) -> Bool {
+  opaque
+
   layout.size == sites.size and every index, stock in layout {
     sites[index].min_docks <= stock.docks <= sites[index].max_docks
       and 0 <= stock.bikes <= stock.docks
@@ -90,10 +92,15 @@ pub spec fn site_allows(sites: [Station], index: Size, docks: u32, bikes: u32) -
     and bikes <= docks
 }
 
-pub spec fn has_same_limits(a: [Station], b: [Station]) -> Bool {
-  a.size == b.size and every index, station in a {
-    station.min_docks == b[index].min_docks and station.max_docks == b[index].max_docks
-  }
+pub spec fn has_same_limits(a: [Station], b: [Station]) -> Bool { limits_of(a) == limits_of(b) }
+
+spec fn limits_of(sites: [Station]) -> [(u32, u32)] {
+  opaque
+
+  claim result.size == sites.size
+  claim every index, site in sites { result[index] == (site.min_docks, site.max_docks) }
+
+  sites.map(site => (site.min_docks, site.max_docks))
 }
 
 // Neither number is negative or a NaN, and together they're at most a billion.

@@ -42,12 +42,12 @@ proof fn one_station_changes(layout: [Stock], stop: Stop) {
 }
 
 pub proof fn Network.keeps_the_limits(self, sites: [Station]) {
-  require has_same_limits(@stations(), sites)
+  require has_same_limits(@sites(), sites)
   claim is_within_limits(@layout(), sites)
 }
 
 pub proof fn Network.first_trip_is_safe(self, sites: [Station], exchange: Exchange) {
-  require @allows(exchange), has_same_limits(@stations(), sites)
+  require @allows(exchange), has_same_limits(@sites(), sites)
   claim is_within_limits(after_first_trip(@layout(), exchange), sites)
 }
 
