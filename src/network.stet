@@ -1,6 +1,6 @@
 // The stations as a plan has left them so far, and the choice of the next exchange.
 
-part proofs/network
+part proofs/choice, proofs/network
 
 import ./demand {
   Answers, BadEstimate, Demand, Failures, Model, are_all_answers_usable, is_answered_by,
@@ -10,7 +10,7 @@ import ./exchange { Exchange, Stop }
 import ./outlook { Outlook }
 import ./ranking { Ranking }
 import ./rules {
-  Stock, after_exchange, after_first_trip, failures_at, failures_in, has_same_limits,
+  Stock, after_exchange, after_first_trip, beats, failures_at, failures_in, has_same_limits,
   is_within_limits, layout_of, site_allows, touches,
 }
 import ./station { Station }
@@ -121,16 +121,38 @@ pub fn Network.best_offer(self, may_move_a_dock: Bool) -> Offer? {
     @offers(offer) and (may_move_a_dock or offer.exchange is :bike(_, _))
   }
 
+  // Nothing in the whole city should have been chosen instead, whether or not it was shortlisted.
+  claim every rival: Exchange {
+    if @allows(rival) {
+      not beats(rival, @quoted(rival.stops()), result, may_move_a_dock)
+    }
+  }
+
+  prove every rival: Exchange {
+    if @allows(rival) { @can_replace(@among_leaders(rival), rival) }
+  } by {
+    @leaders_are_no_worse(rival)
+  }
+
   if @best_of(@ranking.bike_shortlist()) is some(offer) { return offer }
   if may_move_a_dock { @best_of(@ranking.dock_shortlist()) } else { none }
+}
+
+spec fn Network.saves_no_more_than(self, rival: Exchange, best: Offer?) -> Bool {
+  if @allows(rival) {
+    @quoted(rival.stops()) <= (best?.saving.units else min_saving.units - 1)
+  }
 }
 
 // Returns the first of the exchanges that save most, or none if none of them helps.
 fn Network.best_of(self, shortlist: [Exchange]) -> Offer? {
   claim if result is some(offer) { @offers(offer) and shortlist.has(offer.exchange) }
+  claim every rival in shortlist { @saves_no_more_than(rival, result) }
 
   var best: Offer? = none
-  for exchange in shortlist {
+  for done, exchange in shortlist {
+    invariant every rival in shortlist[..done] { @saves_no_more_than(rival, best) }
+
     saving = @saving(exchange) else continue
     if saving < min_saving or (best is some(offer) and saving <= offer.saving) { continue }
     best = Offer { exchange, saving }

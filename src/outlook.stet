@@ -17,6 +17,9 @@ pub type Outlook {
   claim @station.flaw() is none
   claim @failures >= 0
   claim @savings.size == Change.all.size
+  claim every quote in @savings {
+    if quote is some(saving) { saving.units > Int.min_value() }
+  }
   claim every change: Change {
     (@savings[Int(change)] is none) == (@station.after(change) is none)
   }

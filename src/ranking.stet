@@ -1,6 +1,8 @@
 // Ranks the stations by what each change would save, so that finding the best exchange doesn't take
 // a pass over all of them.
 
+part proofs/ranking
+
 import sorted { SortedMap }
 import ./demand { Failures }
 import ./exchange { Exchange }
@@ -87,9 +89,27 @@ pub fn Ranking.remove(edit self, outlook: Outlook) {
   }
 }
 
+pub spec fn Ranking.is_leader(self, change: Change, index: Size) -> Bool {
+  opaque
+
+  ranks = @by_change[Int(change)].entries()
+  any place in 0..min(leader_count, ranks.size) { ranks[place].key.1 == index }
+}
+
+pub spec fn Ranking.is_among_leaders(self, exchange: Exchange) -> Bool {
+  every stop in exchange.stops() { @is_leader(stop.change, stop.index) }
+}
+
 fn Ranking.leaders(self, change: Change) -> List<Size> {
+  claim every index: Size { result.has(index) == @is_leader(change, index) }
+
+  spec ranks = @by_change[Int(change)].entries()
   var leaders = List<Size>()
   for entry in @by_change[Int(change)].iter() {
+    invariant leaders.size < leader_count and leaders.size <= ranks.size
+    invariant _rest.entries() == ranks[leaders.size..]
+    invariant every place, index in leaders { index == ranks[place].key.1 }
+
     leaders.push(entry.key.1)
     if leaders.size == leader_count { break }
   }
@@ -99,12 +119,22 @@ fn Ranking.leaders(self, change: Change) -> List<Size> {
 
 // A few exchanges that include the best way to move just a bike. Some may repeat a station.
 pub fn Ranking.bike_shortlist(self) -> List<Exchange> {
+  claim every exchange in result { exchange is :bike(_, _) }
+  claim every exchange: Exchange {
+    if exchange is :bike(_, _) and @is_among_leaders(exchange) { result.has(exchange) }
+  }
+
   @pairs(:lose_bike, :gain_bike, (from, to) => :bike(from, to))
 }
 
 // A few exchanges that include the best way to move a dock. Some may repeat a station. The simpler
 // jobs come first.
 pub fn Ranking.dock_shortlist(self) -> List<Exchange> {
+  claim every exchange in result { exchange is not :bike(_, _) }
+  claim every exchange: Exchange {
+    if exchange is not :bike(_, _) and @is_among_leaders(exchange) { result.has(exchange) }
+  }
+
   var shortlist = @pairs(:lose_empty_dock, :gain_empty_dock, (from, to) => :empty_dock(from, to))
   shortlist += @pairs(
     :lose_occupied_dock,
@@ -112,7 +142,10 @@ pub fn Ranking.dock_shortlist(self) -> List<Exchange> {
     (from, to) => :occupied_dock(from, to),
   )
 
-  for bike_from in @leaders(:lose_bike) {
+  bike_givers = @leaders(:lose_bike)
+  for done, bike_from in bike_givers {
+    invariant @is_complete_so_far(shortlist, bike_givers[..done], [])
+
     shortlist += @pairs(
       :lose_empty_dock,
       :gain_occupied_dock,
@@ -120,7 +153,10 @@ pub fn Ranking.dock_shortlist(self) -> List<Exchange> {
     )
   }
 
-  for bike_to in @leaders(:gain_bike) {
+  bike_takers = @leaders(:gain_bike)
+  for done, bike_to in bike_takers {
+    invariant @is_complete_so_far(shortlist, bike_givers, bike_takers[..done])
+
     shortlist += @pairs(
       :lose_occupied_dock,
       :gain_empty_dock,
@@ -138,6 +174,12 @@ fn Ranking.pairs(
   gain: Change,
   make: fn(Size, Size) -> Exchange,
 ) -> List<Exchange> {
+  claim every from: Size {
+    every to: Size {
+      if @is_leader(loss, from) and @is_leader(gain, to) { result.has(make(from, to)) }
+    }
+  }
+
   takers = @leaders(gain)
   @leaders(loss).flat_map(from => takers.map(to => make(from, to)))
 }

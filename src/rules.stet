@@ -4,6 +4,7 @@
 import /docks { Step }
 import ./demand { Estimate, Failures, Model }
 import ./exchange { Exchange }
+import ./network { Offer }
 import ./station { Station }
 
 // What stands at one station. A layout is a list of these.
@@ -146,6 +147,18 @@ pub spec fn saves_as_listed(model: Model, stations: [Station], steps: [Step]) ->
       and saved_by(model, stations, steps[..at + 1]) == step.total_saving.units
       and saved_by(model, stations, steps[..at]) == step.total_saving.units - step.saving.units
   }
+}
+
+// An exchange helps if it saves at least four millionths.
+pub spec fn helps(millionths: Int) -> Bool { millionths >= 4 }
+
+// A rival that saves these millionths should have been listed in place of what was chosen, which is
+// none where the list ends. A bike that helps beats any dock, and otherwise the larger saving wins.
+pub spec fn beats(rival: Exchange, millionths: Int, chosen: Offer?, may_move_a_dock: Bool) -> Bool {
+  is_bike = rival is :bike(_, _)
+  if not helps(millionths) or not (is_bike or may_move_a_dock) { return false }
+  offer = chosen else return true
+  if is_bike == (offer.exchange is :bike(_, _)) { millionths > offer.saving.units } else { is_bike }
 }
 
 pub spec fn docks_moved_by(steps: [Step]) -> Int {

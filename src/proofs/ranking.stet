@@ -1,0 +1,71 @@
+// Shows that the shortlists have every exchange among the leaders, and that no stop needs a station
+// that isn't one.
+
+part of ranking
+
+// The shortlist has every dock move among the leaders, apart from those whose third station is
+// still to come.
+spec fn Ranking.is_complete_so_far(
+  self,
+  shortlist: [Exchange],
+  bike_givers: [Size],
+  bike_takers: [Size],
+) -> Bool {
+  every exchange: Exchange {
+    is_due = match exchange {
+      :bike(_, _) => false
+      :empty_dock(_, _) | :occupied_dock(_, _) => true
+      :dock_then_bike(_, bike_from, _) => bike_givers.has(bike_from)
+      :bike_then_dock(_, bike_to, _) => bike_takers.has(bike_to)
+    }
+
+    if is_due and @is_among_leaders(exchange) { shortlist.has(exchange) }
+  }
+}
+
+// The best station for a change, other than the two that an exchange may be using already.
+pub spec fn Ranking.stand_in(self, change: Change, busy: Size, also_busy: Size) -> Size {
+  opaque
+
+  ranks = @by_change[Int(change)].entries()
+  place = ranks.find_where(entry => entry.key.1 != busy and entry.key.1 != also_busy) else return 0
+  ranks[place].key.1
+}
+
+pub proof fn Ranking.stand_in_is_no_worse(
+  self,
+  outlooks: [Outlook],
+  change: Change,
+  index: Size,
+  busy: Size,
+  also_busy: Size,
+) {
+  require @is_up_to_date(outlooks), index < outlooks.size, outlooks[index].index == index
+  require outlooks[index].saving(change) is not none, index != busy, index != also_busy
+
+  spec leader = @stand_in(change, busy, also_busy)
+  claim @is_leader(change, leader) and leader != busy and leader != also_busy
+  claim leader < outlooks.size
+    and outlooks[leader].saving(change) is some(best)
+    and outlooks[index].saving(change) is some(own)
+    and best >= own
+
+  ranks = @by_change[Int(change)].entries()
+  @by_change[Int(change)].is_ascending_when_valid()
+  prove every entry in ranks { @has(change, entry.key) }
+  prove every entry in ranks {
+    entry.key.1 < outlooks.size and is_rank_of(outlooks[entry.key.1], change, entry.key)
+  }
+
+  // No station is ranked twice, so the first three can't all be busy.
+  prove every later in 0..ranks.size {
+    every earlier in 0..later {
+      ranks[earlier].key.1 != ranks[later].key.1 and ranks[earlier].key.0 <= ranks[later].key.0
+    }
+  }
+
+  if outlooks[index].saving(change) is some(saving) {
+    prove @has(change, (-saving, index))
+    prove any entry in ranks { entry.key.1 == index }
+  }
+}
