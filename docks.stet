@@ -7,8 +7,9 @@ import ./src/demand {
 import ./src/exchange { Exchange }
 import ./src/network { Network }
 import ./src/rules {
-  after_first_trip, after_steps, docks_moved_by, failures_in, has_same_limits, has_same_totals,
-  is_curve_of, is_within_limits, layout_of, saved_by, saves_as_listed, site_allows,
+  after_first_trip, after_steps, docks_moved_by, failures_in, has_best_steps, has_same_limits,
+  has_same_totals, is_best_after, is_curve_of, is_within_limits, layout_of, saved_by,
+  saves_as_listed, site_allows,
 }
 import ./src/station { Flaw, Station }
 
@@ -120,6 +121,14 @@ export fn plan(stations: [Station], dock_budget: u32) -> Plan
     }
   }
 
+  // Each step is the best on offer, and the list doesn't end while an allowed exchange would help.
+  claim every model: Model {
+    if succeeds and is_answered_by(model) {
+      has_best_steps(model, stations, dock_budget, result.steps)
+        and is_best_after(model, stations, dock_budget, result.steps, none)
+    }
+  }
+
   for index, station in stations {
     if station.flaw() is some(flaw) { fail BadStation { station: index, flaw } }
   }
@@ -156,6 +165,11 @@ export fn plan(stations: [Station], dock_budget: u32) -> Plan
       }
     }
 
+    invariant every model: Model {
+      if is_answered_by(model) { has_best_steps(model, stations, dock_budget, steps) }
+    }
+
+    proof network.best_quote_is_best_choice(stations, offer, docks_moved < dock_budget)
     proof network.first_trip_is_safe(stations, offer.exchange)
     network.carry_out(offer.exchange)
     if offer.exchange.moves_a_dock() { docks_moved += 1 }
@@ -167,6 +181,7 @@ export fn plan(stations: [Station], dock_budget: u32) -> Plan
     proof network.keeps_the_limits(stations)
   }
 
+  proof network.best_quote_is_best_choice(stations, none, docks_moved < dock_budget)
   Plan {
     saving_by_docks_moved: saving_by_docks_moved(steps),
     steps,

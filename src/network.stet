@@ -1,6 +1,6 @@
 // The stations as a plan has left them so far, and the choice of the next exchange.
 
-part proofs/choice, proofs/network
+part proofs/choice, proofs/network, proofs/quotes
 
 import ./demand {
   Answers, BadEstimate, Demand, Failures, Model, are_all_answers_usable, is_answered_by,
@@ -11,7 +11,7 @@ import ./outlook { Outlook }
 import ./ranking { Ranking }
 import ./rules {
   Stock, after_exchange, after_first_trip, beats, failures_at, failures_in, has_same_limits,
-  is_within_limits, layout_of, site_allows, touches,
+  is_best_choice, is_within_limits, layout_of, saving_of, site_allows, touches,
 }
 import ./station { Station }
 
@@ -115,6 +115,16 @@ pub spec fn Network.allows(self, exchange: Exchange) -> Bool {
   }
 }
 
+pub spec fn Network.has_nothing_better(self, chosen: Offer?, may_move_a_dock: Bool) -> Bool {
+  opaque
+
+  every rival: Exchange {
+    if @allows(rival) {
+      not beats(rival, @quoted(rival.stops()), chosen, may_move_a_dock)
+    }
+  }
+}
+
 // Bikes are free to move and docks aren't, so a dock is only offered when no bike alone would help.
 pub fn Network.best_offer(self, may_move_a_dock: Bool) -> Offer? {
   claim if result is some(offer) {
@@ -122,11 +132,7 @@ pub fn Network.best_offer(self, may_move_a_dock: Bool) -> Offer? {
   }
 
   // Nothing in the whole city should have been chosen instead, whether or not it was shortlisted.
-  claim every rival: Exchange {
-    if @allows(rival) {
-      not beats(rival, @quoted(rival.stops()), result, may_move_a_dock)
-    }
-  }
+  claim @has_nothing_better(result, may_move_a_dock)
 
   prove every rival: Exchange {
     if @allows(rival) { @can_replace(@among_leaders(rival), rival) }

@@ -143,7 +143,7 @@ pub spec fn saved_by(model: Model, stations: [Station], steps: [Step]) -> Int {
 // Each step lowers the model's failures, by just the amounts that are listed beside it.
 pub spec fn saves_as_listed(model: Model, stations: [Station], steps: [Step]) -> Bool {
   every at, step in steps {
-    step.saving > 0
+    helps(step.saving.units)
       and saved_by(model, stations, steps[..at + 1]) == step.total_saving.units
       and saved_by(model, stations, steps[..at]) == step.total_saving.units - step.saving.units
   }
@@ -159,6 +159,56 @@ pub spec fn beats(rival: Exchange, millionths: Int, chosen: Offer?, may_move_a_d
   if not helps(millionths) or not (is_bike or may_move_a_dock) { return false }
   offer = chosen else return true
   if is_bike == (offer.exchange is :bike(_, _)) { millionths > offer.saving.units } else { is_bike }
+}
+
+pub spec fn saving_of(model: Model, layout: [Stock], exchange: Exchange) -> Int {
+  failures_in(model, layout) - failures_in(model, after_exchange(layout, exchange))
+}
+
+// Of all the exchanges that would leave the stations within their limits, none beats this choice.
+pub spec fn is_best_choice(
+  model: Model,
+  sites: [Station],
+  layout: [Stock],
+  chosen: Offer?,
+  may_move_a_dock: Bool,
+) -> Bool {
+  opaque
+
+  every rival: Exchange {
+    if is_within_limits(after_exchange(layout, rival), sites) {
+      not beats(rival, saving_of(model, layout, rival), chosen, may_move_a_dock)
+    }
+  }
+}
+
+// The same, once these steps are done and have used their part of the budget.
+pub spec fn is_best_after(
+  model: Model,
+  stations: [Station],
+  dock_budget: u32,
+  done: [Step],
+  chosen: Offer?,
+) -> Bool {
+  is_best_choice(
+    model,
+    stations,
+    after_steps(stations, done),
+    chosen,
+    docks_moved_by(done) < dock_budget,
+  )
+}
+
+pub spec fn has_best_steps(
+  model: Model,
+  stations: [Station],
+  dock_budget: u32,
+  steps: [Step],
+) -> Bool {
+  every at, step in steps {
+    chosen = Offer { exchange: step.exchange, saving: step.saving }
+    is_best_after(model, stations, dock_budget, steps[..at], chosen)
+  }
 }
 
 pub spec fn docks_moved_by(steps: [Step]) -> Int {

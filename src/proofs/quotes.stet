@@ -1,0 +1,108 @@
+// Shows that the outlooks price every exchange that a crew could do, just as the model would.
+
+part of network
+
+// An exchange among three stations that names one of them twice only does a simpler one's job.
+spec fn simplified(exchange: Exchange) -> Exchange {
+  match exchange {
+    :dock_then_bike(dock_from, bike_from, to) if dock_from == to => :bike(bike_from, to)
+    :dock_then_bike(dock_from, bike_from, to) if bike_from == to => :empty_dock(dock_from, to)
+    :dock_then_bike(dock_from, bike_from, to) if dock_from == bike_from =>
+      :occupied_dock(dock_from, to)
+    :bike_then_dock(from, bike_to, dock_to) if from == dock_to => :bike(from, bike_to)
+    :bike_then_dock(from, bike_to, dock_to) if from == bike_to => :empty_dock(from, dock_to)
+    :bike_then_dock(from, bike_to, dock_to) if bike_to == dock_to => :occupied_dock(from, dock_to)
+    else => exchange
+  }
+}
+
+proof fn simplified_does_the_same(layout: [Stock], exchange: Exchange) {
+  spec after = after_exchange(layout, simplified(exchange))
+  claim after == after_exchange(layout, exchange) by { cases exchange }
+  claim if simplified(exchange).repeats_a_station() { after.is_empty() or after == layout }
+}
+
+proof fn Network.allows_what_fits(self, sites: [Station], exchange: Exchange) {
+  require has_same_limits(@sites(), sites), not sites.is_empty(), not exchange.repeats_a_station()
+  require is_within_limits(after_exchange(@layout(), exchange), sites)
+  claim @allows(exchange) by { cases exchange }
+
+  prove every stop in exchange.stops() { stop.index < @outlooks.size }
+  prove every stop in exchange.stops() {
+    after_exchange(@layout(), exchange)[stop.index] == after_stop(@layout(), stop)[stop.index]
+  } by {
+    cases exchange
+  }
+}
+
+proof fn Network.quotes_the_saving(self, model: Model, exchange: Exchange) {
+  require @agrees_with(model), @allows(exchange)
+  claim @quoted(exchange.stops()) == saving_of(model, @layout(), exchange)
+
+  stops_make_the_exchange(@layout(), exchange)
+  @quotes_add_up(model, exchange.stops())
+}
+
+proof fn Network.quotes_add_up(self, model: Model, stops: [Stop]) {
+  require @agrees_with(model)
+  require every at, stop in stops {
+    stop.index < @outlooks.size
+      and @outlooks[stop.index].saving(stop.change) is not none
+      and every earlier in 0..at { stops[earlier].index != stop.index }
+  }
+
+  spec after = after_stops(@layout(), stops)
+  claim after.size == @outlooks.size
+  claim every index, stock in after {
+    stock == @layout()[index] or any stop in stops { stop.index == index }
+  }
+
+  claim @quoted(stops) == failures_in(model, @layout()) - failures_in(model, after)
+
+  if stops.last() is some(last) {
+    @quotes_add_up(model, stops[..stops.size - 1])
+    one_station_changes(after_stops(@layout(), stops[..stops.size - 1]), last)
+  }
+}
+
+proof fn Network.rival_loses(
+  self,
+  model: Model,
+  sites: [Station],
+  rival: Exchange,
+  chosen: Offer?,
+  may_move_a_dock: Bool,
+) {
+  require @agrees_with(model), has_same_limits(@sites(), sites)
+  require @has_nothing_better(chosen, may_move_a_dock)
+  require is_within_limits(after_exchange(@layout(), rival), sites)
+  claim not beats(rival, saving_of(model, @layout(), rival), chosen, may_move_a_dock)
+
+  simplified_does_the_same(@layout(), rival)
+  if not sites.is_empty() and not simplified(rival).repeats_a_station() {
+    @allows_what_fits(sites, simplified(rival))
+    @quotes_the_saving(model, simplified(rival))
+  }
+}
+
+pub proof fn Network.best_quote_is_best_choice(
+  self,
+  sites: [Station],
+  chosen: Offer?,
+  may_move_a_dock: Bool,
+) {
+  require has_same_limits(@sites(), sites), @has_nothing_better(chosen, may_move_a_dock)
+  claim every model: Model {
+    if @agrees_with(model) {
+      is_best_choice(model, sites, @layout(), chosen, may_move_a_dock)
+    }
+  } by {
+    prove every rival: Exchange {
+      if is_within_limits(after_exchange(@layout(), rival), sites) {
+        not beats(rival, saving_of(model, @layout(), rival), chosen, may_move_a_dock)
+      }
+    } by {
+      @rival_loses(model, sites, rival, chosen, may_move_a_dock)
+    }
+  }
+}
