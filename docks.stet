@@ -62,6 +62,16 @@ export fn plan(stations: [Station], dock_budget: u32) -> Plan
   claim terminates
   claim (fails BadStation) == not is_within_limits(layout_of(stations), stations)
 
+  // It's the first bad station that's named, before the model is asked anything.
+  claim if fails BadStation(bad) {
+    Demand.estimate never called
+      and bad.station < stations.size
+      and every index in 0..=bad.station {
+        site_allows(stations, index, stations[index].docks, stations[index].bikes)
+          == (index < bad.station)
+      }
+  }
+
   // An unusable answer is never let through, and the model is never blamed for one that it didn't
   // give.
   claim (fails BadEstimate) == not are_all_answers_usable()

@@ -97,3 +97,17 @@ test "the largest total is counted, and a millionth more isn't"
   Demand.estimate.answer_next(Estimate { failed_rentals: 372_036_854.775808, failed_returns: 0.0 })
   expect plan(stations, 0) fails TooManyFailures {}
 }
+
+// A station turns away the most that it may with just one bike, and otherwise nobody.
+type Spike {}
+
+Spike is Demand {
+  fn estimate(self, _index: Size, _docks: u32, bikes: u32) -> Estimate {
+    Estimate { failed_rentals: if bikes == 1 { 1e9 } else { 0.0 }, failed_returns: 0.0 }
+  }
+}
+
+test "the largest savings add up without overflowing" with Demand = Spike {} {
+  planned = plan(List.filled(9222, fixed(2, 1)), 0)
+  expect planned.saving_by_docks_moved == [9_222_000_000_000] and planned.failures_after == 0
+}

@@ -122,7 +122,7 @@ fn carry_out(stations: [Station], exchange: Exchange) -> List<Station>? {
 }
 
 // The most that any one exchange would save, or 0 if none helps.
-data BestSavings { by_bike: Int = 0, by_dock: Int = 0 }
+data BestSavings { by_bike: Int = 0, by_dock: Int = 0, by_dock_in_two_stops: Int = 0 }
 
 fn best_savings(stations: [Station]) -> BestSavings {
   var best = BestSavings {}
@@ -130,6 +130,10 @@ fn best_savings(stations: [Station]) -> BestSavings {
     for b in 0..stations.size {
       if a == b { continue }
       var dock_jobs: List<Exchange> = [:empty_dock(a, b), :occupied_dock(a, b)]
+      for job in dock_jobs {
+        best.by_dock_in_two_stops = max(best.by_dock_in_two_stops, saving(stations, job))
+      }
+
       for c in 0..stations.size {
         if c != a and c != b {
           dock_jobs += [:dock_then_bike(a, b, c), :bike_then_dock(a, b, c)]
@@ -160,6 +164,8 @@ fn check_every_step(stations: [Station], budget: u32) {
       expect saved == best.by_bike
     } else {
       expect saved == best.by_dock and best.by_bike < least_saving
+      has_two_stops = step.exchange is :empty_dock(_, _) | :occupied_dock(_, _)
+      expect has_two_stops == (saved == best.by_dock_in_two_stops)
       docks_moved += 1
     }
 
