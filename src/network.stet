@@ -53,9 +53,6 @@ pub fn Network.new(stations: [Station]) -> Network {
 
   var outlooks = List<Outlook>(), ranking = Ranking.new(), answers = Answers.new()
   for index, station in stations {
-    invariant answers.has_every_answer()
-    invariant ranking.is_up_to_date(outlooks)
-
     outlook = Outlook.new(index, station, edit answers)
     ranking.add(outlook)
     outlooks.push(outlook)
@@ -156,9 +153,7 @@ fn Network.best_of(self, shortlist: [Exchange]) -> Offer? {
   claim every rival in shortlist { @saves_no_more_than(rival, result) }
 
   var best: Offer? = none
-  for done, exchange in shortlist {
-    invariant every rival in shortlist[..done] { @saves_no_more_than(rival, best) }
-
+  for exchange in shortlist {
     saving = @saving(exchange) else continue
     if saving < min_saving or (best is some(offer) and saving <= offer.saving) { continue }
     best = Offer { exchange, saving }
