@@ -118,6 +118,7 @@ export fn plan(stations: [Station], dock_budget: u32) -> Plan
 
   claim if succeeds {
     layout_of(result.stations) == after_steps(stations, result.steps)
+      and has_same_limits(result.stations, stations)
   }
 
   claim if succeeds { is_curve_of(result.saving_by_docks_moved, result.steps) }
