@@ -70,18 +70,31 @@ Apart from the model's time, 1,000 stations take about 20 ms with no limit on do
 
 ## What's proved, and what's tested
 
-These are proved for every plan that's returned. The claims are on `plan` in docks.stet, and their terms are in src/rules.stet.
+The claims are on `plan` in docks.stet. Their terms are in src/rules.stet and, for the model's calls, src/demand.stet, and they call none of the planner's code.
 
-- After every step, the totals of docks and of bikes are unchanged, and each station is within its site limits and has no more bikes than docks.
-- The list moves no more docks than the budget, and leads to the docks and bikes in `stations`.
-- Every step lowers the modeled failures, by just the saving that's shown. The running totals, the saving for each number of docks and the failures before and after are right too. This is about the model's answers once rentals and returns are added and rounded, and it assumes that no question got two different answers. The adding and rounding, and that no question is repeated, are only tested.
+These are proved for every plan that's returned:
 
-It's also proved that the stations are refused just when one breaks its limits, and that planning ends if the model's calls do.
+- After every step, and between the two trips of an exchange among three stations, the totals of docks and of bikes are unchanged, and each station is within its site limits and has no more bikes than docks.
+- The list moves no more docks than the budget, and leads to the plan's `stations`, whose site limits are unchanged.
+- Every step lowers the modeled failures by just the saving that's shown, which is at least four millionths. The running totals, the saving for each number of docks and the failures before and after are right too.
+- Every step is the best of all the exchanges that the limits allow: the bike that saves most or, if no bike saves four millionths, the dock that saves most. When the list ends, no exchange within the budget saves four millionths.
+
+The last two are about the model's answers once rentals and returns are added and rounded to a millionth.
+
+These are proved for every call:
+
+- It fails with `BadStation` just when a station breaks its limits. It names the first one, and asks the model nothing.
+- It fails with `BadEstimate` just when the model gave a bad answer, and it reports that question and answer.
+- It fails with `TooManyFailures` only if the city's total at the start is over 9,223,372,036,854.775807, and no plan is returned for such a city.
+- The model is only asked about numbers that a station's site allows, and never the same thing twice. After the start, it's only asked about the stations of the exchange that's being carried out. Part of that claim is on `carry_out` in src/network.stet.
+- Planning ends if the model's calls do.
 
 These are only tested:
 
-- That each step is the best on offer, that the list doesn't end early, and that a smaller budget gives the start of the same list. Random small cities are compared with a search of every exchange and, for a model that replays riders, of every layout.
-- That only the affected stations are refreshed, and that bad answers are refused and good ones aren't.
-- The Rust binding and caller, by test/hosts.sh. It replays a plan for 1,000 stations against the unrounded model.
+- That rounding changes an answer by at most half a millionth, and that each step lowers the unrounded failures too.
+- That a smaller budget gives the start of the same list, that a tie goes to the exchange with fewer stops, and that the model is asked no more than it takes to price each station's next change.
+- That a model which replays riders gets the best layout for its budget. Cities of up to five stations are compared with a search of every layout.
+- Which flaw a `BadStation` names.
+- The Rust binding and caller, by test/hosts.sh. It replays a plan for 1,000 stations against the unrounded model, and searches all of them for a better exchange at each step.
 
-Some indexes and sums are checked at run time. If one failed, the call would return an error.
+It isn't proved that a call never panics. The sums of savings and the index of a shortlisted station are checked at run time, and if a check failed, the call would return an error. The proofs rely on the claims of Stet's own libraries, such as its sorted map.
