@@ -208,3 +208,15 @@ fn the_sample_model_turns_everyone_away_from_a_station_with_no_docks() {
     assert!((estimate.failed_rentals - 30.0).abs() < 1e-9);
     assert!((estimate.failed_returns - 20.0).abs() < 1e-9);
 }
+
+#[test]
+fn a_station_that_is_too_busy_for_the_sample_model_gets_no_plan() {
+    let steady = |rate| Rates { rentals: [rate; 3], returns: [rate; 3] };
+    let model = Model(vec![steady(3.0), steady(30.75)]);
+    let error = plan(&[Station { max_docks: 10, ..HALF_FULL }; 2], 0, &model).unwrap_err();
+    let Error::Call(error) = error else { panic!("the model should have refused: {error}") };
+    assert_eq!(
+        error.cause.unwrap().to_string(),
+        "station 1's rates must be at least 0, and add up to at most 60 riders an hour"
+    );
+}
