@@ -22,3 +22,4 @@
 - The list follows the benefit, and not a van's route. A station may get a bike early on and give it up later, once new docks have opened a better place for it.
 - Stations are checked before the model is asked anything, and the first bad one is reported.
 - A bad answer or an error from the model fails the whole plan. No part of a list is returned.
+- The sample model in hosts/rust refuses a station whose rates are negative, or add up to more than 60 riders an hour in any period.

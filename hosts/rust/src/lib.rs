@@ -4,11 +4,19 @@ use stet_docks::{stet::BoxError, Demand, Estimate};
 const MINUTES_PER_PERIOD: usize = 5 * 60;
 
 /// How many riders an hour come to a station in the morning, the afternoon and the evening.
-/// At most one comes each minute, so a period's two rates mustn't add up to more than 60.
 #[derive(Clone, Copy)]
 pub struct Rates {
     pub rentals: [f64; 3],
     pub returns: [f64; 3],
+}
+
+impl Rates {
+    /// The model lets at most one rider come each minute.
+    fn can_be_modeled(&self) -> bool {
+        let mut periods = self.rentals.into_iter().zip(self.returns);
+        periods
+            .all(|(rentals, returns)| rentals >= 0.0 && returns >= 0.0 && rentals + returns <= 60.0)
+    }
 }
 
 /// Each station's rates, in the same order as the stations that are planned.
@@ -19,6 +27,11 @@ impl Demand for Model {
     fn estimate(&self, station: usize, docks: u32, bikes: u32) -> Result<Estimate, BoxError> {
         let rates =
             self.0.get(station).ok_or_else(|| format!("no demand data for station {station}"))?;
+        if !rates.can_be_modeled() {
+            let limits = "must be at least 0, and add up to at most 60 riders an hour";
+            return Err(format!("station {station}'s rates {limits}").into());
+        }
+
         let full = docks as usize;
         let mut chances = vec![0.0; full + 1];
         chances[bikes as usize] = 1.0;
