@@ -81,7 +81,7 @@ These are proved for every plan that's returned:
 
 The last two are about the model's answers once rentals and returns are added and rounded to a millionth.
 
-These are proved for every call:
+These are proved for every call, unless an error from the model or a panic cuts it short:
 
 - It fails with `BadStation` just when a station breaks its limits. It names the first one, and asks the model nothing.
 - It fails with `BadEstimate` just when the model gave a bad answer, and it reports that question and answer.
@@ -97,4 +97,4 @@ These are only tested:
 - Which flaw a `BadStation` names.
 - The Rust binding and caller, by test/hosts.sh. It replays a plan for 1,000 stations against the unrounded model, and searches all of them for a better exchange at each step.
 
-It isn't proved that a call never panics. The sums of savings and the index of a shortlisted station are checked at run time, and if a check failed, the call would return an error. The proofs rely on the claims of Stet's own libraries, such as its sorted map.
+It's proved that the library's own indexes are in range, that its sums of failures don't overflow, and that the conditions behind its two calls of `panic` always hold. It isn't proved that a whole call never panics: Stet's sorted map does at 2^48 entries, and a proof can't rule that out. So only tests would catch a call of `panic` that's added later. Rust would get it as an error. The proofs rely on the claims of Stet's own libraries.

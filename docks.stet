@@ -1,6 +1,10 @@
 // Plans which of a bike share's docks and morning bikes to move, so that fewer riders are turned
 // away.
 
+// The claims on `plan` say nothing of a call that panics. `must not panic` is out of reach, since a
+// proof can't rule out SortedMap's panic at 2^48 entries.
+must only panic explicitly
+
 import ./src/demand {
   BadEstimate, Demand, Failures, Model, are_all_answers_usable, is_answered_by, is_to_blame,
 }
@@ -123,7 +127,12 @@ export fn plan(stations: [Station], dock_budget: u32) -> Plan
 
   claim if succeeds { is_curve_of(result.saving_by_docks_moved, result.steps) }
 
-  // These hold for any model that would have given the answers that the caller gave.
+  // These hold for any model that would have given the answers that the caller gave. There's always
+  // such a model, or they'd say nothing.
+  claim if succeeds {
+    any model: Model { is_answered_by(model) }
+  }
+
   claim every model: Model {
     if succeeds and is_answered_by(model) {
       saves_as_listed(model, stations, result.steps)
@@ -154,6 +163,7 @@ export fn plan(stations: [Station], dock_budget: u32) -> Plan
     invariant network.has_every_answer()
     invariant Network.carry_out.calls.size == steps.size
     invariant docks_moved <= dock_budget
+    invariant total_saving >= 0
     invariant has_same_limits(network.sites(), stations)
     invariant network.layout() == after_steps(stations, steps)
     invariant every done in 0..=steps.size {
@@ -184,7 +194,14 @@ export fn plan(stations: [Station], dock_budget: u32) -> Plan
     proof network.first_trip_is_safe(stations, offer.exchange)
     network.carry_out(offer.exchange)
     if offer.exchange.moves_a_dock() { docks_moved += 1 }
-    total_saving += offer.saving
+
+    // These steps rule out the panic below. They rest on the model's calls, so they don't count as
+    // a proof of a plain sum's guard.
+    prove network.agrees_with(network.model())
+    proof network.no_part_exceeds_the_whole(0)
+    prove total_saving.units + offer.saving.units <= failures_before.units
+    total_saving = total_saving.checked_add(offer.saving)
+      else panic("no more can be saved than there was to begin with")
     spec earlier = steps
     steps.push(Step { exchange: offer.exchange, saving: offer.saving, total_saving })
     prove every done in 0..=earlier.size { steps[..done] == earlier[..done] }
@@ -192,6 +209,7 @@ export fn plan(stations: [Station], dock_budget: u32) -> Plan
     proof network.keeps_the_limits(stations)
   }
 
+  prove is_answered_by(network.model())
   proof network.best_quote_is_best_choice(stations, none, docks_moved < dock_budget)
   Plan {
     saving_by_docks_moved: saving_by_docks_moved(steps),

@@ -25,6 +25,9 @@ pub type Failures = Decimal(6)
 // Above this, adding two floats is no longer accurate to well within a millionth.
 const max_estimate = 1_000_000_000.0
 
+// The same limit, once an answer is rounded.
+pub const max_failures: Failures = 1_000_000_000
+
 // The model gave an answer that can't be a number of riders.
 pub data BadEstimate { station: Size, docks: u32, bikes: u32, estimate: Estimate }
 
@@ -84,28 +87,31 @@ pub spec fn is_to_blame(bad: BadEstimate) -> Bool {
 // What the model has said so far. A model is slow, so no question is put to it twice. That also
 // keeps a plan consistent when the model samples, and wouldn't repeat an answer exactly.
 pub type Answers { known: Model }
-  claim every _, failures in @known { failures >= 0 }
+  claim every _, failures in @known { 0 <= failures <= max_failures }
 
 pub spec fn Answers.agree_with(self, model: Model) -> Bool {
   every question, failures in @known { model.get(question) == failures }
 }
 
+pub spec fn Answers.model(self) -> Model { @known }
+
 pub spec fn Answers.has(self, question: Question) -> Bool { @known.has(question) }
 
 pub spec fn Answers.has_every_answer(self) -> Bool {
-  every Demand.estimate(index, docks, bikes) returned _ { @has((index, docks, bikes)) }
+  is_answered_by(@known)
+    and every Demand.estimate(index, docks, bikes) returned _ { @has((index, docks, bikes)) }
 }
 
 pub spec fn Answers.has_answers_of(self, earlier: Answers) -> Bool {
   every question: Question {
-    if earlier.has(question) { @has(question) }
+    if earlier.has(question) { @known.get(question) == earlier.known.get(question) }
   }
 }
 
 pub fn Answers.new() -> Answers { Answers { known: Map() } }
 
 pub fn Answers.failures(edit self, index: Size, station: Station) -> Failures {
-  claim if succeeds { result >= 0 }
+  claim if succeeds { 0 <= result <= max_failures }
   claim if succeeds { @has_every_answer() and @has_answers_of(old self) }
   claim every model: Model {
     if succeeds and is_answered_by(model) and (old self).agree_with(model) {

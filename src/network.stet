@@ -29,6 +29,8 @@ pub spec fn Network.agrees_with(self, model: Model) -> Bool {
   @answers.agree_with(model) and every outlook in @outlooks { outlook.agrees_with(model) }
 }
 
+pub spec fn Network.model(self) -> Model { @answers.model() }
+
 pub spec fn Network.has_every_answer(self) -> Bool { @answers.has_every_answer() }
 
 pub spec fn Network.has_answers_of(self, earlier: Network) -> Bool {
@@ -53,6 +55,8 @@ pub fn Network.new(stations: [Station]) -> Network {
 
   var outlooks = List<Outlook>(), ranking = Ranking.new(), answers = Answers.new()
   for index, station in stations {
+    invariant answers.has_every_answer()
+
     outlook = Outlook.new(index, station, edit answers)
     ranking.add(outlook)
     outlooks.push(outlook)
@@ -70,6 +74,7 @@ pub spec fn Network.layout(self) -> [Stock] { layout_of(@sites()) }
 
 // Returns the failures at all the stations together, or none if that's too many to count.
 pub fn Network.failures(self) -> Failures? {
+  claim if result is some(total) { total >= 0 }
   claim every model: Model {
     if @agrees_with(model) {
       match result {
@@ -107,9 +112,11 @@ spec fn Network.quoted_at(self, stop: Stop) -> Int {
 }
 
 pub spec fn Network.allows(self, exchange: Exchange) -> Bool {
-  not exchange.repeats_a_station() and every stop in exchange.stops() {
-    stop.index < @outlooks.size and @outlooks[stop.index].station.after(stop.change) is not none
-  }
+  not exchange.repeats_a_station() and every stop in exchange.stops() { @allows_stop(stop) }
+}
+
+spec fn Network.allows_stop(self, stop: Stop) -> Bool {
+  stop.index < @outlooks.size and @outlooks[stop.index].station.after(stop.change) is not none
 }
 
 pub spec fn Network.has_nothing_better(self, chosen: Offer?, may_move_a_dock: Bool) -> Bool {
@@ -149,11 +156,13 @@ spec fn Network.saves_no_more_than(self, rival: Exchange, best: Offer?) -> Bool 
 
 // Returns the first of the exchanges that save most, or none if none of them helps.
 fn Network.best_of(self, shortlist: [Exchange]) -> Offer? {
+  proved require every exchange in shortlist { @ranking.is_among_leaders(exchange) }
   claim if result is some(offer) { @offers(offer) and shortlist.has(offer.exchange) }
   claim every rival in shortlist { @saves_no_more_than(rival, result) }
 
   var best: Offer? = none
   for exchange in shortlist {
+    proof @ranking.leaders_exist(@outlooks)
     saving = @saving(exchange) else continue
     if saving < min_saving or (best is some(offer) and saving <= offer.saving) { continue }
     best = Offer { exchange, saving }
@@ -164,6 +173,7 @@ fn Network.best_of(self, shortlist: [Exchange]) -> Offer? {
 
 // Returns how many failures an exchange would save, or none if it can't be carried out.
 fn Network.saving(self, exchange: Exchange) -> Failures? {
+  proved require every stop in exchange.stops() { stop.index < @outlooks.size }
   claim (result is not none) == @allows(exchange)
   claim if result is some(saving) { saving.units == @quoted(exchange.stops()) }
 
@@ -220,6 +230,7 @@ pub fn Network.carry_out(edit self, exchange: Exchange) {
 }
 
 fn Network.change_station(edit self, stop: Stop) {
+  proved require @allows_stop(stop)
   claim before Demand.estimate(index, docks, bikes) {
     index == stop.index and (old self).may_ask(index, docks, bikes)
   }

@@ -2,7 +2,7 @@
 
 import ./demand {
   Answers, BadEstimate, Demand, Failures, Model, are_all_answers_usable, is_answered_by,
-  is_to_blame,
+  is_to_blame, max_failures,
 }
 import ./rules { failures_at }
 import ./station { Change, Station }
@@ -18,7 +18,7 @@ pub type Outlook {
   claim @failures >= 0
   claim @savings.size == Change.all.size
   claim every quote in @savings {
-    if quote is some(saving) { saving.units > Int.min_value() }
+    if quote is some(saving) { -max_failures <= saving <= max_failures }
   }
   claim every change: Change {
     (@savings[Int(change)] is none) == (@station.after(change) is none)
@@ -63,8 +63,22 @@ pub fn Outlook.new(index: Size, station: Station, edit answers: Answers) -> Outl
 
   failures = answers.failures(index, station)
   var savings = List<Failures?>()
-  for change in Change.all {
+  for done, change in Change.all {
     invariant answers.has_every_answer() and answers.has_answers_of(old answers)
+
+    // The prover can find these for itself, but takes most of a minute.
+    invariant savings.size == done
+    invariant every model: Model {
+      if is_answered_by(model) and (old answers).agree_with(model) {
+        answers.agree_with(model)
+          and failures.units == failures_at(model, index, station.docks, station.bikes)
+          and every at, quote in savings {
+            if quote is some(saving) {
+              saving.units == modeled_saving(model, index, station, Change.all[at])
+            }
+          }
+      }
+    }
 
     savings.push(match station.after(change) {
       some(changed) => failures - answers.failures(index, changed)

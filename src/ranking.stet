@@ -119,7 +119,7 @@ fn Ranking.leaders(self, change: Change) -> List<Size> {
 
 // A few exchanges that include the best way to move just a bike. Some may repeat a station.
 pub fn Ranking.bike_shortlist(self) -> List<Exchange> {
-  claim every exchange in result { exchange is :bike(_, _) }
+  claim every exchange in result { exchange is :bike(_, _) and @is_among_leaders(exchange) }
   claim every exchange: Exchange {
     if exchange is :bike(_, _) and @is_among_leaders(exchange) { result.has(exchange) }
   }
@@ -131,6 +131,7 @@ pub fn Ranking.bike_shortlist(self) -> List<Exchange> {
 // jobs come first.
 pub fn Ranking.dock_shortlist(self) -> List<Exchange> {
   claim every exchange in result { exchange is not :bike(_, _) }
+  claim every exchange in result { @is_among_leaders(exchange) }
   claim every exchange: Exchange {
     if exchange is not :bike(_, _) and @is_among_leaders(exchange) { result.has(exchange) }
   }
@@ -145,6 +146,7 @@ pub fn Ranking.dock_shortlist(self) -> List<Exchange> {
   bike_givers = @leaders(:lose_bike)
   for done, bike_from in bike_givers {
     invariant @is_complete_so_far(shortlist, bike_givers[..done], [])
+    invariant every exchange in shortlist { @is_among_leaders(exchange) }
 
     shortlist += @pairs(
       :lose_empty_dock,
@@ -156,6 +158,7 @@ pub fn Ranking.dock_shortlist(self) -> List<Exchange> {
   bike_takers = @leaders(:gain_bike)
   for done, bike_to in bike_takers {
     invariant @is_complete_so_far(shortlist, bike_givers, bike_takers[..done])
+    invariant every exchange in shortlist { @is_among_leaders(exchange) }
 
     shortlist += @pairs(
       :lose_occupied_dock,
@@ -177,6 +180,12 @@ fn Ranking.pairs(
   claim every from: Size {
     every to: Size {
       if @is_leader(loss, from) and @is_leader(gain, to) { result.has(make(from, to)) }
+    }
+  }
+
+  claim every exchange in result {
+    any from in @leaders(loss) {
+      any to in @leaders(gain) { exchange == make(from, to) }
     }
   }
 

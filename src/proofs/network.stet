@@ -51,7 +51,7 @@ pub proof fn Network.first_trip_is_safe(self, sites: [Station], exchange: Exchan
   claim is_within_limits(after_first_trip(@layout(), exchange), sites)
 }
 
-proof fn Network.no_part_exceeds_the_whole(self, count: Int) {
+pub proof fn Network.no_part_exceeds_the_whole(self, count: Int) {
   require 0 <= count <= @outlooks.size
   decreases @outlooks.size - count
   claim every model: Model {

@@ -23,6 +23,18 @@ spec fn Ranking.is_complete_so_far(
   }
 }
 
+pub proof fn Ranking.leaders_exist(self, outlooks: [Outlook]) {
+  require @is_up_to_date(outlooks)
+  claim every change: Change {
+    every index: Size {
+      if @is_leader(change, index) { index < outlooks.size }
+    }
+  } by {
+    @by_change[Int(change)].is_ascending_when_valid()
+    prove every entry in @by_change[Int(change)].entries() { @has(change, entry.key) }
+  }
+}
+
 // The best station for a change, other than the two that an exchange may be using already.
 pub spec fn Ranking.stand_in(self, change: Change, busy: Size, also_busy: Size) -> Size {
   opaque
