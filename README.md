@@ -83,7 +83,7 @@ The last two are about the model's answers once rentals and returns are added an
 
 These are proved for every call, unless an error from the model or a panic cuts it short:
 
-- It fails with `BadStation` just when a station breaks its limits. It names the first one, and asks the model nothing.
+- It fails with `BadStation` just when a station breaks its limits. It names the first one and a flaw that it really has, and asks the model nothing.
 - It fails with `BadEstimate` just when the model gave a bad answer, and it reports that question and answer.
 - It fails with `TooManyFailures` only if the city's total at the start is over 9,223,372,036,854.775807, and no plan is returned for such a city.
 - The model is only asked about numbers that a station's site allows, and never the same thing twice. After the start, it's only asked about the stations of the exchange that's being carried out. Part of that claim is on `carry_out` in src/network.stet.
@@ -94,7 +94,6 @@ These are only tested:
 - That rounding changes an answer by at most half a millionth, and that each step lowers the unrounded failures too.
 - That a smaller budget gives the start of the same list, that a tie goes to the exchange with fewer stops, and that the model is asked no more than it takes to price each station's next change.
 - That a model which replays riders gets the best layout for its budget. Cities of up to five stations are compared with a search of every layout.
-- Which flaw a `BadStation` names.
 - The Rust binding and caller, by test/hosts.sh. It replays a plan for 1,000 stations against the unrounded model, and searches all of them for a better exchange at each step.
 
 It's proved that the library's own indexes are in range, that its sums of failures don't overflow, and that the conditions behind its two calls of `panic` always hold. It isn't proved that a whole call never panics: Stet's sorted map does at 2^48 entries, and a proof can't rule that out. So only tests would catch a call of `panic` that's added later. Rust would get it as an error. The proofs rely on the claims of Stet's own libraries.

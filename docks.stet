@@ -11,9 +11,9 @@ import ./src/demand {
 import ./src/exchange { Exchange }
 import ./src/network { Network }
 import ./src/rules {
-  after_first_trip, after_steps, docks_moved_by, failures_in, has_best_steps, has_same_limits,
-  has_same_totals, is_best_after, is_curve_of, is_within_limits, layout_of, saved_by,
-  saves_as_listed, site_allows,
+  after_first_trip, after_steps, docks_moved_by, failures_in, has_best_steps, has_flaw,
+  has_same_limits, has_same_totals, is_best_after, is_curve_of, is_within_limits, layout_of,
+  saved_by, saves_as_listed, site_allows,
 }
 import ./src/station { Flaw, Station }
 
@@ -75,6 +75,8 @@ export fn plan(stations: [Station], dock_budget: u32) -> Plan
           == (index < bad.station)
       }
   }
+
+  claim if fails BadStation(bad) { has_flaw(stations[bad.station], bad.flaw) }
 
   // An unusable answer is never let through, and the model is never blamed for one that it didn't
   // give.

@@ -5,7 +5,7 @@ import /docks { Step }
 import ./demand { Estimate, Failures, Model }
 import ./exchange { Exchange }
 import ./network { Offer }
-import ./station { Station }
+import ./station { Flaw, Station }
 
 // What stands at one station. A layout is a list of these.
 pub spec data Stock { docks: Int, bikes: Int }
@@ -91,6 +91,14 @@ pub spec fn site_allows(sites: [Station], index: Size, docks: u32, bikes: u32) -
   index < sites.size
     and sites[index].min_docks <= docks <= sites[index].max_docks
     and bikes <= docks
+}
+
+pub spec fn has_flaw(station: Station, flaw: Flaw) -> Bool {
+  match flaw {
+    :too_few_docks => station.docks < station.min_docks
+    :too_many_docks => station.docks > station.max_docks
+    :too_many_bikes => station.bikes > station.docks
+  }
 }
 
 pub spec fn has_same_limits(a: [Station], b: [Station]) -> Bool { limits_of(a) == limits_of(b) }
