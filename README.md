@@ -77,7 +77,7 @@ These are proved for every plan that's returned:
 - After every step, and between the two trips of an exchange among three stations, the totals of docks and of bikes are unchanged, and each station is within its site limits and has no more bikes than docks.
 - The list moves no more docks than the budget, and leads to the plan's `stations`, whose site limits are unchanged.
 - Every step lowers the modeled failures by just the saving that's shown, which is at least four millionths. The running totals, the saving for each number of docks and the failures before and after are right too.
-- Every step is the best of all the exchanges that the limits allow: the bike that saves most or, if no bike saves four millionths, the dock that saves most. When the list ends, no exchange within the budget saves four millionths.
+- Every step is the best of all the exchanges that the limits allow: the bike that saves most or, if no bike saves four millionths, the dock that saves most. A tie goes to the exchange with fewer stops. When the list ends, no exchange within the budget saves four millionths.
 
 The last two are about the model's answers once rentals and returns are added and rounded to a millionth.
 
@@ -92,7 +92,7 @@ These are proved for every call, unless an error from the model or a panic cuts 
 These are only tested:
 
 - That rounding changes an answer by at most half a millionth, and that each step lowers the unrounded failures too.
-- That a smaller budget gives the start of the same list, that a tie goes to the exchange with fewer stops, and that the model is asked no more than it takes to price each station's next change.
+- That a smaller budget gives the start of the same list, and that the model is asked no more than it takes to price each station's next change.
 - That a model which replays riders gets the best layout for its budget. Cities of up to five stations are compared with a search of every layout.
 - The Rust binding and caller, by test/hosts.sh. It replays a plan for 1,000 stations against the unrounded model, and searches all of them for a better exchange at each step.
 

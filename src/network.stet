@@ -8,10 +8,10 @@ import ./demand {
 }
 import ./exchange { Exchange, Stop }
 import ./outlook { Outlook }
-import ./ranking { Ranking }
+import ./ranking { Ranking, has_simpler_jobs_first }
 import ./rules {
   Stock, after_exchange, after_first_trip, beats, failures_at, failures_in, has_same_limits,
-  is_best_choice, is_within_limits, layout_of, saving_of, site_allows, touches,
+  has_three_stops, is_best_choice, is_within_limits, layout_of, saving_of, site_allows, touches,
 }
 import ./station { Station }
 
@@ -148,20 +148,26 @@ pub fn Network.best_offer(self, may_move_a_dock: Bool) -> Offer? {
   if may_move_a_dock { @best_of(@ranking.dock_shortlist()) } else { none }
 }
 
-spec fn Network.saves_no_more_than(self, rival: Exchange, best: Offer?) -> Bool {
-  if @allows(rival) {
-    @quoted(rival.stops()) <= (best?.saving.units else min_saving.units - 1)
-  }
+spec fn Network.is_no_better_than(self, rival: Exchange, best: Offer?) -> Bool {
+  if not @allows(rival) { return true }
+  quote = @quoted(rival.stops())
+  offer = best else return quote < min_saving.units
+  if quote != offer.saving.units { return quote < offer.saving.units }
+  has_three_stops(rival) or not has_three_stops(offer.exchange)
 }
 
 // Returns the first of the exchanges that save most, or none if none of them helps.
 fn Network.best_of(self, shortlist: [Exchange]) -> Offer? {
   proved require every exchange in shortlist { @ranking.is_among_leaders(exchange) }
+  proved require has_simpler_jobs_first(shortlist)
   claim if result is some(offer) { @offers(offer) and shortlist.has(offer.exchange) }
-  claim every rival in shortlist { @saves_no_more_than(rival, result) }
+  claim every rival in shortlist { @is_no_better_than(rival, result) }
 
   var best: Offer? = none
-  for exchange in shortlist {
+  for done, exchange in shortlist {
+    invariant if best is some(offer) { @offers(offer) and shortlist[..done].has(offer.exchange) }
+    invariant every rival in shortlist[..done] { @is_no_better_than(rival, best) }
+
     proof @ranking.leaders_exist(@outlooks)
     saving = @saving(exchange) else continue
     if saving < min_saving or (best is some(offer) and saving <= offer.saving) { continue }

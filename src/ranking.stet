@@ -7,6 +7,7 @@ import sorted { SortedMap }
 import ./demand { Failures }
 import ./exchange { Exchange }
 import ./outlook { Outlook }
+import ./rules { has_three_stops }
 import ./station { Change }
 
 // An exchange has at most two other stops, so one of the best three stations for a stop is always
@@ -117,6 +118,14 @@ fn Ranking.leaders(self, change: Change) -> List<Size> {
   leaders
 }
 
+pub spec fn has_simpler_jobs_first(shortlist: [Exchange]) -> Bool {
+  every later in 0..shortlist.size {
+    every earlier in 0..later {
+      if has_three_stops(shortlist[earlier]) { has_three_stops(shortlist[later]) }
+    }
+  }
+}
+
 // A few exchanges that include the best way to move just a bike. Some may repeat a station.
 pub fn Ranking.bike_shortlist(self) -> List<Exchange> {
   claim every exchange in result { exchange is :bike(_, _) and @is_among_leaders(exchange) }
@@ -130,6 +139,7 @@ pub fn Ranking.bike_shortlist(self) -> List<Exchange> {
 // A few exchanges that include the best way to move a dock. Some may repeat a station. The simpler
 // jobs come first.
 pub fn Ranking.dock_shortlist(self) -> List<Exchange> {
+  claim has_simpler_jobs_first(result)
   claim every exchange in result { exchange is not :bike(_, _) }
   claim every exchange in result { @is_among_leaders(exchange) }
   claim every exchange: Exchange {
@@ -146,6 +156,7 @@ pub fn Ranking.dock_shortlist(self) -> List<Exchange> {
   bike_givers = @leaders(:lose_bike)
   for done, bike_from in bike_givers {
     invariant @is_complete_so_far(shortlist, bike_givers[..done], [])
+    invariant has_simpler_jobs_first(shortlist)
     invariant every exchange in shortlist { @is_among_leaders(exchange) }
 
     shortlist += @pairs(
@@ -158,6 +169,7 @@ pub fn Ranking.dock_shortlist(self) -> List<Exchange> {
   bike_takers = @leaders(:gain_bike)
   for done, bike_to in bike_takers {
     invariant @is_complete_so_far(shortlist, bike_givers, bike_takers[..done])
+    invariant has_simpler_jobs_first(shortlist)
     invariant every exchange in shortlist { @is_among_leaders(exchange) }
 
     shortlist += @pairs(

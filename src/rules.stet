@@ -161,12 +161,19 @@ pub spec fn saves_as_listed(model: Model, stations: [Station], steps: [Step]) ->
 pub spec fn helps(millionths: Int) -> Bool { millionths >= 4 }
 
 // A rival that saves these millionths should have been listed in place of what was chosen, which is
-// none where the list ends. A bike that helps beats any dock, and otherwise the larger saving wins.
+// none where the list ends. A bike that helps beats any dock. Otherwise the larger saving wins, and
+// a tie goes to the exchange with fewer stops.
 pub spec fn beats(rival: Exchange, millionths: Int, chosen: Offer?, may_move_a_dock: Bool) -> Bool {
   is_bike = rival is :bike(_, _)
   if not helps(millionths) or not (is_bike or may_move_a_dock) { return false }
   offer = chosen else return true
-  if is_bike == (offer.exchange is :bike(_, _)) { millionths > offer.saving.units } else { is_bike }
+  if is_bike != (offer.exchange is :bike(_, _)) { return is_bike }
+  if millionths != offer.saving.units { return millionths > offer.saving.units }
+  has_three_stops(offer.exchange) and not has_three_stops(rival)
+}
+
+pub spec fn has_three_stops(exchange: Exchange) -> Bool {
+  exchange is :dock_then_bike(_, _, _) | :bike_then_dock(_, _, _)
 }
 
 pub spec fn saving_of(model: Model, layout: [Stock], exchange: Exchange) -> Int {

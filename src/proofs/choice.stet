@@ -24,6 +24,7 @@ spec fn Network.can_replace(self, better: Exchange, rival: Exchange) -> Bool {
   @ranking.is_among_leaders(better)
     and @allows(better)
     and (better is :bike(_, _)) == (rival is :bike(_, _))
+    and has_three_stops(better) == has_three_stops(rival)
     and @quoted(better.stops()) >= @quoted(rival.stops())
 }
 
