@@ -86,13 +86,13 @@ These are proved for every call, unless an error from the model or a panic cuts 
 - It fails with `BadStation` just when a station breaks its limits. It names the first one and a flaw that it really has, and asks the model nothing.
 - It fails with `BadEstimate` just when the model gave a bad answer, and it reports that question and answer.
 - It fails with `TooManyFailures` only if the city's total at the start is over 9,223,372,036,854.775807, and no plan is returned for such a city.
-- The model is only asked about numbers that a station's site allows, and never the same thing twice. After the start, it's only asked about the stations of the exchange that's being carried out. Part of that claim is on `carry_out` in src/network.stet.
+- The model is only asked about numbers that a station's site allows, and never the same thing twice. After the start, it's only asked about the stations of the exchange that's being carried out. Each question is within one change of a station as it starts, or as that exchange leaves it. Parts of that claim are on `new` and `carry_out` in src/network.stet.
 - Planning ends if the model's calls do.
 
 These are only tested:
 
 - That rounding changes an answer by at most half a millionth, and that each step lowers the unrounded failures too.
-- That a smaller budget gives the start of the same list, and that the model is asked no more than it takes to price each station's next change.
+- That a smaller budget gives the start of the same list.
 - That a model which replays riders gets the best layout for its budget. Cities of up to five stations are compared with a search of every layout.
 - The Rust binding and caller, by test/hosts.sh. It replays a plan for 1,000 stations against the unrounded model, and searches all of them for a better exchange at each step.
 

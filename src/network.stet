@@ -11,7 +11,8 @@ import ./outlook { Outlook }
 import ./ranking { Ranking, has_simpler_jobs_first }
 import ./rules {
   Stock, after_exchange, after_first_trip, beats, failures_at, failures_in, has_same_limits,
-  has_three_stops, is_best_choice, is_within_limits, layout_of, saving_of, site_allows, touches,
+  has_three_stops, is_best_choice, is_within_limits, is_within_one_change, layout_of, saving_of,
+  site_allows, touches,
 }
 import ./station { Station }
 
@@ -46,6 +47,10 @@ pub spec fn Network.may_ask(self, index: Size, docks: u32, bikes: u32) -> Bool {
 
 pub fn Network.new(stations: [Station]) -> Network {
   proved require every station in stations { station.flaw() is none }
+  claim before Demand.estimate(index, docks, bikes) {
+    layout_of(stations).get(index) is some(stock) and is_within_one_change(stock, docks, bikes)
+  }
+
   claim succeeds == are_all_answers_usable()
   claim if fails BadEstimate(bad) { is_to_blame(bad) }
   claim if succeeds { result.sites() == stations and result.has_every_answer() }
@@ -195,6 +200,10 @@ pub fn Network.carry_out(edit self, exchange: Exchange) {
   proved require @allows(exchange)
   claim before Demand.estimate(index, _, _) { touches(exchange, index) }
   claim before Demand.estimate(index, docks, bikes) { (old self).may_ask(index, docks, bikes) }
+  claim before Demand.estimate(index, docks, bikes) {
+    after_exchange(old @layout(), exchange).get(index) is some(stock)
+      and is_within_one_change(stock, docks, bikes)
+  }
 
   claim succeeds == are_all_answers_usable()
   claim if fails BadEstimate(bad) { is_to_blame(bad) }
@@ -209,6 +218,7 @@ pub fn Network.carry_out(edit self, exchange: Exchange) {
     }
   }
 
+  proof each_stop_is_final(@layout(), exchange)
   stops = exchange.stops()
   for done, stop in stops {
     invariant @has_every_answer() and @has_answers_of(old self)
@@ -238,7 +248,9 @@ pub fn Network.carry_out(edit self, exchange: Exchange) {
 fn Network.change_station(edit self, stop: Stop) {
   proved require @allows_stop(stop)
   claim before Demand.estimate(index, docks, bikes) {
-    index == stop.index and (old self).may_ask(index, docks, bikes)
+    index == stop.index
+      and (old self).may_ask(index, docks, bikes)
+      and is_within_one_change(after_stop(old @layout(), stop)[index], docks, bikes)
   }
 
   claim if succeeds { @layout() == after_stop(old @layout(), stop) }

@@ -4,7 +4,7 @@ import ./demand {
   Answers, BadEstimate, Demand, Failures, Model, are_all_answers_usable, is_answered_by,
   is_to_blame, max_failures,
 }
-import ./rules { failures_at }
+import ./rules { Stock, failures_at, is_within_one_change }
 import ./station { Change, Station }
 
 pub type Outlook {
@@ -44,6 +44,7 @@ pub fn Outlook.new(index: Size, station: Station, edit answers: Answers) -> Outl
     asked == index
       and station.min_docks <= docks <= station.max_docks
       and bikes <= docks
+      and is_within_one_change(Stock { docks: station.docks, bikes: station.bikes }, docks, bikes)
       and not (old answers).has((asked, docks, bikes))
       and Demand.estimate(asked, docks, bikes) never called
   }

@@ -93,6 +93,13 @@ pub spec fn site_allows(sites: [Station], index: Size, docks: u32, bikes: u32) -
     and bikes <= docks
 }
 
+// The station has these numbers now, or could after one exchange.
+pub spec fn is_within_one_change(stock: Stock, docks: u32, bikes: u32) -> Bool {
+  more_docks = docks - stock.docks
+  more_bikes = bikes - stock.bikes
+  -1 <= more_docks <= 1 and -1 <= more_bikes <= 1 and -1 <= more_docks - more_bikes <= 1
+}
+
 pub spec fn has_flaw(station: Station, flaw: Flaw) -> Bool {
   match flaw {
     :too_few_docks => station.docks < station.min_docks

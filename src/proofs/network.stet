@@ -23,6 +23,16 @@ proof fn stops_make_the_exchange(layout: [Stock], exchange: Exchange) {
   }
 }
 
+proof fn each_stop_is_final(layout: [Stock], exchange: Exchange) {
+  require not exchange.repeats_a_station(),
+    every stop in exchange.stops() { stop.index < layout.size }
+  claim every stop in exchange.stops() {
+    after_exchange(layout, exchange).get(stop.index) == after_stop(layout, stop)[stop.index]
+  } by {
+    cases exchange
+  }
+}
+
 proof fn one_station_changes(layout: [Stock], stop: Stop) {
   claim every model: Model {
     if layout.get(stop.index) is some(stock) {
