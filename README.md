@@ -91,7 +91,7 @@ These are proved for every call, unless an error from the model or a panic cuts 
 
 These are only tested:
 
-- That rounding changes an answer by at most half a millionth, and that each step lowers the unrounded failures too.
+- That rounding changes an answer by at most 0.625 millionths (a half, plus the error of the floats), and that each step lowers the unrounded failures too.
 - That a smaller budget gives the start of the same list.
 - That a model which replays riders gets the best layout for its budget. Cities of up to five stations are compared with a search of every layout.
 - The Rust binding and caller, by test/hosts.sh. It replays a plan for 1,000 stations against the unrounded model, and searches all of them for a better exchange at each step.

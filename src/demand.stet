@@ -22,7 +22,8 @@ pub data Estimate {
 // exchanges can never seem to gain something, as it could with floats.
 pub type Failures = Decimal(6)
 
-// Above this, adding two floats is no longer accurate to well within a millionth.
+// Up to this, adding and scaling the floats errs by under an eighth of a millionth. Rounding adds
+// up to half of one, and the least saving that's listed has to allow for both.
 const max_estimate = 1_000_000_000.0
 
 // The same limit, once an answer is rounded.

@@ -32,6 +32,28 @@ test "a whole number of millionths is kept exactly, however large" (drawn: u64) 
   expect total_of(F64(millionths) / 1e6, 0.0) == Failures.units(millionths)
 }
 
+// A whole number of these, up to half a billion riders, is exactly a float.
+const ticks_per_rider = 1 << 24
+
+// How far an answer is moved, in thousandths of a millionth, rounded up. It's worked out in whole
+// numbers, since floats would hide their own error.
+fn rounding_error(rental_ticks: Int, return_ticks: Int) -> i128 {
+  tick = 1.0 / F64(ticks_per_rider)
+  total = total_of(F64(rental_ticks) * tick, F64(return_ticks) * tick) else panic("it's usable")
+  error = i128(total.units) * ticks_per_rider - i128(rental_ticks + return_ticks) * 1_000_000
+  (max(error, -error) * 1000 + ticks_per_rider - 1) / ticks_per_rider
+}
+
+test "floats can move a large answer by more than half a millionth" {
+  expect rounding_error(7_017_612_399_126_365, 8_194_519_215_839_394) == 623
+}
+
+test "no answer moves by over 0.625 millionths, so six can't make up a saving" (a: u64, b: u64) {
+  most = 500_000_000 * ticks_per_rider
+  (rentals, returns) = (Int(a % u64(most)), Int(b % u64(most)))
+  expect rounding_error(each(rentals, most - rentals), each(returns, most - returns)) <= 625
+}
+
 test "a bad number is refused, even if the other would hide it" {
   bad = each(-0.5, 0.0 / 0.0, F64.infinity(), -F64.infinity(), 1e9)
   expect total_of(bad, 1.0) is none and total_of(1.0, bad) is none

@@ -16,7 +16,7 @@ import ./rules {
 }
 import ./station { Station }
 
-// A saving comes from up to six answers, each rounded by up to half a millionth. A smaller one than
+// A saving comes from up to six answers, each rounded by up to 0.625 millionths. A smaller one than
 // this might be nothing but that rounding.
 const min_saving: Failures = 0.000004
 
