@@ -4,6 +4,7 @@
 - **Are bike moves limited too?** The spec limits only docks. Bikes are set out again each morning, so here they move freely.
 - **Is a failed return as bad as a failed rental?** Here they count the same. A model can weight its answers.
 - **What if a station is outside its site limits today?** It's refused, since the limits couldn't then hold at every step.
+- **Does the city's model draw fresh random days for each question?** Here each answer is taken as exact, so such a model gets a poor plan with an overstated benefit. README.md says how to avoid that. The library could catch it by asking a question twice, and refuse.
 
 ## Rules that must always hold
 1. No dock and no bike is ever added or lost.

@@ -62,9 +62,11 @@ Beside `steps`, a plan has `saving_by_docks_moved`, the final `stations`, `failu
 
 An exchange moves a bike, an empty dock or an occupied dock. It can also involve three stations, where a dock and its bike come from different places or go to different ones. Each step moves the bike that saves most or, if no bike alone would help, the dock that saves most. Only docks count against the budget.
 
-The model is asked up to seven questions about each station at the start, and then only about the stations that each exchange touches. It's never asked the same thing twice, so it may be slow, or sample at random. Its answers are rounded to a millionth of a rider, and an exchange has to save at least four millionths, which is more than that rounding could account for.
+The model is asked up to seven questions about each station at the start, and then only about the stations that each exchange touches. It's never asked the same thing twice, so it may be slow. Its answers are rounded to a millionth of a rider, and an exchange has to save at least four millionths, which is more than that rounding could account for.
 
-This is the method of Freund, Henderson and Shmoys, in "Minimizing Multimodular Functions and Allocating Capacity in Bike-Sharing Systems". If your model counts the riders turned away as they arrive through the day, it gives the best layout for each budget, up to that rounding. With any other model every step still helps, but a better layout may exist.
+This is the method of Freund, Henderson and Shmoys, in "Minimizing Multimodular Functions and Allocating Capacity in Bike-Sharing Systems". If your model counts the riders turned away as they arrive through the day, with the same demand for every question, it gives the best layout for each budget, apart from that rounding and any exchanges too small to list. With any other model every step still lowers the answers that were given, but a better layout may exist.
+
+**If your model samples, give a station the same sampled days for every question,** for example by seeding from its position. Otherwise the plan takes luck for benefit, and stops once each station holds a lucky answer. In a trial with 100 stations and 200 docks to move, the best plan saved 579 riders a day. With 30 fresh days for each question, the plan moved only 46 docks, showed 339 and really saved 138. With the same 30 days, it showed 591 and saved 570.
 
 Apart from the model's time, 1,000 stations take about 20 ms with no limit on docks, and 100,000 take about 6 s and 220 MB.
 
@@ -93,7 +95,7 @@ These are only tested:
 
 - That rounding changes an answer by at most 0.625 millionths (a half, plus the error of the floats), and that each step lowers the unrounded failures too.
 - That a smaller budget gives the start of the same list.
-- That a model which replays riders gets the best layout for its budget. Cities of up to five stations are compared with a search of every layout.
+- That a model which replays riders, even if it averages several days or weights the failed returns, gets the best layout for its budget. Cities of up to five stations are compared with a search of every layout.
 - The Rust binding and caller, by test/hosts.sh. It replays a plan for 1,000 stations against the unrounded model, and searches all of them for a better exchange at each step.
 
 It's proved that the library's own indexes are in range, that its sums of failures don't overflow, and that the conditions behind its two calls of `panic` always hold. It isn't proved that a whole call never panics: Stet's sorted map does at 2^48 entries, and a proof can't rule that out. So only tests would catch a call of `panic` that's added later. Rust would get it as an error. The proofs rely on the claims of Stet's own libraries.

@@ -78,6 +78,22 @@ Replay is Demand {
   }
 }
 
+// A model that averages the same few days for every question, and weights the failed returns.
+type Season { days: List<Replay>, return_weight: F64 }
+
+Season is Demand {
+  fn estimate(self, index: Size, docks: u32, bikes: u32) -> Estimate {
+    var mean = Estimate { failed_rentals: 0.0, failed_returns: 0.0 }
+    for day in @days {
+      estimate = day.estimate(index, docks, bikes)
+      mean.failed_rentals += estimate.failed_rentals / F64(@days.size)
+      mean.failed_returns += estimate.failed_returns * @return_weight / F64(@days.size)
+    }
+
+    mean
+  }
+}
+
 fn failures_at(index: Size, docks: Int, bikes: Int) -> Int {
   estimate = Demand.estimate(index, u32(docks), u32(bikes))
   riders = estimate.failed_rentals + estimate.failed_returns
@@ -278,5 +294,20 @@ test "for a model that replays riders, no layout within the budget beats the pla
       expect fewest_failures(stations, 0, all_docks, all_bikes, budget)
         == failures(plan(stations, budget).stations)
     }
+  }
+}
+
+test "nor does one for a model that averages and weights the same days each time" (seed: u32) {
+  var rng = random.new(seed)
+  stations = random_stations(edit rng, 2 + rng.below(4))
+  all_docks = stations.sum(station => Int(station.docks))
+  all_bikes = stations.sum(station => Int(station.bikes))
+  budget = u32(rng.below(5))
+
+  // Quarters of a rider need no rounding.
+  days = List.filled_by(4, _ => Replay.new(edit rng, stations.size))
+  with Demand = Season { days, return_weight: F64(rng.below(4)) } {
+    expect fewest_failures(stations, 0, all_docks, all_bikes, budget)
+      == failures(plan(stations, budget).stations)
   }
 }
