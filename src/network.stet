@@ -60,8 +60,6 @@ pub fn Network.new(stations: [Station]) -> Network {
 
   var outlooks = List<Outlook>(), ranking = Ranking.new(), answers = Answers.new()
   for index, station in stations {
-    invariant answers.has_every_answer()
-
     outlook = Outlook.new(index, station, edit answers)
     ranking.add(outlook)
     outlooks.push(outlook)

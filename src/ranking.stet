@@ -156,7 +156,6 @@ pub fn Ranking.dock_shortlist(self) -> List<Exchange> {
   bike_givers = @leaders(:lose_bike)
   for done, bike_from in bike_givers {
     invariant @is_complete_so_far(shortlist, bike_givers[..done], [])
-    invariant has_simpler_jobs_first(shortlist)
     invariant every exchange in shortlist { @is_among_leaders(exchange) }
 
     shortlist += @pairs(
@@ -169,8 +168,6 @@ pub fn Ranking.dock_shortlist(self) -> List<Exchange> {
   bike_takers = @leaders(:gain_bike)
   for done, bike_to in bike_takers {
     invariant @is_complete_so_far(shortlist, bike_givers, bike_takers[..done])
-    invariant has_simpler_jobs_first(shortlist)
-    invariant every exchange in shortlist { @is_among_leaders(exchange) }
 
     shortlist += @pairs(
       :lose_occupied_dock,

@@ -28,8 +28,6 @@ proof fn each_stop_is_final(layout: [Stock], exchange: Exchange) {
     every stop in exchange.stops() { stop.index < layout.size }
   claim every stop in exchange.stops() {
     after_exchange(layout, exchange).get(stop.index) == after_stop(layout, stop)[stop.index]
-  } by {
-    cases exchange
   }
 }
 

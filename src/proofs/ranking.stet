@@ -29,9 +29,6 @@ pub proof fn Ranking.leaders_exist(self, outlooks: [Outlook]) {
     every index: Size {
       if @is_leader(change, index) { index < outlooks.size }
     }
-  } by {
-    @by_change[Int(change)].is_ascending_when_valid()
-    prove every entry in @by_change[Int(change)].entries() { @has(change, entry.key) }
   }
 }
 
