@@ -1,26 +1,32 @@
 # Notes
 
 ## Open questions
-- **Are bike moves limited too?** The spec limits only docks. Bikes are set out again each morning, so here they move freely.
-- **Is a failed return as bad as a failed rental?** Here they count the same. A model can weight its answers.
-- **What if a station is outside its site limits today?** It's refused, since the limits couldn't then hold at every step.
-- **Does the city's model draw fresh random days for each question?** Here each answer is taken as exact, so such a model gets a poor plan with an overstated benefit. README.md says how to avoid that. The library could catch it by asking a question twice, and refuse.
+None.
 
 ## Rules that must always hold
+`plan` has modules of one dock, no limit on sites and a least saving of four millionths of a rider. `plan_with_terms` takes those three terms from the city.
+
 1. No dock and no bike is ever added or lost.
 2. After every exchange, and between its trips, each station is within its site limits, and has no more bikes than docks.
-3. Every listed exchange lowers the modeled number of failures.
-4. The crew never moves more docks than the city allowed.
+3. Every listed exchange lowers the modeled number of failures by at least the least saving.
+4. The crew never moves more docks, or opens more sites, than the city allowed. A site is opened when docks are first added or removed there, and it stays open.
 5. The benefit shown beside an exchange is what the model says you get if you stop there.
-6. Each exchange is the best one on offer, and the list doesn't end while an allowed one would help. An exchange helps if it saves at least four millionths of a rider, and a bike that helps comes before any dock.
+6. Each exchange is the best one on offer, and the list doesn't end while one on offer would help. An exchange helps if it saves at least the least saving. A bike that helps comes before any dock, and then the largest saving wins. A tie goes to fewer stops, and then to fewer bikes carried.
 7. After an exchange, the model is asked only about the stations that it touched, and it's never asked the same thing twice.
-8. The model is asked only about numbers that a station's site allows.
+8. The model is asked only about numbers that a station's site allows, and that are within one exchange of the station's own.
+9. Wherever the crew stops, each station's docks have changed by whole modules. A dock job moves just one module, and has three stations only with modules of one.
+10. A module size outside 1 to 12, or a least saving under four millionths, is refused before the stations are checked or the model is asked anything.
 
 ## Other rules
-- The same stations and answers always give the same plan. Of two equal exchanges, the one with fewer stops is chosen.
-- An answer's rentals and returns are added, multiplied by a million as floats, and rounded to the nearest whole number. A half goes to the even side.
-- The budget counts dock moves, so a dock that's moved twice counts twice.
+- The same stations, terms and answers always give the same plan.
+- A tie that rule 6 leaves doesn't favor a site that's already open. So a limit on sites that the plan would have kept anyway changes nothing.
+- An answer's rentals and returns count the same. They're added, multiplied by a million as floats, and rounded to the nearest whole number. A half goes to the even side.
+- Answers are taken as exact, and a negative one is refused, however small.
+- The budget counts dock moves, so a dock that's moved twice counts twice. Bike moves have no budget.
+- The model is asked about a station's next module even if the budget or the limit on sites would rule that job out.
 - The list follows the benefit, and not a van's route. A station may get a bike early on and give it up later, once new docks have opened a better place for it.
-- Stations are checked before the model is asked anything, and the first bad one is reported.
+- If both the module size and the least saving are bad, the module size is reported.
+- A station outside its limits is refused. Stations are checked before the model is asked anything, and the first bad one is reported.
 - A bad answer or an error from the model fails the whole plan. No part of a list is returned.
 - The sample model in hosts/rust refuses a station whose rates are negative, or add up to more than 60 riders an hour in any period.
+- The small caller prints the opened sites if it's given any option, and refuses an option that it doesn't know or that's given twice.
