@@ -1,7 +1,7 @@
 // Plans which of a bike share's docks and morning bikes to move, so that fewer riders are turned
 // away.
 
-// The claims on `plan` say nothing of a call that panics. `must not panic` is out of reach, since a
+// The claims below say nothing of a call that panics. `must not panic` is out of reach, since a
 // proof can't rule out SortedMap's panic at 2^48 entries.
 must only panic explicitly
 
@@ -11,14 +11,15 @@ import ./src/demand {
 import ./src/exchange { Exchange }
 import ./src/network { Network }
 import ./src/rules {
-  after_first_trip, after_steps, docks_moved_by, failures_in, has_best_steps, has_flaw,
+  after_first_trip, after_steps, bad_term_in, docks_moved_by, failures_in, has_best_steps, has_flaw,
   has_same_limits, has_same_totals, is_best_after, is_curve_of, is_within_limits, layout_of,
   saved_by, saves_as_listed, site_allows,
 }
 import ./src/station { Flaw, Station }
+import ./src/terms { BadTerm, Terms }
 
-// The claims on `plan` cover every question that the library asks.
-claim never uses Demand.estimate except [plan]
+// The claims on `plan_with_terms` cover every question that the library asks.
+claim never uses Demand.estimate except [plan_with_terms]
 
 // One line of the work list.
 pub data Step {
@@ -63,8 +64,30 @@ TooManyFailures is Shown {
 // most. The list ends when no exchange within the budget would help.
 export fn plan(stations: [Station], dock_budget: u32) -> Plan
     fails BadStation | BadEstimate | TooManyFailures {
+  // It's just one call of `plan_with_terms`, so the claims on that hold here too.
   claim terminates
-  claim (fails BadStation) == not is_within_limits(layout_of(stations), stations)
+  claim plan_with_terms.calls.size == 1
+  claim before plan_with_terms(given, budget, terms) {
+    given == stations and budget == dock_budget and terms == Terms { least_saving: 0.000004 }
+  }
+
+  claim if succeeds { last plan_with_terms returned planned and planned == result }
+
+  plan_with_terms(stations, dock_budget, Terms {}) catch BadTerm(_) {
+    panic("the default terms are in range")
+  }
+}
+
+// The same as `plan`, on the city's own terms. With those, a better layout may exist.
+export fn plan_with_terms(stations: [Station], dock_budget: u32, terms: Terms) -> Plan
+    fails BadTerm | BadStation | BadEstimate | TooManyFailures {
+  claim terminates
+
+  // A bad term is named before anything else is looked at.
+  claim (fails BadTerm) == (bad_term_in(terms) is not none)
+  claim if fails BadTerm(bad) { bad_term_in(terms) == bad and Demand.estimate never called }
+  claim (fails BadStation)
+    == (bad_term_in(terms) is none and not is_within_limits(layout_of(stations), stations))
 
   // It's the first bad station that's named, before the model is asked anything.
   claim if fails BadStation(bad) {
@@ -100,7 +123,7 @@ export fn plan(stations: [Station], dock_budget: u32) -> Plan
   // After one survey of the city, it's only asked by `carry_out`, which is called once for each
   // step and only asks about that exchange's stations.
   claim never uses Demand except [Network.new, Network.carry_out]
-  claim before Network.new(_) { Network.new never called and Network.carry_out never called }
+  claim before Network.new(_, _) { Network.new never called and Network.carry_out never called }
   claim if succeeds { Network.carry_out.calls.size == result.steps.size }
 
   // Wherever the crew stops, nothing has been added or lost, and every station is within its
@@ -137,7 +160,7 @@ export fn plan(stations: [Station], dock_budget: u32) -> Plan
 
   claim every model: Model {
     if succeeds and is_answered_by(model) {
-      saves_as_listed(model, stations, result.steps)
+      saves_as_listed(model, stations, terms, result.steps)
         and result.failures_before.units == failures_in(model, layout_of(stations))
         and result.failures_after.units == failures_in(model, layout_of(result.stations))
     }
@@ -146,23 +169,24 @@ export fn plan(stations: [Station], dock_budget: u32) -> Plan
   // Each step is the best on offer, and the list doesn't end while an allowed exchange would help.
   claim every model: Model {
     if succeeds and is_answered_by(model) {
-      has_best_steps(model, stations, dock_budget, result.steps)
-        and is_best_after(model, stations, dock_budget, result.steps, none)
+      has_best_steps(model, stations, dock_budget, terms, result.steps)
+        and is_best_after(model, stations, dock_budget, terms, result.steps, none)
     }
   }
 
+  if terms.flaw() is some(bad) { fail bad }
   for index, station in stations {
     if station.flaw() is some(flaw) { fail BadStation { station: index, flaw } }
   }
 
-  var network = Network.new(stations)
+  var network = Network.new(stations, terms)
   failures_before = network.failures() else fail TooManyFailures {}
 
   var steps = List<Step>(), docks_moved = 0, total_saving: Failures = 0
   while network.best_offer(may_move_a_dock: docks_moved < dock_budget) is some(offer) {
     decreases Int.max_value() - total_saving.units
     invariant docks_moved == docks_moved_by(steps)
-    invariant network.has_every_answer()
+    invariant network.has_every_answer() and network.terms == terms
     invariant Network.carry_out.calls.size == steps.size
     invariant docks_moved <= dock_budget
     invariant total_saving >= 0
@@ -184,12 +208,12 @@ export fn plan(stations: [Station], dock_budget: u32) -> Plan
         network.agrees_with(model)
           and failures_before.units == failures_in(model, layout_of(stations))
           and total_saving.units == saved_by(model, stations, steps)
-          and saves_as_listed(model, stations, steps)
+          and saves_as_listed(model, stations, terms, steps)
       }
     }
 
     invariant every model: Model {
-      if is_answered_by(model) { has_best_steps(model, stations, dock_budget, steps) }
+      if is_answered_by(model) { has_best_steps(model, stations, dock_budget, terms, steps) }
     }
 
     proof network.best_quote_is_best_choice(stations, offer, docks_moved < dock_budget)

@@ -111,3 +111,24 @@ test "the largest savings add up without overflowing" with Demand = Spike {} {
   planned = plan(List.filled(9222, fixed(2, 1)), 0)
   expect planned.saving_by_docks_moved == [9_222_000_000_000] and planned.failures_after == 0
 }
+
+test "a least saving under four millionths is refused before anything else" {
+  terms = Terms { least_saving: Failures.units(each(3, 0, -4, Int.min_value())) }
+  expect plan_with_terms(
+    each(two_stations, [roomy(6, 6), roomy(2, 3)]),
+    9,
+    terms,
+  ) fails BadTerm.least_saving
+  expect Demand.estimate never called
+}
+
+test "the list ends at the first exchange that saves too little" {
+  (millionths, count) = each((5_000_000, 2), (5_000_001, 1), (7_000_000, 1), (7_000_001, 0))
+  expect plan_with_terms(two_stations, 2, Terms { least_saving: Failures.units(millionths) }).steps
+    == plan(two_stations, 2).steps[..count]
+}
+
+test "nothing meets the largest least saving" {
+  terms = Terms { least_saving: Failures.units(Int.max_value()) }
+  expect plan_with_terms(two_stations, 2, terms).steps.is_empty()
+}

@@ -15,14 +15,17 @@ import ./rules {
   site_allows, touches,
 }
 import ./station { Station }
-
-// A saving comes from up to six answers, each rounded by up to 0.625 millionths. A smaller one than
-// this might be nothing but that rounding.
-const min_saving: Failures = 0.000004
+import ./terms { Terms }
 
 pub data Offer { exchange: Exchange, saving: Failures }
 
-pub type Network { outlooks: List<Outlook>, ranking: Ranking, answers: Answers }
+pub type Network {
+  pub readonly terms: Terms,
+  outlooks: List<Outlook>,
+  ranking: Ranking,
+  answers: Answers,
+}
+  claim @terms.flaw() is none
   claim every index, outlook in @outlooks { outlook.index == index }
   claim @ranking.is_up_to_date(@outlooks)
 
@@ -45,7 +48,8 @@ pub spec fn Network.may_ask(self, index: Size, docks: u32, bikes: u32) -> Bool {
     and Demand.estimate(index, docks, bikes) never called
 }
 
-pub fn Network.new(stations: [Station]) -> Network {
+pub fn Network.new(stations: [Station], terms: Terms) -> Network {
+  proved require terms.flaw() is none
   proved require every station in stations { station.flaw() is none }
   claim before Demand.estimate(index, docks, bikes) {
     layout_of(stations).get(index) is some(stock) and is_within_one_change(stock, docks, bikes)
@@ -53,7 +57,10 @@ pub fn Network.new(stations: [Station]) -> Network {
 
   claim succeeds == are_all_answers_usable()
   claim if fails BadEstimate(bad) { is_to_blame(bad) }
-  claim if succeeds { result.sites() == stations and result.has_every_answer() }
+  claim if succeeds {
+    result.terms == terms and result.sites() == stations and result.has_every_answer()
+  }
+
   claim every model: Model {
     if succeeds and is_answered_by(model) { result.agrees_with(model) }
   }
@@ -65,7 +72,7 @@ pub fn Network.new(stations: [Station]) -> Network {
     outlooks.push(outlook)
   }
 
-  Network { outlooks, ranking, answers }
+  Network { terms, outlooks, ranking, answers }
 }
 
 pub fn Network.stations(self) -> List<Station> { @outlooks.map(outlook => outlook.station) }
@@ -102,7 +109,7 @@ pub fn Network.failures(self) -> Failures? {
 
 pub spec fn Network.offers(self, offer: Offer) -> Bool {
   @allows(offer.exchange)
-    and offer.saving >= min_saving
+    and offer.saving >= @terms.least_saving
     and offer.saving.units == @quoted(offer.exchange.stops())
 }
 
@@ -127,7 +134,7 @@ pub spec fn Network.has_nothing_better(self, chosen: Offer?, may_move_a_dock: Bo
 
   every rival: Exchange {
     if @allows(rival) {
-      not beats(rival, @quoted(rival.stops()), chosen, may_move_a_dock)
+      not beats(rival, @quoted(rival.stops()), chosen, @terms, may_move_a_dock)
     }
   }
 }
@@ -154,7 +161,7 @@ pub fn Network.best_offer(self, may_move_a_dock: Bool) -> Offer? {
 spec fn Network.is_no_better_than(self, rival: Exchange, best: Offer?) -> Bool {
   if not @allows(rival) { return true }
   quote = @quoted(rival.stops())
-  offer = best else return quote < min_saving.units
+  offer = best else return quote < @terms.least_saving.units
   if quote != offer.saving.units { return quote < offer.saving.units }
   has_three_stops(rival) or not has_three_stops(offer.exchange)
 }
@@ -173,7 +180,7 @@ fn Network.best_of(self, shortlist: [Exchange]) -> Offer? {
 
     proof @ranking.leaders_exist(@outlooks)
     saving = @saving(exchange) else continue
-    if saving < min_saving or (best is some(offer) and saving <= offer.saving) { continue }
+    if saving < @terms.least_saving or (best is some(offer) and saving <= offer.saving) { continue }
     best = Offer { exchange, saving }
   }
 

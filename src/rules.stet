@@ -1,11 +1,12 @@
-// The terms in which `plan` makes its promises. They're written from what a crew does, and call
-// none of the planner's code.
+// The terms in which `plan_with_terms` makes its promises. They're written from what a crew does,
+// and call none of the planner's code.
 
 import /docks { Step }
 import ./demand { Estimate, Failures, Model }
 import ./exchange { Exchange }
 import ./network { Offer }
 import ./station { Flaw, Station }
+import ./terms { BadTerm, Terms }
 
 // What stands at one station. A layout is a list of these.
 pub spec data Stock { docks: Int, bikes: Int }
@@ -108,6 +109,10 @@ pub spec fn has_flaw(station: Station, flaw: Flaw) -> Bool {
   }
 }
 
+pub spec fn bad_term_in(terms: Terms) -> BadTerm? {
+  if terms.least_saving.units < 4 { :least_saving } else { none }
+}
+
 pub spec fn has_same_limits(a: [Station], b: [Station]) -> Bool { limits_of(a) == limits_of(b) }
 
 spec fn limits_of(sites: [Station]) -> [(u32, u32)] {
@@ -156,23 +161,33 @@ pub spec fn saved_by(model: Model, stations: [Station], steps: [Step]) -> Int {
 }
 
 // Each step lowers the model's failures, by just the amounts that are listed beside it.
-pub spec fn saves_as_listed(model: Model, stations: [Station], steps: [Step]) -> Bool {
+pub spec fn saves_as_listed(
+  model: Model,
+  stations: [Station],
+  terms: Terms,
+  steps: [Step],
+) -> Bool {
   every at, step in steps {
-    helps(step.saving.units)
+    helps(step.saving.units, terms)
       and saved_by(model, stations, steps[..at + 1]) == step.total_saving.units
       and saved_by(model, stations, steps[..at]) == step.total_saving.units - step.saving.units
   }
 }
 
-// An exchange helps if it saves at least four millionths.
-pub spec fn helps(millionths: Int) -> Bool { millionths >= 4 }
+pub spec fn helps(millionths: Int, terms: Terms) -> Bool { millionths >= terms.least_saving.units }
 
 // A rival that saves these millionths should have been listed in place of what was chosen, which is
 // none where the list ends. A bike that helps beats any dock. Otherwise the larger saving wins, and
 // a tie goes to the exchange with fewer stops.
-pub spec fn beats(rival: Exchange, millionths: Int, chosen: Offer?, may_move_a_dock: Bool) -> Bool {
+pub spec fn beats(
+  rival: Exchange,
+  millionths: Int,
+  chosen: Offer?,
+  terms: Terms,
+  may_move_a_dock: Bool,
+) -> Bool {
   is_bike = rival is :bike(_, _)
-  if not helps(millionths) or not (is_bike or may_move_a_dock) { return false }
+  if not helps(millionths, terms) or not (is_bike or may_move_a_dock) { return false }
   offer = chosen else return true
   if is_bike != (offer.exchange is :bike(_, _)) { return is_bike }
   if millionths != offer.saving.units { return millionths > offer.saving.units }
@@ -193,13 +208,14 @@ pub spec fn is_best_choice(
   sites: [Station],
   layout: [Stock],
   chosen: Offer?,
+  terms: Terms,
   may_move_a_dock: Bool,
 ) -> Bool {
   opaque
 
   every rival: Exchange {
     if is_within_limits(after_exchange(layout, rival), sites) {
-      not beats(rival, saving_of(model, layout, rival), chosen, may_move_a_dock)
+      not beats(rival, saving_of(model, layout, rival), chosen, terms, may_move_a_dock)
     }
   }
 }
@@ -209,6 +225,7 @@ pub spec fn is_best_after(
   model: Model,
   stations: [Station],
   dock_budget: u32,
+  terms: Terms,
   done: [Step],
   chosen: Offer?,
 ) -> Bool {
@@ -217,6 +234,7 @@ pub spec fn is_best_after(
     stations,
     after_steps(stations, done),
     chosen,
+    terms,
     docks_moved_by(done) < dock_budget,
   )
 }
@@ -225,11 +243,12 @@ pub spec fn has_best_steps(
   model: Model,
   stations: [Station],
   dock_budget: u32,
+  terms: Terms,
   steps: [Step],
 ) -> Bool {
   every at, step in steps {
     chosen = Offer { exchange: step.exchange, saving: step.saving }
-    is_best_after(model, stations, dock_budget, steps[..at], chosen)
+    is_best_after(model, stations, dock_budget, terms, steps[..at], chosen)
   }
 }
 

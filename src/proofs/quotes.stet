@@ -76,7 +76,7 @@ proof fn Network.rival_loses(
   require @agrees_with(model), has_same_limits(@sites(), sites)
   require @has_nothing_better(chosen, may_move_a_dock)
   require is_within_limits(after_exchange(@layout(), rival), sites)
-  claim not beats(rival, saving_of(model, @layout(), rival), chosen, may_move_a_dock)
+  claim not beats(rival, saving_of(model, @layout(), rival), chosen, @terms, may_move_a_dock)
 
   simplified_does_the_same(@layout(), rival)
   if not sites.is_empty() and not simplified(rival).repeats_a_station() {
@@ -94,12 +94,12 @@ pub proof fn Network.best_quote_is_best_choice(
   require has_same_limits(@sites(), sites), @has_nothing_better(chosen, may_move_a_dock)
   claim every model: Model {
     if @agrees_with(model) {
-      is_best_choice(model, sites, @layout(), chosen, may_move_a_dock)
+      is_best_choice(model, sites, @layout(), chosen, @terms, may_move_a_dock)
     }
   } by {
     prove every rival: Exchange {
       if is_within_limits(after_exchange(@layout(), rival), sites) {
-        not beats(rival, saving_of(model, @layout(), rival), chosen, may_move_a_dock)
+        not beats(rival, saving_of(model, @layout(), rival), chosen, @terms, may_move_a_dock)
       }
     } by {
       @rival_loses(model, sites, rival, chosen, may_move_a_dock)
