@@ -12,8 +12,8 @@ import ./src/exchange { Exchange }
 import ./src/network { Network }
 import ./src/rules {
   after_first_trip, after_steps, bad_term_in, docks_moved_by, failures_in, has_best_steps, has_flaw,
-  has_same_limits, has_same_totals, is_best_after, is_curve_of, is_within_limits, layout_of,
-  saved_by, saves_as_listed, site_allows,
+  has_changed_by_modules, is_made_of_modules, has_same_limits, has_same_totals, is_best_after,
+  is_curve_of, is_within_limits, layout_of, saved_by, saves_as_listed, site_allows,
 }
 import ./src/station { Flaw, Station }
 import ./src/terms { BadTerm, Terms }
@@ -34,7 +34,7 @@ pub data Plan {
   // The exchanges, in the order in which to do them. It's safe to stop after any one.
   steps: List<Step>,
   // Item n is the total saving with a budget of n docks, so item 0 is what bikes alone achieve. It
-  // ends at the number of docks that the plan moves.
+  // ends at the number of docks that the plan moves, and items between whole modules repeat.
   saving_by_docks_moved: List<Failures>,
   // The stations after the last step.
   stations: List<Station>,
@@ -68,7 +68,9 @@ export fn plan(stations: [Station], dock_budget: u32) -> Plan
   claim terminates
   claim plan_with_terms.calls.size == 1
   claim before plan_with_terms(given, budget, terms) {
-    given == stations and budget == dock_budget and terms == Terms { least_saving: 0.000004 }
+    given == stations
+      and budget == dock_budget
+      and terms == Terms { module_size: 1, least_saving: 0.000004 }
   }
 
   claim if succeeds { last plan_with_terms returned planned and planned == result }
@@ -145,6 +147,21 @@ export fn plan_with_terms(stations: [Station], dock_budget: u32, terms: Terms) -
 
   claim if succeeds { docks_moved_by(result.steps) <= dock_budget }
 
+  // Each job is one that modules of this size allow, and no station is left with part of one.
+  claim if succeeds {
+    every step in result.steps { is_made_of_modules(step.exchange, terms.module_size) }
+  }
+
+  claim if succeeds {
+    every done in 0..=result.steps.size {
+      has_changed_by_modules(
+        after_steps(stations, result.steps[..done]),
+        stations,
+        terms.module_size,
+      )
+    }
+  }
+
   claim if succeeds {
     layout_of(result.stations) == after_steps(stations, result.steps)
       and has_same_limits(result.stations, stations)
@@ -182,13 +199,13 @@ export fn plan_with_terms(stations: [Station], dock_budget: u32, terms: Terms) -
   var network = Network.new(stations, terms)
   failures_before = network.failures() else fail TooManyFailures {}
 
-  var steps = List<Step>(), docks_moved = 0, total_saving: Failures = 0
-  while network.best_offer(may_move_a_dock: docks_moved < dock_budget) is some(offer) {
+  var steps = List<Step>(), docks_left = Int(dock_budget), total_saving: Failures = 0
+  while network.best_offer(may_move_a_module: docks_left >= terms.module_size) is some(offer) {
     decreases Int.max_value() - total_saving.units
-    invariant docks_moved == docks_moved_by(steps)
+    invariant docks_left == dock_budget - docks_moved_by(steps)
     invariant network.has_every_answer() and network.terms == terms
     invariant Network.carry_out.calls.size == steps.size
-    invariant docks_moved <= dock_budget
+    invariant 0 <= docks_left <= dock_budget
     invariant total_saving >= 0
     invariant has_same_limits(network.sites(), stations)
     invariant network.layout() == after_steps(stations, steps)
@@ -216,10 +233,10 @@ export fn plan_with_terms(stations: [Station], dock_budget: u32, terms: Terms) -
       if is_answered_by(model) { has_best_steps(model, stations, dock_budget, terms, steps) }
     }
 
-    proof network.best_quote_is_best_choice(stations, offer, docks_moved < dock_budget)
+    proof network.best_quote_is_best_choice(stations, offer, docks_left >= terms.module_size)
     proof network.first_trip_is_safe(stations, offer.exchange)
     network.carry_out(offer.exchange)
-    if offer.exchange.moves_a_dock() { docks_moved += 1 }
+    docks_left -= offer.exchange.docks_moved()
 
     // These steps rule out the panic below. They rest on the model's calls, so they don't count as
     // a proof of a plain sum's guard.
@@ -236,7 +253,7 @@ export fn plan_with_terms(stations: [Station], dock_budget: u32, terms: Terms) -
   }
 
   prove is_answered_by(network.model())
-  proof network.best_quote_is_best_choice(stations, none, docks_moved < dock_budget)
+  proof network.best_quote_is_best_choice(stations, none, docks_left >= terms.module_size)
   Plan {
     saving_by_docks_moved: saving_by_docks_moved(steps),
     steps,
@@ -246,7 +263,7 @@ export fn plan_with_terms(stations: [Station], dock_budget: u32, terms: Terms) -
   }
 }
 
-// A smaller budget would have ended the list just before the first dock that it couldn't pay for.
+// A smaller budget would have ended the list just before the first module that it couldn't pay for.
 fn saving_by_docks_moved(steps: [Step]) -> List<Failures> {
   claim is_curve_of(result, steps)
 
@@ -254,7 +271,7 @@ fn saving_by_docks_moved(steps: [Step]) -> List<Failures> {
   for done, step in steps {
     invariant is_curve_of(savings + [so_far], steps[..done])
 
-    if step.exchange.moves_a_dock() { savings.push(so_far) }
+    savings.grow_by(step.exchange.docks_moved(), so_far)
     so_far = step.total_saving
   }
 

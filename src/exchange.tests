@@ -1,11 +1,15 @@
-test "what one station loses, another gains" (exchange: Exchange) {
-  expect exchange.stops().sum(stop => stop.change.docks) == 0
-  expect exchange.stops().sum(stop => stop.change.bikes) == 0
+test "what one station loses, another gains" (exchange: Exchange, module_size: ModuleSize) {
+  expect exchange.stops().sum(stop => stop.change.docks(module_size)) == 0
+  expect exchange.stops().sum(stop => stop.change.bikes()) == 0
 }
 
-test "an exchange moves one dock at most" (exchange: Exchange) {
-  docks_taken = exchange.stops().count(stop => stop.change.docks < 0)
-  expect docks_taken == if exchange.moves_a_dock() { 1 } else { 0 }
+test "an exchange moves one module at most, and says what it moves" (exchange: Exchange) {
+  module_size = if exchange is :module(_, _, docks, _) { docks } else { 1 }
+  changes = exchange.stops().map(stop => stop.change)
+  modules_taken = changes.count(change => change.docks(module_size) < 0)
+  expect modules_taken == if exchange is :bike(_, _) { 0 } else { 1 }
+  expect exchange.docks_moved() == modules_taken * module_size
+  expect exchange.bikes_moved() == changes.sum(change => max(change.bikes(), 0))
 }
 
 test "a repeated station is noticed in any position" (exchange: Exchange) {

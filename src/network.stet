@@ -11,10 +11,10 @@ import ./outlook { Outlook }
 import ./ranking { Ranking, has_simpler_jobs_first }
 import ./rules {
   Stock, after_exchange, after_first_trip, beats, failures_at, failures_in, has_same_limits,
-  has_three_stops, is_best_choice, is_within_limits, is_within_one_change, layout_of, saving_of,
-  site_allows, touches,
+  has_three_stops, is_best_choice, is_made_of_modules, is_simpler, bikes_in, is_within_limits,
+  is_within_one_change, layout_of, saving_of, site_allows, touches,
 }
-import ./station { Station }
+import ./station { ModuleSize, Station }
 import ./terms { Terms }
 
 pub data Offer { exchange: Exchange, saving: Failures }
@@ -26,7 +26,9 @@ pub type Network {
   answers: Answers,
 }
   claim @terms.flaw() is none
-  claim every index, outlook in @outlooks { outlook.index == index }
+  claim every index, outlook in @outlooks {
+    outlook.index == index and outlook.module_size == @terms.module_size
+  }
   claim @ranking.is_up_to_date(@outlooks)
 
 pub spec fn Network.agrees_with(self, model: Model) -> Bool {
@@ -52,7 +54,8 @@ pub fn Network.new(stations: [Station], terms: Terms) -> Network {
   proved require terms.flaw() is none
   proved require every station in stations { station.flaw() is none }
   claim before Demand.estimate(index, docks, bikes) {
-    layout_of(stations).get(index) is some(stock) and is_within_one_change(stock, docks, bikes)
+    layout_of(stations).get(index) is some(stock)
+      and is_within_one_change(stock, docks, bikes, terms.module_size)
   }
 
   claim succeeds == are_all_answers_usable()
@@ -67,7 +70,7 @@ pub fn Network.new(stations: [Station], terms: Terms) -> Network {
 
   var outlooks = List<Outlook>(), ranking = Ranking.new(), answers = Answers.new()
   for index, station in stations {
-    outlook = Outlook.new(index, station, edit answers)
+    outlook = Outlook.new(index, station, terms.module_size, edit answers)
     ranking.add(outlook)
     outlooks.push(outlook)
   }
@@ -122,31 +125,34 @@ spec fn Network.quoted_at(self, stop: Stop) -> Int {
 }
 
 pub spec fn Network.allows(self, exchange: Exchange) -> Bool {
-  not exchange.repeats_a_station() and every stop in exchange.stops() { @allows_stop(stop) }
+  is_made_of_modules(exchange, @terms.module_size)
+    and not exchange.repeats_a_station()
+    and every stop in exchange.stops() { @allows_stop(stop) }
 }
 
 spec fn Network.allows_stop(self, stop: Stop) -> Bool {
-  stop.index < @outlooks.size and @outlooks[stop.index].station.after(stop.change) is not none
+  stop.index < @outlooks.size
+    and @outlooks[stop.index].station.after(stop.change, @terms.module_size) is not none
 }
 
-pub spec fn Network.has_nothing_better(self, chosen: Offer?, may_move_a_dock: Bool) -> Bool {
+pub spec fn Network.has_nothing_better(self, chosen: Offer?, may_move_a_module: Bool) -> Bool {
   opaque
 
   every rival: Exchange {
     if @allows(rival) {
-      not beats(rival, @quoted(rival.stops()), chosen, @terms, may_move_a_dock)
+      not beats(rival, @quoted(rival.stops()), chosen, @terms, may_move_a_module)
     }
   }
 }
 
 // Bikes are free to move and docks aren't, so a dock is only offered when no bike alone would help.
-pub fn Network.best_offer(self, may_move_a_dock: Bool) -> Offer? {
+pub fn Network.best_offer(self, may_move_a_module: Bool) -> Offer? {
   claim if result is some(offer) {
-    @offers(offer) and (may_move_a_dock or offer.exchange is :bike(_, _))
+    @offers(offer) and (may_move_a_module or offer.exchange is :bike(_, _))
   }
 
   // Nothing in the whole city should have been chosen instead, whether or not it was shortlisted.
-  claim @has_nothing_better(result, may_move_a_dock)
+  claim @has_nothing_better(result, may_move_a_module)
 
   prove every rival: Exchange {
     if @allows(rival) { @can_replace(@among_leaders(rival), rival) }
@@ -155,7 +161,7 @@ pub fn Network.best_offer(self, may_move_a_dock: Bool) -> Offer? {
   }
 
   if @best_of(@ranking.bike_shortlist()) is some(offer) { return offer }
-  if may_move_a_dock { @best_of(@ranking.dock_shortlist()) } else { none }
+  if may_move_a_module { @best_of(@ranking.dock_shortlist(@terms.module_size)) } else { none }
 }
 
 spec fn Network.is_no_better_than(self, rival: Exchange, best: Offer?) -> Bool {
@@ -163,12 +169,13 @@ spec fn Network.is_no_better_than(self, rival: Exchange, best: Offer?) -> Bool {
   quote = @quoted(rival.stops())
   offer = best else return quote < @terms.least_saving.units
   if quote != offer.saving.units { return quote < offer.saving.units }
-  has_three_stops(rival) or not has_three_stops(offer.exchange)
+  not is_simpler(rival, offer.exchange)
 }
 
 // Returns the first of the exchanges that save most, or none if none of them helps.
 fn Network.best_of(self, shortlist: [Exchange]) -> Offer? {
   proved require every exchange in shortlist { @ranking.is_among_leaders(exchange) }
+  proved require every exchange in shortlist { is_made_of_modules(exchange, @terms.module_size) }
   proved require has_simpler_jobs_first(shortlist)
   claim if result is some(offer) { @offers(offer) and shortlist.has(offer.exchange) }
   claim every rival in shortlist { @is_no_better_than(rival, result) }
@@ -190,6 +197,7 @@ fn Network.best_of(self, shortlist: [Exchange]) -> Offer? {
 // Returns how many failures an exchange would save, or none if it can't be carried out.
 fn Network.saving(self, exchange: Exchange) -> Failures? {
   proved require every stop in exchange.stops() { stop.index < @outlooks.size }
+  proved require is_made_of_modules(exchange, @terms.module_size)
   claim (result is not none) == @allows(exchange)
   claim if result is some(saving) { saving.units == @quoted(exchange.stops()) }
 
@@ -207,7 +215,7 @@ pub fn Network.carry_out(edit self, exchange: Exchange) {
   claim before Demand.estimate(index, docks, bikes) { (old self).may_ask(index, docks, bikes) }
   claim before Demand.estimate(index, docks, bikes) {
     after_exchange(old @layout(), exchange).get(index) is some(stock)
-      and is_within_one_change(stock, docks, bikes)
+      and is_within_one_change(stock, docks, bikes, old @terms.module_size)
   }
 
   claim succeeds == are_all_answers_usable()
@@ -223,12 +231,12 @@ pub fn Network.carry_out(edit self, exchange: Exchange) {
     }
   }
 
-  proof each_stop_is_final(@layout(), exchange)
+  proof each_stop_is_final(@layout(), exchange, @terms.module_size)
   stops = exchange.stops()
   for done, stop in stops {
     invariant @has_every_answer() and @has_answers_of(old self)
     invariant has_same_limits(@sites(), old @sites())
-    invariant @layout() == after_stops(old @layout(), stops[..done])
+    invariant @layout() == after_stops(old @layout(), stops[..done], @terms.module_size)
     invariant every later in stops[done..] {
       identical(@outlooks[later.index], (old @outlooks)[later.index])
     }
@@ -247,7 +255,7 @@ pub fn Network.carry_out(edit self, exchange: Exchange) {
     @change_station(stop)
   }
 
-  proof stops_make_the_exchange(old @layout(), exchange)
+  proof stops_make_the_exchange(old @layout(), exchange, @terms.module_size)
 }
 
 fn Network.change_station(edit self, stop: Stop) {
@@ -255,10 +263,18 @@ fn Network.change_station(edit self, stop: Stop) {
   claim before Demand.estimate(index, docks, bikes) {
     index == stop.index
       and (old self).may_ask(index, docks, bikes)
-      and is_within_one_change(after_stop(old @layout(), stop)[index], docks, bikes)
+      and is_within_one_change(
+        after_stop(old @layout(), stop, old @terms.module_size)[index],
+        docks,
+        bikes,
+        old @terms.module_size,
+      )
   }
 
-  claim if succeeds { @layout() == after_stop(old @layout(), stop) }
+  claim if succeeds {
+    @layout() == after_stop(old @layout(), stop, old @terms.module_size)
+  }
+
   claim if succeeds { @has_every_answer() and @has_answers_of(old self) }
   claim if succeeds { has_same_limits(@sites(), old @sites()) }
   claim every model: Model {
@@ -269,10 +285,10 @@ fn Network.change_station(edit self, stop: Stop) {
     }
   }
 
-  proof one_station_changes(@layout(), stop)
-  station = @outlooks[stop.index].station.after(stop.change)
+  proof one_station_changes(@layout(), stop, @terms.module_size)
+  station = @outlooks[stop.index].station.after(stop.change, @terms.module_size)
     else panic("an offer only has changes that its stations can take")
-  refreshed = Outlook.new(stop.index, station, edit @answers)
+  refreshed = Outlook.new(stop.index, station, @terms.module_size, edit @answers)
   @ranking.remove(@outlooks[stop.index])
   @ranking.add(refreshed)
   @outlooks[stop.index] = refreshed

@@ -3,7 +3,7 @@ import ./station { fixed, roomy }
 
 fn first_offer(city: [(Station, Need)]) -> Offer? {
   with Demand = Shortages { needs: city.map(((_, need)) => need) } {
-    Network.new(city.map(((station, _)) => station), Terms {}).best_offer(may_move_a_dock: true)
+    Network.new(city.map(((station, _)) => station), Terms {}).best_offer(may_move_a_module: true)
   }
 }
 

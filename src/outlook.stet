@@ -5,53 +5,77 @@ import ./demand {
   is_to_blame, max_failures,
 }
 import ./rules { Stock, failures_at, is_within_one_change }
-import ./station { Change, Station }
+import ./station { Change, ModuleSize, Station, change_count }
 
 pub type Outlook {
   pub readonly index: Size,
   pub readonly station: Station,
+  pub readonly module_size: ModuleSize,
   pub readonly failures: Failures,
-  // One for each Change, in order.
-  savings: List<Failures?>,
+  // One for each Change that a module of this size allows, by its position.
+  pub readonly savings: List<Failures?>,
 }
   claim @station.flaw() is none
   claim @failures >= 0
-  claim @savings.size == Change.all.size
+  claim @savings.size == change_count(@module_size)
   claim every quote in @savings {
     if quote is some(saving) { -max_failures <= saving <= max_failures }
   }
   claim every change: Change {
-    (@savings[Int(change)] is none) == (@station.after(change) is none)
+    (@saving(change) is none) == (@station.after(change, @module_size) is none)
   }
 
 pub spec fn Outlook.agrees_with(self, model: Model) -> Bool {
   @failures.units == failures_at(model, @index, @station.docks, @station.bikes)
     and every change: Change {
-      if @savings[Int(change)] is some(saving) {
-        saving.units == modeled_saving(model, @index, @station, change)
+      if @saving(change) is some(saving) {
+        saving.units == modeled_saving(model, @index, @station, change, @module_size)
       }
     }
 }
 
-pub spec fn modeled_saving(model: Model, index: Int, station: Station, change: Change) -> Int {
-  failures_at(model, index, station.docks, station.bikes)
-    - failures_at(model, index, station.docks + change.docks, station.bikes + change.bikes)
+pub spec fn modeled_saving(
+  model: Model,
+  index: Int,
+  station: Station,
+  change: Change,
+  module_size: ModuleSize,
+) -> Int {
+  failures_at(model, index, station.docks, station.bikes) - failures_at(
+    model,
+    index,
+    station.docks + change.docks(module_size),
+    station.bikes + change.bikes(),
+  )
 }
 
-pub fn Outlook.new(index: Size, station: Station, edit answers: Answers) -> Outlook {
+pub fn Outlook.new(
+  index: Size,
+  station: Station,
+  module_size: ModuleSize,
+  edit answers: Answers,
+) -> Outlook {
   proved require station.flaw() is none
   claim before Demand.estimate(asked, docks, bikes) {
     asked == index
       and station.min_docks <= docks <= station.max_docks
       and bikes <= docks
-      and is_within_one_change(Stock { docks: station.docks, bikes: station.bikes }, docks, bikes)
+      and is_within_one_change(
+        Stock { docks: station.docks, bikes: station.bikes },
+        docks,
+        bikes,
+        module_size,
+      )
       and not (old answers).has((asked, docks, bikes))
       and Demand.estimate(asked, docks, bikes) never called
   }
 
   claim succeeds == are_all_answers_usable()
   claim if fails BadEstimate(bad) { is_to_blame(bad) }
-  claim if succeeds { result.index == index and result.station == station }
+  claim if succeeds {
+    result.index == index and result.station == station and result.module_size == module_size
+  }
+
   claim if succeeds {
     answers.has_every_answer() and answers.has_answers_of(old answers)
   }
@@ -64,7 +88,7 @@ pub fn Outlook.new(index: Size, station: Station, edit answers: Answers) -> Outl
 
   failures = answers.failures(index, station)
   var savings = List<Failures?>()
-  for done, change in Change.all {
+  for done in 0..change_count(module_size) {
     invariant answers.has_every_answer() and answers.has_answers_of(old answers)
 
     // The prover can find these for itself, but takes most of a minute.
@@ -75,21 +99,21 @@ pub fn Outlook.new(index: Size, station: Station, edit answers: Answers) -> Outl
           and failures.units == failures_at(model, index, station.docks, station.bikes)
           and every at, quote in savings {
             if quote is some(saving) {
-              saving.units == modeled_saving(model, index, station, Change.all[at])
+              saving.units == modeled_saving(model, index, station, Change.at(at), module_size)
             }
           }
       }
     }
 
-    savings.push(match station.after(change) {
+    savings.push(match station.after(Change.at(done), module_size) {
       some(changed) => failures - answers.failures(index, changed)
       none => none
     })
   }
 
-  Outlook { index, station, failures, savings }
+  Outlook { index, station, module_size, failures, savings }
 }
 
 // How many failures a change would save here. It's negative if the change would hurt, and none if
 // the station can't take it.
-pub fn Outlook.saving(self, change: Change) -> Failures? { @savings[Int(change)] }
+pub fn Outlook.saving(self, change: Change) -> Failures? { try @savings.get(change.position()) }

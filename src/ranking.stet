@@ -7,8 +7,8 @@ import sorted { SortedMap }
 import ./demand { Failures }
 import ./exchange { Exchange }
 import ./outlook { Outlook }
-import ./rules { has_three_stops }
-import ./station { Change }
+import ./rules { is_made_of_modules, is_simpler }
+import ./station { Change, ModuleSize, max_changes }
 
 // An exchange has at most two other stops, so one of the best three stations for a stop is always
 // free to take it, and a fourth is never needed.
@@ -20,11 +20,11 @@ pub type Rank = (Failures, Size)
 
 // There's a set of ranks for each Change. Each is a SortedMap, since a SortedSet has no claims.
 pub type Ranking { by_change: List<SortedMap<Rank, ()>> }
-  claim @by_change.size == Change.all.size
+  claim @by_change.size == max_changes
   claim every ranks in @by_change { ranks.is_valid() }
 
 pub spec fn Ranking.has(self, change: Change, rank: Rank) -> Bool {
-  @by_change[Int(change)].has(rank)
+  @by_change[change.position()].has(rank)
 }
 
 pub spec fn is_rank_of(outlook: Outlook, change: Change, rank: Rank) -> Bool {
@@ -45,7 +45,7 @@ pub spec fn Ranking.is_up_to_date(self, outlooks: [Outlook]) -> Bool {
 pub fn Ranking.new() -> Ranking {
   claim result.is_up_to_date([])
 
-  Ranking { by_change: Change.all.map(_ => SortedMap.new()) }
+  Ranking { by_change: List.filled_by(max_changes, _ => SortedMap.new()) }
 }
 
 pub fn Ranking.add(edit self, outlook: Outlook) {
@@ -55,17 +55,17 @@ pub fn Ranking.add(edit self, outlook: Outlook) {
     }
   }
 
-  for done, change in Change.all {
+  for position, quote in outlook.savings {
     invariant every other: Change {
       every rank: Rank {
         @has(other, rank)
           == ((old self).has(other, rank)
-            or (Int(other) < done and is_rank_of(outlook, other, rank)))
+            or (other.position() < position and is_rank_of(outlook, other, rank)))
       }
     }
 
-    saving = outlook.saving(change) else continue
-    _ = @by_change[Int(change)].put((-saving, outlook.index), ())
+    saving = quote else continue
+    _ = @by_change[position].put((-saving, outlook.index), ())
   }
 }
 
@@ -76,24 +76,24 @@ pub fn Ranking.remove(edit self, outlook: Outlook) {
     }
   }
 
-  for done, change in Change.all {
+  for position, quote in outlook.savings {
     invariant every other: Change {
       every rank: Rank {
         @has(other, rank)
           == ((old self).has(other, rank)
-            and not (Int(other) < done and is_rank_of(outlook, other, rank)))
+            and not (other.position() < position and is_rank_of(outlook, other, rank)))
       }
     }
 
-    saving = outlook.saving(change) else continue
-    _ = @by_change[Int(change)].remove((-saving, outlook.index))
+    saving = quote else continue
+    _ = @by_change[position].remove((-saving, outlook.index))
   }
 }
 
 pub spec fn Ranking.is_leader(self, change: Change, index: Size) -> Bool {
   opaque
 
-  ranks = @by_change[Int(change)].entries()
+  ranks = @by_change[change.position()].entries()
   any place in 0..min(leader_count, ranks.size) { ranks[place].key.1 == index }
 }
 
@@ -104,9 +104,9 @@ pub spec fn Ranking.is_among_leaders(self, exchange: Exchange) -> Bool {
 fn Ranking.leaders(self, change: Change) -> List<Size> {
   claim every index: Size { result.has(index) == @is_leader(change, index) }
 
-  spec ranks = @by_change[Int(change)].entries()
+  spec ranks = @by_change[change.position()].entries()
   var leaders = List<Size>()
-  for entry in @by_change[Int(change)].iter() {
+  for entry in @by_change[change.position()].iter() {
     invariant leaders.size < leader_count and leaders.size <= ranks.size
     invariant _rest.entries() == ranks[leaders.size..]
     invariant every place, index in leaders { index == ranks[place].key.1 }
@@ -120,9 +120,7 @@ fn Ranking.leaders(self, change: Change) -> List<Size> {
 
 pub spec fn has_simpler_jobs_first(shortlist: [Exchange]) -> Bool {
   every later in 0..shortlist.size {
-    every earlier in 0..later {
-      if has_three_stops(shortlist[earlier]) { has_three_stops(shortlist[later]) }
-    }
+    every earlier in 0..later { not is_simpler(shortlist[later], shortlist[earlier]) }
   }
 }
 
@@ -136,22 +134,48 @@ pub fn Ranking.bike_shortlist(self) -> List<Exchange> {
   @pairs(:lose_bike, :gain_bike, (from, to) => :bike(from, to))
 }
 
-// A few exchanges that include the best way to move a dock. Some may repeat a station. The simpler
-// jobs come first.
-pub fn Ranking.dock_shortlist(self) -> List<Exchange> {
-  claim has_simpler_jobs_first(result)
-  claim every exchange in result { exchange is not :bike(_, _) }
-  claim every exchange in result { @is_among_leaders(exchange) }
-  claim every exchange: Exchange {
-    if exchange is not :bike(_, _) and @is_among_leaders(exchange) { result.has(exchange) }
+// A few exchanges that include the best way to move a module. Some may repeat a station. The
+// simpler jobs come first.
+pub fn Ranking.dock_shortlist(self, module_size: ModuleSize) -> List<Exchange> {
+  claim @is_dock_shortlist(result, module_size)
+
+  if module_size == 1 { return @single_dock_shortlist() }
+
+  var shortlist = List<Exchange>()
+  for bikes in 0..module_size + 1 {
+    shortlist += @pairs(
+      :lose_module(bikes),
+      :gain_module(bikes),
+      (from, to) => :module(from, to, module_size, bikes),
+    )
   }
 
-  var shortlist = @pairs(:lose_empty_dock, :gain_empty_dock, (from, to) => :empty_dock(from, to))
-  shortlist += @pairs(
-    :lose_occupied_dock,
-    :gain_occupied_dock,
-    (from, to) => :occupied_dock(from, to),
-  )
+  shortlist
+}
+
+pub spec fn Ranking.is_dock_shortlist(
+  self,
+  shortlist: [Exchange],
+  module_size: ModuleSize,
+) -> Bool {
+  has_simpler_jobs_first(shortlist)
+    and every exchange in shortlist { @is_dock_candidate(exchange, module_size) }
+    and every exchange: Exchange {
+      if @is_dock_candidate(exchange, module_size) { shortlist.has(exchange) }
+    }
+}
+
+spec fn Ranking.is_dock_candidate(self, exchange: Exchange, module_size: ModuleSize) -> Bool {
+  exchange is not :bike(_, _)
+    and is_made_of_modules(exchange, module_size)
+    and @is_among_leaders(exchange)
+}
+
+fn Ranking.single_dock_shortlist(self) -> List<Exchange> {
+  claim @is_dock_shortlist(result, 1)
+
+  var shortlist = @pairs(:lose_module(0), :gain_module(0), (from, to) => :empty_dock(from, to))
+  shortlist += @pairs(:lose_module(1), :gain_module(1), (from, to) => :occupied_dock(from, to))
 
   bike_givers = @leaders(:lose_bike)
   for done, bike_from in bike_givers {
@@ -159,8 +183,8 @@ pub fn Ranking.dock_shortlist(self) -> List<Exchange> {
     invariant every exchange in shortlist { @is_among_leaders(exchange) }
 
     shortlist += @pairs(
-      :lose_empty_dock,
-      :gain_occupied_dock,
+      :lose_module(0),
+      :gain_module(1),
       (dock_from, to) => :dock_then_bike(dock_from, bike_from, to),
     )
   }
@@ -170,8 +194,8 @@ pub fn Ranking.dock_shortlist(self) -> List<Exchange> {
     invariant @is_complete_so_far(shortlist, bike_givers, bike_takers[..done])
 
     shortlist += @pairs(
-      :lose_occupied_dock,
-      :gain_empty_dock,
+      :lose_module(1),
+      :gain_module(0),
       (from, dock_to) => :bike_then_dock(from, bike_to, dock_to),
     )
   }

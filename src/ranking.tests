@@ -7,7 +7,7 @@ fn outlook_of(index: Size, station: Station) -> Outlook {
   require station.flaw() is none
 
   var answers = Answers.new()
-  Outlook.new(index, station, edit answers)
+  Outlook.new(index, station, 1, edit answers)
 }
 
 fn five_of(station: Station) -> Ranking {
@@ -33,5 +33,5 @@ test "a refreshed station gives up its old rank" {
 test "stations with fixed docks are only shortlisted for bikes" {
   ranking = five_of(fixed(10, 1))
   expect ranking.bike_shortlist().first() == :bike(0, 4)
-  expect ranking.dock_shortlist().is_empty()
+  expect ranking.dock_shortlist(each(1, 3)).is_empty()
 }

@@ -44,6 +44,7 @@ pub spec fn after_exchange(layout: [Stock], exchange: Exchange) -> [Stock] {
       after_trip(after_trip(layout, dock_from, to, 1, 0), bike_from, to, 0, 1)
     :bike_then_dock(from, bike_to, dock_to) =>
       after_trip(after_trip(layout, from, bike_to, 0, 1), from, dock_to, 1, 0)
+    :module(from, to, docks, bikes) => after_trip(layout, from, to, docks, bikes)
   }
 }
 
@@ -54,7 +55,8 @@ pub spec fn after_first_trip(layout: [Stock], exchange: Exchange) -> [Stock] {
   claim result.is_empty() or has_same_totals(result, layout)
 
   match exchange {
-    :bike(_, _) | :empty_dock(_, _) | :occupied_dock(_, _) => after_exchange(layout, exchange)
+    :bike(_, _) | :empty_dock(_, _) | :occupied_dock(_, _) | :module(_, _, _, _) =>
+      after_exchange(layout, exchange)
     :dock_then_bike(dock_from, _, to) => after_trip(layout, dock_from, to, 1, 0)
     :bike_then_dock(from, bike_to, _) => after_trip(layout, from, bike_to, 0, 1)
   }
@@ -62,8 +64,38 @@ pub spec fn after_first_trip(layout: [Stock], exchange: Exchange) -> [Stock] {
 
 pub spec fn touches(exchange: Exchange, index: Size) -> Bool {
   match exchange {
-    :bike(a, b) | :empty_dock(a, b) | :occupied_dock(a, b) => index == a or index == b
+    :bike(a, b) | :empty_dock(a, b) | :occupied_dock(a, b) | :module(a, b, _, _) =>
+      index == a or index == b
     :dock_then_bike(a, b, c) | :bike_then_dock(a, b, c) => index == a or index == b or index == c
+  }
+}
+
+pub spec fn docks_in(exchange: Exchange) -> Int {
+  if exchange is :module(_, _, docks, _) { return docks }
+  if exchange is :bike(_, _) { 0 } else { 1 }
+}
+
+pub spec fn bikes_in(exchange: Exchange) -> Int {
+  if exchange is :module(_, _, _, bikes) { return bikes }
+  if exchange is :empty_dock(_, _) { 0 } else { 1 }
+}
+
+// It moves just a bike, or else just one module, which is at most full. Only modules of one can go
+// among three stations, and they're never written as a `module`.
+pub spec fn is_made_of_modules(exchange: Exchange, module_size: Int) -> Bool {
+  match exchange {
+    :bike(_, _) => true
+    :empty_dock(_, _) | :occupied_dock(_, _) => module_size == 1
+    :dock_then_bike(_, _, _) | :bike_then_dock(_, _, _) => module_size == 1
+    :module(_, _, docks, bikes) => module_size > 1 and docks == module_size and bikes <= docks
+  }
+}
+
+pub spec fn has_changed_by_modules(layout: [Stock], stations: [Station], module_size: u32) -> Bool {
+  opaque
+
+  module_size > 0 and layout.size == stations.size and every index, stock in layout {
+    (stock.docks - stations[index].docks).floor_mod(module_size) == 0
   }
 }
 
@@ -95,10 +127,12 @@ pub spec fn site_allows(sites: [Station], index: Size, docks: u32, bikes: u32) -
 }
 
 // The station has these numbers now, or could after one exchange.
-pub spec fn is_within_one_change(stock: Stock, docks: u32, bikes: u32) -> Bool {
+pub spec fn is_within_one_change(stock: Stock, docks: u32, bikes: u32, module_size: Int) -> Bool {
   more_docks = docks - stock.docks
   more_bikes = bikes - stock.bikes
-  -1 <= more_docks <= 1 and -1 <= more_bikes <= 1 and -1 <= more_docks - more_bikes <= 1
+  (more_docks == 0 and -1 <= more_bikes <= 1)
+    or (more_docks == module_size and 0 <= more_bikes <= module_size)
+    or (more_docks == -module_size and -module_size <= more_bikes <= 0)
 }
 
 pub spec fn has_flaw(station: Station, flaw: Flaw) -> Bool {
@@ -110,6 +144,7 @@ pub spec fn has_flaw(station: Station, flaw: Flaw) -> Bool {
 }
 
 pub spec fn bad_term_in(terms: Terms) -> BadTerm? {
+  if terms.module_size < 1 or terms.module_size > 12 { return :module_size }
   if terms.least_saving.units < 4 { :least_saving } else { none }
 }
 
@@ -178,20 +213,26 @@ pub spec fn helps(millionths: Int, terms: Terms) -> Bool { millionths >= terms.l
 
 // A rival that saves these millionths should have been listed in place of what was chosen, which is
 // none where the list ends. A bike that helps beats any dock. Otherwise the larger saving wins, and
-// a tie goes to the exchange with fewer stops.
+// a tie goes to the simpler exchange.
 pub spec fn beats(
   rival: Exchange,
   millionths: Int,
   chosen: Offer?,
   terms: Terms,
-  may_move_a_dock: Bool,
+  may_move_a_module: Bool,
 ) -> Bool {
   is_bike = rival is :bike(_, _)
-  if not helps(millionths, terms) or not (is_bike or may_move_a_dock) { return false }
+  if not helps(millionths, terms) or not (is_bike or may_move_a_module) { return false }
   offer = chosen else return true
   if is_bike != (offer.exchange is :bike(_, _)) { return is_bike }
   if millionths != offer.saving.units { return millionths > offer.saving.units }
-  has_three_stops(offer.exchange) and not has_three_stops(rival)
+  is_simpler(rival, offer.exchange)
+}
+
+// It has fewer stops, or as many stops and fewer bikes.
+pub spec fn is_simpler(a: Exchange, b: Exchange) -> Bool {
+  if has_three_stops(a) != has_three_stops(b) { return has_three_stops(b) }
+  bikes_in(a) < bikes_in(b)
 }
 
 pub spec fn has_three_stops(exchange: Exchange) -> Bool {
@@ -202,20 +243,22 @@ pub spec fn saving_of(model: Model, layout: [Stock], exchange: Exchange) -> Int 
   failures_in(model, layout) - failures_in(model, after_exchange(layout, exchange))
 }
 
-// Of all the exchanges that would leave the stations within their limits, none beats this choice.
+// Of all the exchanges that the terms allow, and that would leave the stations within their limits,
+// none beats this choice.
 pub spec fn is_best_choice(
   model: Model,
   sites: [Station],
   layout: [Stock],
   chosen: Offer?,
   terms: Terms,
-  may_move_a_dock: Bool,
+  may_move_a_module: Bool,
 ) -> Bool {
   opaque
 
   every rival: Exchange {
-    if is_within_limits(after_exchange(layout, rival), sites) {
-      not beats(rival, saving_of(model, layout, rival), chosen, terms, may_move_a_dock)
+    if is_made_of_modules(rival, terms.module_size)
+        and is_within_limits(after_exchange(layout, rival), sites) {
+      not beats(rival, saving_of(model, layout, rival), chosen, terms, may_move_a_module)
     }
   }
 }
@@ -235,7 +278,7 @@ pub spec fn is_best_after(
     after_steps(stations, done),
     chosen,
     terms,
-    docks_moved_by(done) < dock_budget,
+    docks_moved_by(done) + terms.module_size <= dock_budget,
   )
 }
 
@@ -252,15 +295,15 @@ pub spec fn has_best_steps(
   }
 }
 
-pub spec fn docks_moved_by(steps: [Step]) -> Int {
-  steps.count(step => step.exchange is not :bike(_, _))
-}
+pub spec fn docks_moved_by(steps: [Step]) -> Int { steps.sum(step => docks_in(step.exchange)) }
 
-// Item n is the running total at the last point in the list where just n docks have moved.
+// Item n is the running total at the last point in the list where at most n docks have moved.
 pub spec fn is_curve_of(curve: [Failures], steps: [Step]) -> Bool {
   curve.size == docks_moved_by(steps) + 1 and every done in 0..=steps.size {
-    if done == steps.size or steps[done].exchange is not :bike(_, _) {
-      curve.get(docks_moved_by(steps[..done])) == (steps[..done].last()?.total_saving else 0)
+    moved = docks_moved_by(steps[..done])
+    more = if done == steps.size { 1 } else { docks_in(steps[done].exchange) }
+    every docks in moved..moved + more {
+      curve.get(docks) == (steps[..done].last()?.total_saving else 0)
     }
   }
 }

@@ -7,3 +7,7 @@ pub fn roomy(docks: u32, bikes: u32) -> Station {
 pub fn fixed(docks: u32, bikes: u32) -> Station {
   Station { docks, bikes, min_docks: docks, max_docks: docks }
 }
+
+pub fn all_changes() -> List<Change> {
+  List.filled_by(max_changes, position => Change.at(position))
+}

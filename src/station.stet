@@ -1,4 +1,4 @@
-// A station, and the six ways in which one exchange can change it.
+// A station, and the ways in which one exchange can change it.
 
 // A station's docks and morning bikes, and how many docks its site allows.
 pub data Station {
@@ -23,19 +23,68 @@ pub fn Station.flaw(self) -> Flaw? {
   if @bikes > @docks { :too_many_bikes } else { none }
 }
 
-pub table Change     | docks: Int | bikes: Int {
-  lose_bike          | 0          | -1
-  gain_bike          | 0          | 1
-  lose_empty_dock    | -1         | 0
-  gain_empty_dock    | 1          | 0
-  lose_occupied_dock | -1         | -1
-  gain_occupied_dock | 1          | 1
+const max_module_size = 12
+
+// The docks in a module.
+pub type ModuleSize = u32 where 1 <= it <= max_module_size
+
+// The bikes that travel in a module.
+pub type Load = u32 where it <= max_module_size
+
+pub type Change = lose_bike | gain_bike | lose_module(bikes: Load) | gain_module(bikes: Load)
+
+// The changes are numbered, with the lighter loads first. So those that a module of some size
+// allows are the first so many.
+pub const max_changes = 2 * max_module_size + 4
+pub type Position = Int where 0 <= it < max_changes
+
+pub fn change_count(module_size: ModuleSize) -> Size { 2 * module_size + 4 }
+
+pub fn Change.position(self) -> Position {
+  match self {
+    :lose_bike => 0
+    :gain_bike => 1
+    :lose_module(bikes) => 2 * bikes + 2
+    :gain_module(bikes) => 2 * bikes + 3
+  }
 }
 
-// Returns the station after a change, or none if it has nothing to give or no room to take it.
-pub fn Station.after(self, change: Change) -> Station? {
-  docks = Int(@docks) + change.docks
-  bikes = Int(@bikes) + change.bikes
+pub fn Change.at(position: Position) -> Change {
+  claim result.position() == position
+
+  if position < 2 {
+    return if position == 0 { :lose_bike } else { :gain_bike }
+  }
+
+  bikes = u32(position / 2 - 1)
+  if position % 2 == 0 { :lose_module(bikes) } else { :gain_module(bikes) }
+}
+
+// The docks that a station gains.
+pub fn Change.docks(self, module_size: ModuleSize) -> Int {
+  match self {
+    :lose_bike | :gain_bike => 0
+    :lose_module(_) => -Int(module_size)
+    :gain_module(_) => module_size
+  }
+}
+
+// The bikes that a station gains.
+pub fn Change.bikes(self) -> Int {
+  match self {
+    :lose_bike => -1
+    :gain_bike => 1
+    :lose_module(bikes) => -Int(bikes)
+    :gain_module(bikes) => bikes
+  }
+}
+
+// Returns the station after a change, or none if it has nothing to give, it has no room to take it,
+// or the module can't hold that many bikes.
+pub fn Station.after(self, change: Change, module_size: ModuleSize) -> Station? {
+  if change.bikes().abs() > module_size { return none }
+  docks = Int(@docks) + change.docks(module_size)
+  bikes = Int(@bikes) + change.bikes()
   if not (@min_docks <= docks <= @max_docks and 0 <= bikes <= docks) { return none }
   Station { ..self, docks: u32(docks), bikes: u32(bikes) }
 }

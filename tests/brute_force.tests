@@ -134,6 +134,7 @@ fn carry_out(stations: [Station], exchange: Exchange) -> List<Station>? {
       move_bike(try move_dock(stations, dock_from, to, bikes: 0), bike_from, to)
     :bike_then_dock(from, bike_to, dock_to) =>
       move_dock(try move_bike(stations, from, bike_to), from, dock_to, bikes: 0)
+    :module(_, _, _, _) => panic("these plans have modules of one")
   }
 }
 

@@ -17,6 +17,7 @@ spec fn Network.among_leaders(self, exchange: Exchange) -> Exchange {
     :occupied_dock(_, _) => :occupied_dock(a, b)
     :dock_then_bike(_, _, _) => :dock_then_bike(a, b, c)
     :bike_then_dock(_, _, _) => :bike_then_dock(a, b, c)
+    :module(_, _, docks, bikes) => :module(a, b, docks, bikes)
   }
 }
 
@@ -25,6 +26,7 @@ spec fn Network.can_replace(self, better: Exchange, rival: Exchange) -> Bool {
     and @allows(better)
     and (better is :bike(_, _)) == (rival is :bike(_, _))
     and has_three_stops(better) == has_three_stops(rival)
+    and bikes_in(better) == bikes_in(rival)
     and @quoted(better.stops()) >= @quoted(rival.stops())
 }
 

@@ -24,12 +24,14 @@ proof fn simplified_does_the_same(layout: [Stock], exchange: Exchange) {
 
 proof fn Network.allows_what_fits(self, sites: [Station], exchange: Exchange) {
   require has_same_limits(@sites(), sites), not sites.is_empty(), not exchange.repeats_a_station()
+  require is_made_of_modules(exchange, @terms.module_size)
   require is_within_limits(after_exchange(@layout(), exchange), sites)
   claim @allows(exchange) by { cases exchange }
 
   prove every stop in exchange.stops() { stop.index < @outlooks.size }
   prove every stop in exchange.stops() {
-    after_exchange(@layout(), exchange)[stop.index] == after_stop(@layout(), stop)[stop.index]
+    after_exchange(@layout(), exchange)[stop.index]
+      == after_stop(@layout(), stop, @terms.module_size)[stop.index]
   } by {
     cases exchange
   }
@@ -39,7 +41,7 @@ proof fn Network.quotes_the_saving(self, model: Model, exchange: Exchange) {
   require @agrees_with(model), @allows(exchange)
   claim @quoted(exchange.stops()) == saving_of(model, @layout(), exchange)
 
-  stops_make_the_exchange(@layout(), exchange)
+  stops_make_the_exchange(@layout(), exchange, @terms.module_size)
   @quotes_add_up(model, exchange.stops())
 }
 
@@ -51,7 +53,7 @@ proof fn Network.quotes_add_up(self, model: Model, stops: [Stop]) {
       and every earlier in 0..at { stops[earlier].index != stop.index }
   }
 
-  spec after = after_stops(@layout(), stops)
+  spec after = after_stops(@layout(), stops, @terms.module_size)
   claim after.size == @outlooks.size
   claim every index, stock in after {
     stock == @layout()[index] or any stop in stops { stop.index == index }
@@ -61,7 +63,11 @@ proof fn Network.quotes_add_up(self, model: Model, stops: [Stop]) {
 
   if stops.last() is some(last) {
     @quotes_add_up(model, stops[..stops.size - 1])
-    one_station_changes(after_stops(@layout(), stops[..stops.size - 1]), last)
+    one_station_changes(
+      after_stops(@layout(), stops[..stops.size - 1], @terms.module_size),
+      last,
+      @terms.module_size,
+    )
   }
 }
 
@@ -71,12 +77,13 @@ proof fn Network.rival_loses(
   sites: [Station],
   rival: Exchange,
   chosen: Offer?,
-  may_move_a_dock: Bool,
+  may_move_a_module: Bool,
 ) {
   require @agrees_with(model), has_same_limits(@sites(), sites)
-  require @has_nothing_better(chosen, may_move_a_dock)
+  require @has_nothing_better(chosen, may_move_a_module)
+  require is_made_of_modules(rival, @terms.module_size)
   require is_within_limits(after_exchange(@layout(), rival), sites)
-  claim not beats(rival, saving_of(model, @layout(), rival), chosen, @terms, may_move_a_dock)
+  claim not beats(rival, saving_of(model, @layout(), rival), chosen, @terms, may_move_a_module)
 
   simplified_does_the_same(@layout(), rival)
   if not sites.is_empty() and not simplified(rival).repeats_a_station() {
@@ -89,20 +96,21 @@ pub proof fn Network.best_quote_is_best_choice(
   self,
   sites: [Station],
   chosen: Offer?,
-  may_move_a_dock: Bool,
+  may_move_a_module: Bool,
 ) {
-  require has_same_limits(@sites(), sites), @has_nothing_better(chosen, may_move_a_dock)
+  require has_same_limits(@sites(), sites), @has_nothing_better(chosen, may_move_a_module)
   claim every model: Model {
     if @agrees_with(model) {
-      is_best_choice(model, sites, @layout(), chosen, @terms, may_move_a_dock)
+      is_best_choice(model, sites, @layout(), chosen, @terms, may_move_a_module)
     }
   } by {
     prove every rival: Exchange {
-      if is_within_limits(after_exchange(@layout(), rival), sites) {
-        not beats(rival, saving_of(model, @layout(), rival), chosen, @terms, may_move_a_dock)
+      if is_made_of_modules(rival, @terms.module_size)
+          and is_within_limits(after_exchange(@layout(), rival), sites) {
+        not beats(rival, saving_of(model, @layout(), rival), chosen, @terms, may_move_a_module)
       }
     } by {
-      @rival_loses(model, sites, rival, chosen, may_move_a_dock)
+      @rival_loses(model, sites, rival, chosen, may_move_a_module)
     }
   }
 }

@@ -13,7 +13,7 @@ spec fn Ranking.is_complete_so_far(
 ) -> Bool {
   every exchange: Exchange {
     is_due = match exchange {
-      :bike(_, _) => false
+      :bike(_, _) | :module(_, _, _, _) => false
       :empty_dock(_, _) | :occupied_dock(_, _) => true
       :dock_then_bike(_, bike_from, _) => bike_givers.has(bike_from)
       :bike_then_dock(_, bike_to, _) => bike_takers.has(bike_to)
@@ -36,7 +36,7 @@ pub proof fn Ranking.leaders_exist(self, outlooks: [Outlook]) {
 pub spec fn Ranking.stand_in(self, change: Change, busy: Size, also_busy: Size) -> Size {
   opaque
 
-  ranks = @by_change[Int(change)].entries()
+  ranks = @by_change[change.position()].entries()
   place = ranks.find_where(entry => entry.key.1 != busy and entry.key.1 != also_busy) else return 0
   ranks[place].key.1
 }
@@ -59,8 +59,8 @@ pub proof fn Ranking.stand_in_is_no_worse(
     and outlooks[index].saving(change) is some(own)
     and best >= own
 
-  ranks = @by_change[Int(change)].entries()
-  @by_change[Int(change)].is_ascending_when_valid()
+  ranks = @by_change[change.position()].entries()
+  @by_change[change.position()].is_ascending_when_valid()
   prove every entry in ranks { @has(change, entry.key) }
   prove every entry in ranks {
     entry.key.1 < outlooks.size and is_rank_of(outlooks[entry.key.1], change, entry.key)

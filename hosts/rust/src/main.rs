@@ -71,6 +71,10 @@ fn describe(exchange: &Exchange) -> String {
         Exchange::BikeThenDock { from, bike_to, dock_to } => {
             format!("bike {}, then its dock {}", route(from, bike_to), route(from, dock_to))
         }
+        Exchange::Module { from, to, docks, bikes } => {
+            let plural = if bikes == 1 { "" } else { "s" };
+            format!("{docks} docks with {bikes} bike{plural} {}", route(from, to))
+        }
     }
 }
 

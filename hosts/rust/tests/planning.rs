@@ -62,6 +62,10 @@ fn gains(exchange: &Exchange) -> Vec<(usize, i32, i32)> {
         Exchange::BikeThenDock { from, bike_to, dock_to } => {
             vec![(from, -1, -1), (bike_to, 0, 1), (dock_to, 1, 0)]
         }
+        Exchange::Module { from, to, docks, bikes } => {
+            let (docks, bikes) = (docks as i32, bikes as i32);
+            vec![(from, -docks, -bikes), (to, docks, bikes)]
+        }
     }
 }
 

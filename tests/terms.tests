@@ -1,0 +1,99 @@
+// Plans on a city's own terms, for cities small enough to work out by hand.
+
+import /docks { Plan, plan_with_terms }
+import /src/demand { Demand, Estimate, Failures }
+import /src/exchange { Exchange }
+import /src/station { Station }
+import /src/terms { BadTerm, Terms }
+
+// A station's failures are the wanted bikes and free docks that it lacks, times its weight.
+data Wants { bikes: Int = 0, free_docks: Int = 0, weight: F64 = 1.0 }
+data Site { station: Station, wants: Wants }
+type City { sites: List<Site> }
+
+City is Demand {
+  fn estimate(self, index: Size, docks: u32, bikes: u32) -> Estimate {
+    wants = @sites[index].wants
+    Estimate {
+      failed_rentals: F64(max(wants.bikes - bikes, 0)) * wants.weight,
+      failed_returns: F64(max(wants.free_docks - (docks - bikes), 0)) * wants.weight,
+    }
+  }
+}
+
+fn site(docks: u32, bikes: u32, limits: (u32, u32), wants: Wants = Wants {}) -> Site {
+  Site { station: Station { docks, bikes, min_docks: limits.0, max_docks: limits.1 }, wants }
+}
+
+fn plan_for(sites: [Site], dock_budget: u32, terms: Terms) -> Plan {
+  plan_with_terms(sites.map(site => site.station), dock_budget, terms)
+}
+
+fn jobs(planned: Plan) -> List<(Exchange, Failures)> {
+  planned.steps.map(step => (step.exchange, step.saving))
+}
+
+const threes = Terms { module_size: 3 }
+
+const one_taker = [site(10, 5, (4, 10)), site(4, 2, (4, 10), Wants { bikes: 4, free_docks: 5 })]
+
+test "a module carries the fewest bikes that save most" with Demand = City { sites: one_taker } {
+  planned = plan_for(one_taker, 7, threes)
+  expect jobs(planned) == [(:module(0, 1, 3, 0), 3), (:module(0, 1, 3, 2), 2)]
+  expect planned.saving_by_docks_moved == [0, 0, 0, 3, 3, 3, 5]
+}
+
+test "a remainder too small for a module goes unused" with Demand = City { sites: one_taker } {
+  planned = plan_for(one_taker, 5, threes)
+  expect jobs(planned) == [(:module(0, 1, 3, 0), 3)]
+  expect planned.saving_by_docks_moved == [0, 0, 0, 3]
+}
+
+const small_gain = [
+  site(6, 1, (3, 6)),
+  site(3, 0, (3, 3), Wants { bikes: 1, weight: 0.5 }),
+  site(3, 0, (3, 6), Wants { free_docks: 6 }),
+]
+
+test "a bike that saves just the least saving comes before a module"
+    with Demand = City { sites: small_gain } {
+  planned = plan_for(small_gain, 3, Terms { ..threes, least_saving: 0.5 })
+  expect jobs(planned) == [(:bike(0, 1), 0.5), (:module(0, 2, 3, 0), 3)]
+  expect planned.saving_by_docks_moved == [0.5, 0.5, 0.5, 3.5]
+}
+
+test "a bike that saves a millionth less is passed over" with Demand = City { sites: small_gain } {
+  planned = plan_for(small_gain, 3, Terms { ..threes, least_saving: 0.500001 })
+  expect jobs(planned) == [(:module(0, 2, 3, 0), 3)]
+  expect planned.saving_by_docks_moved == [0, 0, 0, 3]
+}
+
+const room_for_two = [site(10, 0, (4, 10)), site(4, 0, (4, 6), Wants { free_docks: 9 })]
+
+test "a module that doesn't fit isn't offered or asked about"
+    with Demand = City { sites: room_for_two } {
+  expect plan_for(room_for_two, 6, threes).steps.is_empty()
+  expect Demand.estimate.calls.all(call => call.args.station != 1 or call.args.docks == 4)
+}
+
+test "a smaller module does fit" with Demand = City { sites: room_for_two } {
+  planned = plan_for(room_for_two, 6, Terms { module_size: 2 })
+  expect jobs(planned) == [(:module(0, 1, 2, 0), 2)]
+  expect planned.saving_by_docks_moved == [0, 0, 2]
+}
+
+test "a bad term is named before a bad station, and the model is asked nothing"
+    with Demand = City { sites: one_taker } {
+  sites = each(one_taker[..], [one_taker[0], site(3, 0, (4, 10))])
+  bad_size = Terms { module_size: each(0, 13, u32.max_value()), least_saving: each(1, 0) }
+  expect plan_for(sites, 9, bad_size) fails BadTerm.module_size
+  expect plan_for(sites, 9, Terms { least_saving: each(0.000003, 0) }) fails BadTerm.least_saving
+  expect Demand.estimate never called
+}
+
+const large_move = [site(12, 12, (0, 12)), site(0, 0, (0, 12), Wants { bikes: 12 })]
+
+test "the largest module can travel full" with Demand = City { sites: large_move } {
+  planned = plan_for(large_move, 12, Terms { module_size: 12, least_saving: 0.000004 })
+  expect jobs(planned) == [(:module(0, 1, 12, 12), 12)]
+}
