@@ -13,7 +13,7 @@ import ./src/network { Network }
 import ./src/rules {
   after_first_trip, after_steps, bad_term_in, docks_moved_by, failures_in, has_best_steps, has_flaw,
   has_changed_by_modules, is_made_of_modules, has_same_limits, has_same_totals, is_best_after,
-  is_curve_of, is_within_limits, layout_of, saved_by, saves_as_listed, site_allows,
+  is_curve_of, is_within_limits, layout_of, opened_by, saved_by, saves_as_listed, site_allows,
 }
 import ./src/station { Flaw, Station }
 import ./src/terms { BadTerm, Terms }
@@ -30,12 +30,18 @@ pub data Step {
   total_saving: Failures,
 }
 
+// A station where docks are added or removed, so that it needs a permit and a crew.
+pub data OpenedSite { station: Size, docks_before: u32, docks_after: u32 }
+
 pub data Plan {
   // The exchanges, in the order in which to do them. It's safe to stop after any one.
   steps: List<Step>,
   // Item n is the total saving with a budget of n docks, so item 0 is what bikes alone achieve. It
   // ends at the number of docks that the plan moves, and items between whole modules repeat.
   saving_by_docks_moved: List<Failures>,
+  // In the order in which they're opened, with a job's giver before its taker. A site is listed
+  // even if its docks return to today's number.
+  opened_sites: List<OpenedSite>,
   // The stations after the last step.
   stations: List<Station>,
   failures_before: Failures,
@@ -167,6 +173,17 @@ export fn plan_with_terms(stations: [Station], dock_budget: u32, terms: Terms) -
       and has_same_limits(result.stations, stations)
   }
 
+  claim if succeeds {
+    result.opened_sites.map(site => site.station) == opened_by(result.steps)
+  }
+
+  claim if succeeds {
+    every site in result.opened_sites {
+      stations.get(site.station)?.docks == site.docks_before
+        and result.stations.get(site.station)?.docks == site.docks_after
+    }
+  }
+
   claim if succeeds { is_curve_of(result.saving_by_docks_moved, result.steps) }
 
   // These hold for any model that would have given the answers that the caller gave. There's always
@@ -207,6 +224,7 @@ export fn plan_with_terms(stations: [Station], dock_budget: u32, terms: Terms) -
     invariant Network.carry_out.calls.size == steps.size
     invariant 0 <= docks_left <= dock_budget
     invariant total_saving >= 0
+    invariant network.opened.keys() == opened_by(steps)
     invariant has_same_limits(network.sites(), stations)
     invariant network.layout() == after_steps(stations, steps)
     invariant every done in 0..=steps.size {
@@ -254,10 +272,16 @@ export fn plan_with_terms(stations: [Station], dock_budget: u32, terms: Terms) -
 
   prove is_answered_by(network.model())
   proof network.best_quote_is_best_choice(stations, none, docks_left >= terms.module_size)
+  after = network.stations()
   Plan {
     saving_by_docks_moved: saving_by_docks_moved(steps),
     steps,
-    stations: network.stations(),
+    opened_sites: network.opened.map(index => OpenedSite {
+      station: index,
+      docks_before: stations[index].docks,
+      docks_after: after[index].docks,
+    }),
+    stations: after,
     failures_before,
     failures_after: failures_before - total_saving,
   }

@@ -14,6 +14,10 @@ test "a plan fills the empty dock, and then moves docks until the budget is spen
       Step { exchange: :occupied_dock(0, 1), saving: 3, total_saving: 15 },
     ],
     saving_by_docks_moved: [7, 12, 15],
+    opened_sites: [
+      OpenedSite { station: 0, docks_before: 6, docks_after: 4 },
+      OpenedSite { station: 1, docks_before: 2, docks_after: 4 },
+    ],
     stations: [roomy(4, 3), roomy(4, 4)],
     failures_before: 16,
     failures_after: 1,
@@ -41,6 +45,7 @@ test "there's nothing to exchange with fewer than two stations" {
   expect plan(stations, 9) == Plan {
     steps: [],
     saving_by_docks_moved: [0],
+    opened_sites: [],
     stations,
     failures_before: 0,
     failures_after: 0,

@@ -12,7 +12,7 @@ import ./ranking { Ranking, has_simpler_jobs_first }
 import ./rules {
   Stock, after_exchange, after_first_trip, beats, failures_at, failures_in, has_same_limits,
   has_three_stops, is_best_choice, is_made_of_modules, is_simpler, bikes_in, is_within_limits,
-  is_within_one_change, layout_of, saving_of, site_allows, touches,
+  is_within_one_change, layout_of, opened_after, saving_of, site_allows, touches,
 }
 import ./station { ModuleSize, Station }
 import ./terms { Terms }
@@ -21,6 +21,8 @@ pub data Offer { exchange: Exchange, saving: Failures }
 
 pub type Network {
   pub readonly terms: Terms,
+  // The stations where docks have been added or removed, in the order of their first such change.
+  pub readonly opened: Set<Size>,
   outlooks: List<Outlook>,
   ranking: Ranking,
   answers: Answers,
@@ -29,6 +31,7 @@ pub type Network {
   claim every index, outlook in @outlooks {
     outlook.index == index and outlook.module_size == @terms.module_size
   }
+  claim every index in @opened { index < @outlooks.size }
   claim @ranking.is_up_to_date(@outlooks)
 
 pub spec fn Network.agrees_with(self, model: Model) -> Bool {
@@ -75,7 +78,7 @@ pub fn Network.new(stations: [Station], terms: Terms) -> Network {
     outlooks.push(outlook)
   }
 
-  Network { terms, outlooks, ranking, answers }
+  Network { terms, opened: Set(), outlooks, ranking, answers }
 }
 
 pub fn Network.stations(self) -> List<Station> { @outlooks.map(outlook => outlook.station) }
@@ -221,6 +224,10 @@ pub fn Network.carry_out(edit self, exchange: Exchange) {
   claim succeeds == are_all_answers_usable()
   claim if fails BadEstimate(bad) { is_to_blame(bad) }
   claim if succeeds { @layout() == after_exchange(old @layout(), exchange) }
+  claim if succeeds {
+    @opened.keys() == opened_after((old @opened).keys(), exchange)
+  }
+
   claim if succeeds { @has_every_answer() and @has_answers_of(old self) }
   claim if succeeds { has_same_limits(@sites(), old @sites()) }
   claim every model: Model {
@@ -292,4 +299,5 @@ fn Network.change_station(edit self, stop: Stop) {
   @ranking.remove(@outlooks[stop.index])
   @ranking.add(refreshed)
   @outlooks[stop.index] = refreshed
+  if stop.change.moves_docks() { @opened.add(stop.index) }
 }

@@ -106,6 +106,26 @@ pub spec fn after_steps(stations: [Station], steps: [Step]) -> [Stock] {
   after_exchange(after_steps(stations, steps[..steps.size - 1]), last.exchange)
 }
 
+// The stations that have been opened once this exchange is done too, in order of opening.
+pub spec fn opened_after(opened: [Size], exchange: Exchange) -> [Size] {
+  match exchange {
+    :bike(_, _) => opened
+    :empty_dock(from, to) | :occupied_dock(from, to) | :module(from, to, _, _) =>
+      with_site(with_site(opened, from), to)
+    :dock_then_bike(from, _, to) | :bike_then_dock(from, _, to) =>
+      with_site(with_site(opened, from), to)
+  }
+}
+
+pub spec fn with_site(opened: [Size], index: Size) -> [Size] {
+  if opened.has(index) { opened } else { opened + [index] }
+}
+
+pub spec fn opened_by(steps: [Step]) -> [Size] {
+  last = steps.last() else return []
+  opened_after(opened_by(steps[..steps.size - 1]), last.exchange)
+}
+
 pub spec fn has_same_totals(a: [Stock], b: [Stock]) -> Bool {
   a.sum(stock => stock.docks) == b.sum(stock => stock.docks)
     and a.sum(stock => stock.bikes) == b.sum(stock => stock.bikes)

@@ -60,6 +60,8 @@ pub fn Change.at(position: Position) -> Change {
   if position % 2 == 0 { :lose_module(bikes) } else { :gain_module(bikes) }
 }
 
+pub fn Change.moves_docks(self) -> Bool { self is :lose_module(_) | :gain_module(_) }
+
 // The docks that a station gains.
 pub fn Change.docks(self, module_size: ModuleSize) -> Int {
   match self {

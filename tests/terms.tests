@@ -33,6 +33,10 @@ fn jobs(planned: Plan) -> List<(Exchange, Failures)> {
   planned.steps.map(step => (step.exchange, step.saving))
 }
 
+fn opened(planned: Plan) -> List<(Size, u32, u32)> {
+  planned.opened_sites.map(site => (site.station, site.docks_before, site.docks_after))
+}
+
 const threes = Terms { module_size: 3 }
 
 const one_taker = [site(10, 5, (4, 10)), site(4, 2, (4, 10), Wants { bikes: 4, free_docks: 5 })]
@@ -41,12 +45,43 @@ test "a module carries the fewest bikes that save most" with Demand = City { sit
   planned = plan_for(one_taker, 7, threes)
   expect jobs(planned) == [(:module(0, 1, 3, 0), 3), (:module(0, 1, 3, 2), 2)]
   expect planned.saving_by_docks_moved == [0, 0, 0, 3, 3, 3, 5]
+  expect opened(planned) == [(0, 10, 4), (1, 4, 10)]
 }
 
 test "a remainder too small for a module goes unused" with Demand = City { sites: one_taker } {
   planned = plan_for(one_taker, 5, threes)
   expect jobs(planned) == [(:module(0, 1, 3, 0), 3)]
   expect planned.saving_by_docks_moved == [0, 0, 0, 3]
+}
+
+const two_takers = [
+  site(12, 0, (3, 12)),
+  site(3, 0, (3, 12), Wants { free_docks: 7, weight: 3.0 }),
+  site(3, 0, (3, 12), Wants { free_docks: 6, weight: 2.0 }),
+]
+
+test "each site is listed once, in order of opening" with Demand = City { sites: two_takers } {
+  planned = plan_for(two_takers, 9, threes)
+  expect jobs(planned)
+    == [(:module(0, 1, 3, 0), 9), (:module(0, 2, 3, 0), 6), (:module(0, 1, 3, 0), 3)]
+  expect planned.failures_before == 18 and planned.failures_after == 0
+  expect opened(planned) == [(0, 12, 3), (1, 3, 9), (2, 3, 6)]
+}
+
+test "the giver is listed before the taker" with Demand = City { sites: one_taker.reversed() } {
+  expect opened(plan_for(one_taker.reversed(), 3, threes)) == [(1, 10, 7), (0, 4, 7)]
+}
+
+const bikes_apart = [site(4, 0, (2, 4)), site(2, 2, (2, 2)), site(2, 2, (2, 4), Wants { bikes: 4 })]
+
+test "a station that only gives bikes isn't opened" with Demand = City { sites: bikes_apart } {
+  planned = plan_for(bikes_apart, 2, Terms {})
+  expect jobs(planned) == [(:dock_then_bike(0, 1, 2), 1), (:dock_then_bike(0, 1, 2), 1)]
+  expect opened(planned) == [(0, 4, 2), (2, 2, 4)]
+}
+
+test "larger modules never go among three stations" with Demand = City { sites: bikes_apart } {
+  expect plan_for(bikes_apart, 2, Terms { module_size: 2 }).steps.is_empty()
 }
 
 const small_gain = [
