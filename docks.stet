@@ -11,9 +11,10 @@ import ./src/demand {
 import ./src/exchange { Exchange }
 import ./src/network { Network }
 import ./src/rules {
-  after_first_trip, after_steps, bad_term_in, docks_moved_by, failures_in, has_best_steps, has_flaw,
-  has_changed_by_modules, is_made_of_modules, has_same_limits, has_same_totals, is_best_after,
-  is_curve_of, is_within_limits, layout_of, opened_by, saved_by, saves_as_listed, site_allows,
+  after_first_trip, after_steps, allows_sites, bad_term_in, docks_moved_by, failures_in,
+  has_best_steps, has_changed_by_modules, has_changed_only_at, has_flaw, has_same_limits,
+  has_same_totals, is_best_after, is_curve_of, is_made_of_modules, is_within_limits, layout_of,
+  opened_by, saved_by, saves_as_listed, site_allows,
 }
 import ./src/station { Flaw, Station }
 import ./src/terms { BadTerm, Terms }
@@ -76,7 +77,7 @@ export fn plan(stations: [Station], dock_budget: u32) -> Plan
   claim before plan_with_terms(given, budget, terms) {
     given == stations
       and budget == dock_budget
-      and terms == Terms { module_size: 1, least_saving: 0.000004 }
+      and terms == Terms { module_size: 1, most_sites: none, least_saving: 0.000004 }
   }
 
   claim if succeeds { last plan_with_terms returned planned and planned == result }
@@ -181,6 +182,15 @@ export fn plan_with_terms(stations: [Station], dock_budget: u32, terms: Terms) -
     every site in result.opened_sites {
       stations.get(site.station)?.docks == site.docks_before
         and result.stations.get(site.station)?.docks == site.docks_after
+    }
+  }
+
+  // Wherever the crew stops, it hasn't opened too many sites, or changed the docks anywhere else.
+  claim if succeeds {
+    every done in 0..=result.steps.size {
+      opened = opened_by(result.steps[..done])
+      allows_sites(terms, opened.size)
+        and has_changed_only_at(after_steps(stations, result.steps[..done]), stations, opened)
     }
   }
 

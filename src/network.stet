@@ -8,11 +8,11 @@ import ./demand {
 }
 import ./exchange { Exchange, Stop }
 import ./outlook { Outlook }
-import ./ranking { Ranking, has_simpler_jobs_first }
+import ./ranking { Pool, Ranking, has_simpler_jobs_first }
 import ./rules {
-  Stock, after_exchange, after_first_trip, beats, failures_at, failures_in, has_same_limits,
-  has_three_stops, is_best_choice, is_made_of_modules, is_simpler, bikes_in, is_within_limits,
-  is_within_one_change, layout_of, opened_after, saving_of, site_allows, touches,
+  Stock, after_exchange, after_first_trip, allows_sites, beats, bikes_in, failures_at, failures_in,
+  has_same_limits, has_three_stops, is_best_choice, is_made_of_modules, is_on_offer, is_simpler,
+  is_within_limits, is_within_one_change, layout_of, opened_after, saving_of, site_allows, touches,
 }
 import ./station { ModuleSize, Station }
 import ./terms { Terms }
@@ -32,7 +32,12 @@ pub type Network {
     outlook.index == index and outlook.module_size == @terms.module_size
   }
   claim every index in @opened { index < @outlooks.size }
-  claim @ranking.is_up_to_date(@outlooks)
+  claim @ranking.is_up_to_date(@outlooks, @open_pool())
+
+// Open sites are only ranked apart if there's a limit, since they have no advantage otherwise.
+spec fn Network.open_pool(self) -> [Size] {
+  if @terms.most_sites is none { [] } else { @opened.keys() }
+}
 
 pub spec fn Network.agrees_with(self, model: Model) -> Bool {
   @answers.agree_with(model) and every outlook in @outlooks { outlook.agrees_with(model) }
@@ -74,7 +79,7 @@ pub fn Network.new(stations: [Station], terms: Terms) -> Network {
   var outlooks = List<Outlook>(), ranking = Ranking.new(), answers = Answers.new()
   for index, station in stations {
     outlook = Outlook.new(index, station, terms.module_size, edit answers)
-    ranking.add(outlook)
+    ranking.add(:everywhere, outlook)
     outlooks.push(outlook)
   }
 
@@ -114,7 +119,7 @@ pub fn Network.failures(self) -> Failures? {
 }
 
 pub spec fn Network.offers(self, offer: Offer) -> Bool {
-  @allows(offer.exchange)
+  @may_offer(offer.exchange)
     and offer.saving >= @terms.least_saving
     and offer.saving.units == @quoted(offer.exchange.stops())
 }
@@ -125,6 +130,10 @@ pub spec fn Network.quoted(self, stops: [Stop]) -> Int { stops.sum(stop => @quot
 spec fn Network.quoted_at(self, stop: Stop) -> Int {
   outlook = @outlooks.get(stop.index) else return 0
   outlook.saving(stop.change)?.units else 0
+}
+
+pub spec fn Network.may_offer(self, exchange: Exchange) -> Bool {
+  @allows(exchange) and is_on_offer(exchange, @terms, @opened.keys())
 }
 
 pub spec fn Network.allows(self, exchange: Exchange) -> Bool {
@@ -142,7 +151,7 @@ pub spec fn Network.has_nothing_better(self, chosen: Offer?, may_move_a_module: 
   opaque
 
   every rival: Exchange {
-    if @allows(rival) {
+    if @may_offer(rival) {
       not beats(rival, @quoted(rival.stops()), chosen, @terms, may_move_a_module)
     }
   }
@@ -158,7 +167,7 @@ pub fn Network.best_offer(self, may_move_a_module: Bool) -> Offer? {
   claim @has_nothing_better(result, may_move_a_module)
 
   prove every rival: Exchange {
-    if @allows(rival) { @can_replace(@among_leaders(rival), rival) }
+    if @may_offer(rival) { @can_replace(@among_leaders(rival), rival) }
   } by {
     @leaders_are_no_worse(rival)
   }
@@ -168,7 +177,7 @@ pub fn Network.best_offer(self, may_move_a_module: Bool) -> Offer? {
 }
 
 spec fn Network.is_no_better_than(self, rival: Exchange, best: Offer?) -> Bool {
-  if not @allows(rival) { return true }
+  if not @may_offer(rival) { return true }
   quote = @quoted(rival.stops())
   offer = best else return quote < @terms.least_saving.units
   if quote != offer.saving.units { return quote < offer.saving.units }
@@ -188,13 +197,23 @@ fn Network.best_of(self, shortlist: [Exchange]) -> Offer? {
     invariant if best is some(offer) { @offers(offer) and shortlist[..done].has(offer.exchange) }
     invariant every rival in shortlist[..done] { @is_no_better_than(rival, best) }
 
-    proof @ranking.leaders_exist(@outlooks)
+    proof @ranking.leaders_exist(@outlooks, @open_pool())
     saving = @saving(exchange) else continue
     if saving < @terms.least_saving or (best is some(offer) and saving <= offer.saving) { continue }
-    best = Offer { exchange, saving }
+    if @has_sites_for(exchange) { best = Offer { exchange, saving } }
   }
 
   best
+}
+
+// Whether the sites that an exchange would open are still within the city's limit.
+fn Network.has_sites_for(self, exchange: Exchange) -> Bool {
+  proved require not exchange.repeats_a_station()
+  claim result == allows_sites(@terms, opened_after(@opened.keys(), exchange).size)
+
+  most = @terms.most_sites else return true
+  more = exchange.stops().count(stop => stop.change.moves_docks() and not @opened.has(stop.index))
+  @opened.size + more <= most
 }
 
 // Returns how many failures an exchange would save, or none if it can't be carried out.
@@ -296,8 +315,13 @@ fn Network.change_station(edit self, stop: Stop) {
   station = @outlooks[stop.index].station.after(stop.change, @terms.module_size)
     else panic("an offer only has changes that its stations can take")
   refreshed = Outlook.new(stop.index, station, @terms.module_size, edit @answers)
-  @ranking.remove(@outlooks[stop.index])
-  @ranking.add(refreshed)
-  @outlooks[stop.index] = refreshed
+  @ranking.remove(:everywhere, @outlooks[stop.index])
+  @ranking.add(:everywhere, refreshed)
   if stop.change.moves_docks() { @opened.add(stop.index) }
+  if @terms.most_sites is not none and @opened.has(stop.index) {
+    @ranking.remove(:open, @outlooks[stop.index])
+    @ranking.add(:open, refreshed)
+  }
+
+  @outlooks[stop.index] = refreshed
 }

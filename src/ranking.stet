@@ -8,7 +8,7 @@ import ./demand { Failures }
 import ./exchange { Exchange }
 import ./outlook { Outlook }
 import ./rules { is_made_of_modules, is_simpler }
-import ./station { Change, ModuleSize, max_changes }
+import ./station { Change, ModuleSize, Position, max_changes }
 
 // An exchange has at most two other stops, so one of the best three stations for a stop is always
 // free to take it, and a fourth is never needed.
@@ -18,95 +18,140 @@ const leader_count = 3
 // earlier station.
 pub type Rank = (Failures, Size)
 
-// There's a set of ranks for each Change. Each is a SortedMap, since a SortedSet has no claims.
-pub type Ranking { by_change: List<SortedMap<Rank, ()>> }
-  claim @by_change.size == max_changes
-  claim every ranks in @by_change { ranks.is_valid() }
+// When few sites are left to open, the best stations of all may be out of reach. So those that are
+// open already are ranked among themselves too.
+pub type Pool = everywhere | open
 
-pub spec fn Ranking.has(self, change: Change, rank: Rank) -> Bool {
-  @by_change[change.position()].has(rank)
+// There's a set of ranks for each Pool and Change. Each is a SortedMap, since a SortedSet has no
+// claims.
+pub type Ranking { by_slot: List<SortedMap<Rank, ()>> }
+  claim @by_slot.size == 2 * max_changes
+  claim every ranks in @by_slot { ranks.is_valid() }
+
+fn slot(pool: Pool, position: Position) -> Size { Int(pool) * max_changes + position }
+
+pub spec fn Ranking.has(self, pool: Pool, change: Change, rank: Rank) -> Bool {
+  @by_slot[slot(pool, change.position())].has(rank)
 }
 
 pub spec fn is_rank_of(outlook: Outlook, change: Change, rank: Rank) -> Bool {
   rank.1 == outlook.index and outlook.saving(change)?.units == -rank.0.units
 }
 
-// It has each station at the rank that its outlook gives it, and nothing else.
-pub spec fn Ranking.is_up_to_date(self, outlooks: [Outlook]) -> Bool {
+pub spec fn is_in(pool: Pool, index: Size, open: [Size]) -> Bool {
+  pool is :everywhere or open.has(index)
+}
+
+// Each pool has its stations at the ranks that their outlooks give them, and nothing else.
+pub spec fn Ranking.is_up_to_date(self, outlooks: [Outlook], open: [Size]) -> Bool {
   opaque
 
-  every change: Change {
-    every rank: Rank {
-      @has(change, rank) == (rank.1 < outlooks.size and is_rank_of(outlooks[rank.1], change, rank))
+  every pool: Pool {
+    every change: Change {
+      every rank: Rank {
+        @has(pool, change, rank)
+          == (rank.1 < outlooks.size
+            and is_in(pool, rank.1, open)
+            and is_rank_of(outlooks[rank.1], change, rank))
+      }
     }
   }
 }
 
 pub fn Ranking.new() -> Ranking {
-  claim result.is_up_to_date([])
+  claim result.is_up_to_date([], [])
 
-  Ranking { by_change: List.filled_by(max_changes, _ => SortedMap.new()) }
+  Ranking { by_slot: List.filled_by(2 * max_changes, _ => SortedMap.new()) }
 }
 
-pub fn Ranking.add(edit self, outlook: Outlook) {
-  claim every change: Change {
-    every rank: Rank {
-      @has(change, rank) == ((old self).has(change, rank) or is_rank_of(outlook, change, rank))
+pub fn Ranking.add(edit self, pool: Pool, outlook: Outlook) {
+  claim every other: Pool {
+    every change: Change {
+      every rank: Rank {
+        @has(other, change, rank)
+          == ((old self).has(other, change, rank)
+            or (other == pool and is_rank_of(outlook, change, rank)))
+      }
     }
   }
 
   for position, quote in outlook.savings {
-    invariant every other: Change {
-      every rank: Rank {
-        @has(other, rank)
-          == ((old self).has(other, rank)
-            or (other.position() < position and is_rank_of(outlook, other, rank)))
+    invariant every other: Pool {
+      every change: Change {
+        every rank: Rank {
+          @has(other, change, rank)
+            == ((old self).has(other, change, rank)
+              or (other == pool
+                and change.position() < position
+                and is_rank_of(outlook, change, rank)))
+        }
       }
     }
 
     saving = quote else continue
-    _ = @by_change[position].put((-saving, outlook.index), ())
+    _ = @by_slot[slot(pool, position)].put((-saving, outlook.index), ())
   }
 }
 
-pub fn Ranking.remove(edit self, outlook: Outlook) {
-  claim every change: Change {
-    every rank: Rank {
-      @has(change, rank) == ((old self).has(change, rank) and not is_rank_of(outlook, change, rank))
+pub fn Ranking.remove(edit self, pool: Pool, outlook: Outlook) {
+  claim every other: Pool {
+    every change: Change {
+      every rank: Rank {
+        @has(other, change, rank)
+          == ((old self).has(other, change, rank)
+            and not (other == pool and is_rank_of(outlook, change, rank)))
+      }
     }
   }
 
   for position, quote in outlook.savings {
-    invariant every other: Change {
-      every rank: Rank {
-        @has(other, rank)
-          == ((old self).has(other, rank)
-            and not (other.position() < position and is_rank_of(outlook, other, rank)))
+    invariant every other: Pool {
+      every change: Change {
+        every rank: Rank {
+          @has(other, change, rank)
+            == ((old self).has(other, change, rank)
+              and not (other == pool
+                and change.position() < position
+                and is_rank_of(outlook, change, rank)))
+        }
       }
     }
 
     saving = quote else continue
-    _ = @by_change[position].remove((-saving, outlook.index))
+    _ = @by_slot[slot(pool, position)].remove((-saving, outlook.index))
   }
+}
+
+spec fn Ranking.leads(self, pool: Pool, change: Change, index: Size) -> Bool {
+  opaque
+
+  ranks = @by_slot[slot(pool, change.position())].entries()
+  any place in 0..min(leader_count, ranks.size) { ranks[place].key.1 == index }
 }
 
 pub spec fn Ranking.is_leader(self, change: Change, index: Size) -> Bool {
-  opaque
-
-  ranks = @by_change[change.position()].entries()
-  any place in 0..min(leader_count, ranks.size) { ranks[place].key.1 == index }
+  @leads(:everywhere, change, index) or @leads(:open, change, index)
 }
 
 pub spec fn Ranking.is_among_leaders(self, exchange: Exchange) -> Bool {
   every stop in exchange.stops() { @is_leader(stop.change, stop.index) }
 }
 
+// The best stations of all come first, so a limit on sites doesn't change how ties are broken.
 fn Ranking.leaders(self, change: Change) -> List<Size> {
   claim every index: Size { result.has(index) == @is_leader(change, index) }
 
-  spec ranks = @by_change[change.position()].entries()
+  var leaders = @leaders_in(:everywhere, change)
+  for index in @leaders_in(:open, change) { leaders.push_unique(index) }
+  leaders
+}
+
+fn Ranking.leaders_in(self, pool: Pool, change: Change) -> List<Size> {
+  claim every index: Size { result.has(index) == @leads(pool, change, index) }
+
+  spec ranks = @by_slot[slot(pool, change.position())].entries()
   var leaders = List<Size>()
-  for entry in @by_change[change.position()].iter() {
+  for entry in @by_slot[slot(pool, change.position())].iter() {
     invariant leaders.size < leader_count and leaders.size <= ranks.size
     invariant _rest.entries() == ranks[leaders.size..]
     invariant every place, index in leaders { index == ranks[place].key.1 }

@@ -12,7 +12,7 @@ fn outlook_of(index: Size, station: Station) -> Outlook {
 
 fn five_of(station: Station) -> Ranking {
   var ranking = Ranking.new()
-  for index in 0..5 { ranking.add(outlook_of(index, station)) }
+  for index in 0..5 { ranking.add(:everywhere, outlook_of(index, station)) }
   ranking
 }
 
@@ -24,8 +24,8 @@ test "the stations that gain most or lose least lead, and a tie goes to the earl
 
 test "a refreshed station gives up its old rank" {
   var ranking = five_of(roomy(10, 1))
-  ranking.remove(outlook_of(4, roomy(10, 1)))
-  ranking.add(outlook_of(4, roomy(10, 10)))
+  ranking.remove(:everywhere, outlook_of(4, roomy(10, 1)))
+  ranking.add(:everywhere, outlook_of(4, roomy(10, 10)))
   expect ranking.leaders(:gain_bike) == [1, 3, 2]
   expect ranking.leaders(:lose_bike) == [4, 0, 2]
 }
@@ -34,4 +34,10 @@ test "stations with fixed docks are only shortlisted for bikes" {
   ranking = five_of(fixed(10, 1))
   expect ranking.bike_shortlist().first() == :bike(0, 4)
   expect ranking.dock_shortlist(each(1, 3)).is_empty()
+}
+
+test "the best open sites follow the best stations of all, and none is named twice" {
+  var ranking = five_of(roomy(10, 1))
+  for index in 0..3 { ranking.add(:open, outlook_of(index, roomy(10, 1))) }
+  expect ranking.leaders(:gain_bike) == [4, 1, 3, 2, 0]
 }

@@ -126,6 +126,25 @@ pub spec fn opened_by(steps: [Step]) -> [Size] {
   opened_after(opened_by(steps[..steps.size - 1]), last.exchange)
 }
 
+pub spec fn allows_sites(terms: Terms, count: Int) -> Bool {
+  most = terms.most_sites else return true
+  count <= most
+}
+
+// The terms allow this exchange, when these sites are open already.
+pub spec fn is_on_offer(exchange: Exchange, terms: Terms, opened: [Size]) -> Bool {
+  is_made_of_modules(exchange, terms.module_size)
+    and allows_sites(terms, opened_after(opened, exchange).size)
+}
+
+// Only these stations have a different number of docks than they started with.
+pub spec fn has_changed_only_at(layout: [Stock], stations: [Station], opened: [Size]) -> Bool {
+  opaque
+
+  layout.size == stations.size
+    and every index, stock in layout { stock.docks == stations[index].docks or opened.has(index) }
+}
+
 pub spec fn has_same_totals(a: [Stock], b: [Stock]) -> Bool {
   a.sum(stock => stock.docks) == b.sum(stock => stock.docks)
     and a.sum(stock => stock.bikes) == b.sum(stock => stock.bikes)
@@ -269,6 +288,7 @@ pub spec fn is_best_choice(
   model: Model,
   sites: [Station],
   layout: [Stock],
+  opened: [Size],
   chosen: Offer?,
   terms: Terms,
   may_move_a_module: Bool,
@@ -276,14 +296,14 @@ pub spec fn is_best_choice(
   opaque
 
   every rival: Exchange {
-    if is_made_of_modules(rival, terms.module_size)
+    if is_on_offer(rival, terms, opened)
         and is_within_limits(after_exchange(layout, rival), sites) {
       not beats(rival, saving_of(model, layout, rival), chosen, terms, may_move_a_module)
     }
   }
 }
 
-// The same, once these steps are done and have used their part of the budget.
+// The same, once these steps are done and have used their part of the budget and of the sites.
 pub spec fn is_best_after(
   model: Model,
   stations: [Station],
@@ -296,6 +316,7 @@ pub spec fn is_best_after(
     model,
     stations,
     after_steps(stations, done),
+    opened_by(done),
     chosen,
     terms,
     docks_moved_by(done) + terms.module_size <= dock_budget,

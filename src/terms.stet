@@ -11,6 +11,8 @@ const min_saving: Failures = 0.000004
 pub data Terms {
   // Docks move in modules of this many, from 1 to 12.
   module_size: u32 = 1,
+  // Docks may be added or removed at this many stations at most, or at any number if it's none.
+  most_sites: u32? = none,
   // A job is only listed if it saves this many riders. It has to be at least four millionths.
   least_saving: Failures = min_saving,
 }

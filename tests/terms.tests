@@ -68,6 +68,36 @@ test "each site is listed once, in order of opening" with Demand = City { sites:
   expect opened(planned) == [(0, 12, 3), (1, 3, 9), (2, 3, 6)]
 }
 
+test "a limit on sites that's just met changes nothing" with Demand = City { sites: two_takers } {
+  expect plan_for(two_takers, 9, Terms { ..threes, most_sites: 3 })
+    == plan_for(two_takers, 9, threes)
+}
+
+test "the list goes on past a job that would open too many sites"
+    with Demand = City { sites: two_takers } {
+  planned = plan_for(two_takers, 9, Terms { ..threes, most_sites: 2 })
+  expect jobs(planned) == [(:module(0, 1, 3, 0), 9), (:module(0, 1, 3, 0), 3)]
+  expect planned.saving_by_docks_moved == [0, 0, 0, 9, 9, 9, 12] and planned.failures_after == 6
+}
+
+test "no dock moves with fewer than two sites" with Demand = City { sites: two_takers } {
+  planned = plan_for(two_takers, 9, Terms { ..threes, most_sites: u32(each(0, 1)) })
+  expect planned.steps.is_empty() and planned.opened_sites.is_empty()
+  expect planned.saving_by_docks_moved == [0]
+}
+
+// After the first job, four closed stations would each gain more than the open one.
+const many_takers = [site(30, 0, (0, 30)), site(0, 0, (0, 9), Wants { free_docks: 4, weight: 3.0 })]
+  + List.filled(4, site(0, 0, (0, 9), Wants { free_docks: 3, weight: 2.0 }))
+
+test "an open site is found behind better ones that can't be opened"
+    with Demand = City { sites: many_takers } {
+  expect jobs(plan_for(many_takers, 30, Terms { ..threes, most_sites: 2 }))
+    == [(:module(0, 1, 3, 0), 9), (:module(0, 1, 3, 0), 3)]
+  expect jobs(plan_for(many_takers, 30, Terms { ..threes, most_sites: 3 }))
+    == [(:module(0, 1, 3, 0), 9), (:module(0, 2, 3, 0), 6), (:module(0, 1, 3, 0), 3)]
+}
+
 test "the giver is listed before the taker" with Demand = City { sites: one_taker.reversed() } {
   expect opened(plan_for(one_taker.reversed(), 3, threes)) == [(1, 10, 7), (0, 4, 7)]
 }
@@ -75,13 +105,13 @@ test "the giver is listed before the taker" with Demand = City { sites: one_take
 const bikes_apart = [site(4, 0, (2, 4)), site(2, 2, (2, 2)), site(2, 2, (2, 4), Wants { bikes: 4 })]
 
 test "a station that only gives bikes isn't opened" with Demand = City { sites: bikes_apart } {
-  planned = plan_for(bikes_apart, 2, Terms {})
+  planned = plan_for(bikes_apart, 2, Terms { most_sites: 2 })
   expect jobs(planned) == [(:dock_then_bike(0, 1, 2), 1), (:dock_then_bike(0, 1, 2), 1)]
   expect opened(planned) == [(0, 4, 2), (2, 2, 4)]
 }
 
 test "larger modules never go among three stations" with Demand = City { sites: bikes_apart } {
-  expect plan_for(bikes_apart, 2, Terms { module_size: 2 }).steps.is_empty()
+  expect plan_for(bikes_apart, 2, Terms { module_size: 2, most_sites: 2 }).steps.is_empty()
 }
 
 const small_gain = [
@@ -95,6 +125,11 @@ test "a bike that saves just the least saving comes before a module"
   planned = plan_for(small_gain, 3, Terms { ..threes, least_saving: 0.5 })
   expect jobs(planned) == [(:bike(0, 1), 0.5), (:module(0, 2, 3, 0), 3)]
   expect planned.saving_by_docks_moved == [0.5, 0.5, 0.5, 3.5]
+}
+
+test "bikes still move when no site may be opened" with Demand = City { sites: small_gain } {
+  planned = plan_for(small_gain, 3, Terms { ..threes, most_sites: 0 })
+  expect jobs(planned) == [(:bike(0, 1), 0.5)] and planned.opened_sites.is_empty()
 }
 
 test "a bike that saves a millionth less is passed over" with Demand = City { sites: small_gain } {

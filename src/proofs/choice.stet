@@ -2,15 +2,44 @@
 
 part of network
 
+// A leader that could take this stop instead. It's an open site if the stop's own station is one.
+spec fn Network.stand_in(self, stop: Stop, busy: Size, also_busy: Size) -> Size {
+  @ranking.stand_in(@pool_of(stop.index), stop.change, busy, also_busy)
+}
+
+spec fn Network.pool_of(self, index: Size) -> Pool {
+  if @open_pool().has(index) { :open } else { :everywhere }
+}
+
+proof fn Network.stand_in_is_no_worse(self, stop: Stop, busy: Size, also_busy: Size) {
+  require @allows_stop(stop), stop.index != busy, stop.index != also_busy
+
+  spec better = Stop { index: @stand_in(stop, busy, also_busy), change: stop.change }
+  claim @ranking.is_leader(stop.change, better.index)
+  claim better.index != busy and better.index != also_busy
+  claim @allows_stop(better) and @quoted_at(better) >= @quoted_at(stop)
+  claim if @open_pool().has(stop.index) { @open_pool().has(better.index) }
+
+  @ranking.stand_in_is_no_worse(
+    @outlooks,
+    @open_pool(),
+    @pool_of(stop.index),
+    stop.change,
+    stop.index,
+    busy,
+    also_busy,
+  )
+}
+
 // The same kind of exchange, with each station in turn replaced by a leader that's free.
 spec fn Network.among_leaders(self, exchange: Exchange) -> Exchange {
   opaque
 
   stops = exchange.stops()
   last = stops[stops.size - 1]
-  a = @ranking.stand_in(stops[0].change, stops[1].index, last.index)
-  b = @ranking.stand_in(stops[1].change, a, if stops.size == 3 { last.index } else { a })
-  c = @ranking.stand_in(last.change, a, b)
+  a = @stand_in(stops[0], stops[1].index, last.index)
+  b = @stand_in(stops[1], a, if stops.size == 3 { last.index } else { a })
+  c = @stand_in(last, a, b)
   match exchange {
     :bike(_, _) => :bike(a, b)
     :empty_dock(_, _) => :empty_dock(a, b)
@@ -23,7 +52,7 @@ spec fn Network.among_leaders(self, exchange: Exchange) -> Exchange {
 
 spec fn Network.can_replace(self, better: Exchange, rival: Exchange) -> Bool {
   @ranking.is_among_leaders(better)
-    and @allows(better)
+    and @may_offer(better)
     and (better is :bike(_, _)) == (rival is :bike(_, _))
     and has_three_stops(better) == has_three_stops(rival)
     and bikes_in(better) == bikes_in(rival)
@@ -31,24 +60,17 @@ spec fn Network.can_replace(self, better: Exchange, rival: Exchange) -> Bool {
 }
 
 proof fn Network.leaders_are_no_worse(self, rival: Exchange) {
-  require @allows(rival)
+  require @may_offer(rival)
   claim @can_replace(@among_leaders(rival), rival) by { cases rival }
 
   stops = rival.stops()
   last = stops[stops.size - 1]
-  a = @ranking.stand_in(stops[0].change, stops[1].index, last.index)
-  @ranking.stand_in_is_no_worse(
-    @outlooks,
-    stops[0].change,
-    stops[0].index,
-    stops[1].index,
-    last.index,
-  )
+  a = @stand_in(stops[0], stops[1].index, last.index)
+  @stand_in_is_no_worse(stops[0], stops[1].index, last.index)
   if stops.size == 2 {
-    @ranking.stand_in_is_no_worse(@outlooks, last.change, last.index, a, a)
+    @stand_in_is_no_worse(last, a, a)
   } else {
-    b = @ranking.stand_in(stops[1].change, a, last.index)
-    @ranking.stand_in_is_no_worse(@outlooks, stops[1].change, stops[1].index, a, last.index)
-    @ranking.stand_in_is_no_worse(@outlooks, last.change, last.index, a, b)
+    @stand_in_is_no_worse(stops[1], a, last.index)
+    @stand_in_is_no_worse(last, a, @stand_in(stops[1], a, last.index))
   }
 }

@@ -81,7 +81,7 @@ proof fn Network.rival_loses(
 ) {
   require @agrees_with(model), has_same_limits(@sites(), sites)
   require @has_nothing_better(chosen, may_move_a_module)
-  require is_made_of_modules(rival, @terms.module_size)
+  require is_on_offer(rival, @terms, @opened.keys())
   require is_within_limits(after_exchange(@layout(), rival), sites)
   claim not beats(rival, saving_of(model, @layout(), rival), chosen, @terms, may_move_a_module)
 
@@ -101,11 +101,11 @@ pub proof fn Network.best_quote_is_best_choice(
   require has_same_limits(@sites(), sites), @has_nothing_better(chosen, may_move_a_module)
   claim every model: Model {
     if @agrees_with(model) {
-      is_best_choice(model, sites, @layout(), chosen, @terms, may_move_a_module)
+      is_best_choice(model, sites, @layout(), @opened.keys(), chosen, @terms, may_move_a_module)
     }
   } by {
     prove every rival: Exchange {
-      if is_made_of_modules(rival, @terms.module_size)
+      if is_on_offer(rival, @terms, @opened.keys())
           and is_within_limits(after_exchange(@layout(), rival), sites) {
         not beats(rival, saving_of(model, @layout(), rival), chosen, @terms, may_move_a_module)
       }

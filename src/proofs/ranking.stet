@@ -23,8 +23,8 @@ spec fn Ranking.is_complete_so_far(
   }
 }
 
-pub proof fn Ranking.leaders_exist(self, outlooks: [Outlook]) {
-  require @is_up_to_date(outlooks)
+pub proof fn Ranking.leaders_exist(self, outlooks: [Outlook], open: [Size]) {
+  require @is_up_to_date(outlooks, open)
   claim every change: Change {
     every index: Size {
       if @is_leader(change, index) { index < outlooks.size }
@@ -32,11 +32,17 @@ pub proof fn Ranking.leaders_exist(self, outlooks: [Outlook]) {
   }
 }
 
-// The best station for a change, other than the two that an exchange may be using already.
-pub spec fn Ranking.stand_in(self, change: Change, busy: Size, also_busy: Size) -> Size {
+// A pool's best station for a change, other than the two that an exchange may be using already.
+pub spec fn Ranking.stand_in(
+  self,
+  pool: Pool,
+  change: Change,
+  busy: Size,
+  also_busy: Size,
+) -> Size {
   opaque
 
-  ranks = @by_change[change.position()].entries()
+  ranks = @by_slot[slot(pool, change.position())].entries()
   place = ranks.find_where(entry => entry.key.1 != busy and entry.key.1 != also_busy) else return 0
   ranks[place].key.1
 }
@@ -44,26 +50,32 @@ pub spec fn Ranking.stand_in(self, change: Change, busy: Size, also_busy: Size) 
 pub proof fn Ranking.stand_in_is_no_worse(
   self,
   outlooks: [Outlook],
+  open: [Size],
+  pool: Pool,
   change: Change,
   index: Size,
   busy: Size,
   also_busy: Size,
 ) {
-  require @is_up_to_date(outlooks), index < outlooks.size, outlooks[index].index == index
+  require @is_up_to_date(outlooks, open), index < outlooks.size, outlooks[index].index == index
   require outlooks[index].saving(change) is not none, index != busy, index != also_busy
+  require is_in(pool, index, open)
 
-  spec leader = @stand_in(change, busy, also_busy)
-  claim @is_leader(change, leader) and leader != busy and leader != also_busy
+  spec leader = @stand_in(pool, change, busy, also_busy)
+  claim @leads(pool, change, leader) and leader != busy and leader != also_busy
+  claim is_in(pool, leader, open)
   claim leader < outlooks.size
     and outlooks[leader].saving(change) is some(best)
     and outlooks[index].saving(change) is some(own)
     and best >= own
 
-  ranks = @by_change[change.position()].entries()
-  @by_change[change.position()].is_ascending_when_valid()
-  prove every entry in ranks { @has(change, entry.key) }
+  ranks = @by_slot[slot(pool, change.position())].entries()
+  @by_slot[slot(pool, change.position())].is_ascending_when_valid()
+  prove every entry in ranks { @has(pool, change, entry.key) }
   prove every entry in ranks {
-    entry.key.1 < outlooks.size and is_rank_of(outlooks[entry.key.1], change, entry.key)
+    entry.key.1 < outlooks.size
+      and is_in(pool, entry.key.1, open)
+      and is_rank_of(outlooks[entry.key.1], change, entry.key)
   }
 
   // No station is ranked twice, so the first three can't all be busy.
@@ -74,7 +86,7 @@ pub proof fn Ranking.stand_in_is_no_worse(
   }
 
   if outlooks[index].saving(change) is some(saving) {
-    prove @has(change, (-saving, index))
+    prove @has(pool, change, (-saving, index))
     prove any entry in ranks { entry.key.1 == index }
   }
 }
