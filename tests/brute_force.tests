@@ -2,19 +2,20 @@
 // planner.
 
 import random
-import /docks { plan }
-import /src/demand { Demand, Estimate }
+import /docks { OpenedSite, Plan, plan, plan_with_terms }
+import /src/demand { Demand, Estimate, Failures }
 import /src/exchange { Exchange }
 import /src/station { Station }
+import /src/terms { Terms }
 
-const most_docks = 5
+const few_docks = 5
 const cities_per_seed = 10
 
 // The searches count failures in millionths of a rider.
 const one_rider = 1_000_000
-const least_saving = 4
+const todays_terms = Terms { module_size: 1, most_sites: none, least_saving: 0.000004 }
 
-fn random_stations(edit rng: random.Rng, count: Int) -> List<Station> {
+fn random_stations(edit rng: random.Rng, count: Int, most_docks: Int = few_docks) -> List<Station> {
   List.filled_by(count, _ => {
     [min_docks, docks, max_docks] =
       List.filled_by(3, _ => u32(rng.below(most_docks + 1))).sorted() else panic("three were drawn")
@@ -25,7 +26,7 @@ fn random_stations(edit rng: random.Rng, count: Int) -> List<Station> {
 // A model with no shape at all, whose answers are listed by station, docks and bikes.
 type Arbitrary { failures: List<List<List<Int>>> }
 
-fn Arbitrary.new(edit rng: random.Rng, count: Int) -> Arbitrary {
+fn Arbitrary.new(edit rng: random.Rng, count: Int, most_docks: Int = few_docks) -> Arbitrary {
   spread = 2 + rng.below(30)  // A small spread makes for many ties.
 
   // The finest answers put savings on both sides of the least one.
@@ -113,13 +114,19 @@ fn move_bike(take stations: List<Station>, from: Size, to: Size) -> List<Station
   stations
 }
 
-fn move_dock(take stations: List<Station>, from: Size, to: Size, bikes: u32) -> List<Station>? {
-  giver = stations[from]
-  if giver.docks == giver.min_docks or stations[to].docks == stations[to].max_docks { return none }
-  if giver.bikes < bikes or giver.bikes - bikes == giver.docks { return none }
-  stations[from].docks -= 1
+fn move_docks(
+  take stations: List<Station>,
+  from: Size,
+  to: Size,
+  docks: u32,
+  bikes: u32,
+) -> List<Station>? {
+  (giver, taker) = (stations[from], stations[to])
+  if giver.docks < giver.min_docks + docks or taker.docks + docks > taker.max_docks { return none }
+  if giver.bikes < bikes or giver.bikes - bikes > giver.docks - docks { return none }
+  stations[from].docks -= docks
   stations[from].bikes -= bikes
-  stations[to].docks += 1
+  stations[to].docks += docks
   stations[to].bikes += bikes
   stations
 }
@@ -128,82 +135,130 @@ fn move_dock(take stations: List<Station>, from: Size, to: Size, bikes: u32) -> 
 fn carry_out(stations: [Station], exchange: Exchange) -> List<Station>? {
   match exchange {
     :bike(from, to) => move_bike(stations, from, to)
-    :empty_dock(from, to) => move_dock(stations, from, to, bikes: 0)
-    :occupied_dock(from, to) => move_dock(stations, from, to, bikes: 1)
+    :empty_dock(from, to) => move_docks(stations, from, to, docks: 1, bikes: 0)
+    :occupied_dock(from, to) => move_docks(stations, from, to, docks: 1, bikes: 1)
     :dock_then_bike(dock_from, bike_from, to) =>
-      move_bike(try move_dock(stations, dock_from, to, bikes: 0), bike_from, to)
+      move_bike(try move_docks(stations, dock_from, to, docks: 1, bikes: 0), bike_from, to)
     :bike_then_dock(from, bike_to, dock_to) =>
-      move_dock(try move_bike(stations, from, bike_to), from, dock_to, bikes: 0)
-    :module(_, _, _, _) => panic("these plans have modules of one")
+      move_docks(try move_bike(stations, from, bike_to), from, dock_to, docks: 1, bikes: 0)
+    :module(from, to, docks, bikes) => move_docks(stations, from, to, docks, bikes)
   }
 }
 
-// The most that any one exchange would save, or 0 if none helps.
-data BestSavings { by_bike: Int = 0, by_dock: Int = 0, by_dock_in_two_stops: Int = 0 }
+data Job { exchange: Exchange, stops: Int, docks: u32, bikes: u32 }
 
-fn best_savings(stations: [Station]) -> BestSavings {
-  var best = BestSavings {}
-  for a in 0..stations.size {
-    for b in 0..stations.size {
+// Every job that modules of this size allow, whether or not the stations could take it.
+fn all_jobs(count: Size, module_size: u32) -> List<Job> {
+  var jobs = List<Job>()
+  for a in 0..count {
+    for b in 0..count {
       if a == b { continue }
-      var dock_jobs: List<Exchange> = [:empty_dock(a, b), :occupied_dock(a, b)]
-      for job in dock_jobs {
-        best.by_dock_in_two_stops = max(best.by_dock_in_two_stops, saving(stations, job))
-      }
-
-      for c in 0..stations.size {
-        if c != a and c != b {
-          dock_jobs += [:dock_then_bike(a, b, c), :bike_then_dock(a, b, c)]
+      jobs.push(Job { exchange: :bike(a, b), stops: 2, docks: 0, bikes: 1 })
+      if module_size > 1 {
+        for bikes in 0..=module_size {
+          exchange = Exchange.module(a, b, module_size, bikes)
+          jobs.push(Job { exchange, stops: 2, docks: module_size, bikes })
         }
+
+        continue
       }
 
-      best.by_bike = max(best.by_bike, saving(stations, :bike(a, b)))
-      for job in dock_jobs { best.by_dock = max(best.by_dock, saving(stations, job)) }
+      jobs.push(Job { exchange: :empty_dock(a, b), stops: 2, docks: 1, bikes: 0 })
+      jobs.push(Job { exchange: :occupied_dock(a, b), stops: 2, docks: 1, bikes: 1 })
+      for c in 0..count {
+        if c == a or c == b { continue }
+        jobs.push(Job { exchange: :dock_then_bike(a, b, c), stops: 3, docks: 1, bikes: 1 })
+        jobs.push(Job { exchange: :bike_then_dock(a, b, c), stops: 3, docks: 1, bikes: 1 })
+      }
     }
   }
 
-  best
+  jobs
 }
 
-fn saving(stations: [Station], exchange: Exchange) -> Int {
-  after = carry_out(stations, exchange) else return 0
-  failures(stations) - failures(after)
+// How far a crew has come.
+data Works { stations: List<Station>, opened: List<Size>, docks_left: u32 }
+
+// Returns none if the job isn't on offer.
+fn Works.after(self, job: Job, terms: Terms) -> Works? {
+  if job.docks > @docks_left { return none }
+  stations = try carry_out(@stations, job.exchange)
+  var opened = copy @opened
+  for sign in [-1, 1] {
+    for index, station in stations {
+      if (Int(station.docks) - @stations[index].docks).sign() == sign { opened.push_unique(index) }
+    }
+  }
+
+  if terms.most_sites is some(most) and opened.size > most { return none }
+  Works { stations, opened, docks_left: @docks_left - job.docks }
 }
 
-fn check_every_step(stations: [Station], budget: u32) {
-  planned = plan(stations, budget)
-  var now = copy stations, docks_moved = 0
+// The job with the greatest merit should be chosen. It's none unless it's on offer and helps.
+fn Works.merit(self, job: Job, terms: Terms) -> (Bool, Int, Int, Int)? {
+  after = try @after(job, terms)
+  saved = failures(@stations) - failures(after.stations)
+  if saved < terms.least_saving.units { return none }
+  (job.docks == 0, saved, -job.stops, -Int(job.bikes))
+}
+
+fn check_every_step(stations: [Station], budget: u32, terms: Terms, planned: Plan) {
+  jobs = all_jobs(stations.size, terms.module_size)
+  var now = Works { stations, opened: [], docks_left: budget }
   for step in planned.steps {
-    best = best_savings(now)
-    saved = saving(now, step.exchange)
-    expect saved >= least_saving and step.saving.units == saved
-    if step.exchange is :bike(_, _) {
-      expect saved == best.by_bike
-    } else {
-      expect saved == best.by_dock and best.by_bike < least_saving
-      has_two_stops = step.exchange is :empty_dock(_, _) | :occupied_dock(_, _)
-      expect has_two_stops == (saved == best.by_dock_in_two_stops)
-      docks_moved += 1
-    }
+    job = jobs.first_where(job => job.exchange == step.exchange) else panic("the terms rule it out")
+    merit = now.merit(job, terms) else panic("it isn't on offer, or it doesn't help")
+    expect merit == jobs.filter_map(rival => now.merit(rival, terms)).max()
+    expect step.saving.units == merit.1
+    expect (step.exchange.docks_moved(), step.exchange.bikes_moved()) == (job.docks, job.bikes)
 
-    now = carry_out(now, step.exchange) else panic("it saved something, so it can be done")
-    expect step.total_saving.units == failures(stations) - failures(now)
+    now = now.after(job, terms) else panic("it has a merit, so it can be done")
+    expect step.total_saving.units == failures(stations) - failures(now.stations)
   }
 
-  left = best_savings(now)
-  expect left.by_bike < least_saving
-  expect docks_moved == budget or (docks_moved < budget and left.by_dock < least_saving)
-  expect planned.stations == now and planned.saving_by_docks_moved.size == docks_moved + 1
+  expect jobs.all(job => now.merit(job, terms) is none)
+  expect planned.stations == now.stations
+  expect planned.saving_by_docks_moved.size == budget - now.docks_left + 1
   expect planned.failures_before.units == failures(stations)
-  expect planned.failures_after.units == failures(now)
+  expect planned.failures_after.units == failures(now.stations)
+  expect planned.opened_sites == now.opened.map(index => OpenedSite {
+    station: index,
+    docks_before: stations[index].docks,
+    docks_after: now.stations[index].docks,
+  })
 }
+
+// Half of them have modules of one, and most of the others have small ones.
+fn random_terms(edit rng: random.Rng) -> Terms {
+  Terms {
+    module_size: u32(if rng.below(2) == 0 { 1 } else { 2 + rng.below([2, 11][rng.below(2)]) }),
+    most_sites: if rng.below(4) == 0 { none } else { u32(rng.below(8)) },
+    least_saving: Failures.units([4, 5, 333_333, 2 * one_rider][rng.below(4)]),
+  }
+}
+
+// Enough for a station to take a few modules.
+fn docks_for(terms: Terms) -> Int { 4 * terms.module_size + 1 }
 
 test "for any model, each step is the best on offer, until none helps" (seed: u32) {
   var rng = random.new(seed)
   for _ in 0..cities_per_seed {
     stations = random_stations(edit rng, 2 + rng.below(6))
     with Demand = Arbitrary.new(edit rng, stations.size) {
-      check_every_step(stations, u32(rng.below(6)))
+      budget = u32(rng.below(6))
+      check_every_step(stations, budget, todays_terms, plan(stations, budget))
+    }
+  }
+}
+
+test "that holds on any terms" (seed: u32) {
+  var rng = random.new(seed)
+  for _ in 0..3 {
+    terms = random_terms(edit rng)
+    stations = random_stations(edit rng, 2 + rng.below(8), docks_for(terms))
+    budget = u32(rng.below(10 * terms.module_size))
+    with Demand = Arbitrary.new(edit rng, stations.size, docks_for(terms)) {
+      check_every_step(stations, budget, terms, plan_with_terms(stations, budget, terms))
     }
   }
 }
@@ -212,22 +267,37 @@ test "a smaller budget gives the start of the same list, and the saving that was
   seed: u32,
 ) {
   var rng = random.new(seed)
-  stations = random_stations(edit rng, 12)
-  with Demand = Arbitrary.new(edit rng, stations.size) {
-    whole = plan(stations, 99)
+  terms = each(todays_terms, random_terms(edit rng))
+  stations = random_stations(edit rng, 12, docks_for(terms))
+  with Demand = Arbitrary.new(edit rng, stations.size, docks_for(terms)) {
+    whole = plan_with_terms(stations, 99, terms)
     for budget, shown in whole.saving_by_docks_moved {
-      part = plan(stations, u32(budget))
+      part = plan_with_terms(stations, u32(budget), terms)
       expect part.steps == whole.steps[..part.steps.size]
       expect part.failures_before - part.failures_after == shown
     }
   }
 }
 
+test "a limit on sites that the plan keeps anyway changes nothing, even in a tie" (seed: u32) {
+  var rng = random.new(seed)
+  terms = Terms { ..random_terms(edit rng), most_sites: none }
+  stations = random_stations(edit rng, 20, docks_for(terms))
+  with Demand = Arbitrary.new(edit rng, stations.size, docks_for(terms)) {
+    unlimited = plan_with_terms(stations, 99, terms)
+    most_sites = u32(unlimited.opened_sites.size)
+    expect plan_with_terms(stations, 99, Terms { ..terms, most_sites }) == unlimited
+  }
+}
+
 // The questions that it takes to price every exchange from this layout.
-fn questions_about(stations: [Station]) -> Set<(Int, Int, Int)> {
+fn questions_about(stations: [Station], module_size: Int) -> Set<(Int, Int, Int)> {
+  var changes: List<(Int, Int)> = [(0, 0), (0, 1), (0, -1)]
+  for load in 0..=module_size { changes += [(module_size, load), (-module_size, -load)] }
+
   var questions = Set<(Int, Int, Int)>()
   for index, station in stations {
-    for (more_docks, more_bikes) in [(0, 0), (0, 1), (0, -1), (1, 0), (-1, 0), (1, 1), (-1, -1)] {
+    for (more_docks, more_bikes) in changes {
       docks = station.docks + more_docks
       bikes = station.bikes + more_bikes
       if station.min_docks <= docks <= station.max_docks and 0 <= bikes <= docks {
@@ -241,18 +311,19 @@ fn questions_about(stations: [Station]) -> Set<(Int, Int, Int)> {
 
 test "the model is asked just what each new layout needs, once and in turn" (seed: u32) {
   var rng = random.new(seed)
-  var now = random_stations(edit rng, 12)
-  with Demand = Arbitrary.new(edit rng, now.size) {
-    steps = plan(now, 99).steps
+  terms = each(todays_terms, random_terms(edit rng))
+  var now = random_stations(edit rng, 12, docks_for(terms))
+  with Demand = Arbitrary.new(edit rng, now.size, docks_for(terms)) {
+    steps = plan_with_terms(now, 99, terms).steps
     asked = Demand.estimate.calls.map(
       call => (Int(call.args.station), Int(call.args.docks), Int(call.args.bikes))
     )
 
-    var needed = questions_about(now)
+    var needed = questions_about(now, terms.module_size)
     for step in steps {
       expect Set.of(asked.first_items(needed.size)) == needed
       now = carry_out(now, step.exchange) else panic("a listed exchange can be done")
-      needed.add_all(questions_about(now))
+      needed.add_all(questions_about(now, terms.module_size))
     }
 
     expect Set.of(asked) == needed and asked.size == needed.size
@@ -291,7 +362,7 @@ test "for a model that replays riders, no layout within the budget beats the pla
     all_bikes = stations.sum(station => Int(station.bikes))
     budget = u32(rng.below(5))
     with Demand = Replay.new(edit rng, stations.size) {
-      check_every_step(stations, budget)
+      check_every_step(stations, budget, todays_terms, plan(stations, budget))
       expect fewest_failures(stations, 0, all_docks, all_bikes, budget)
         == failures(plan(stations, budget).stations)
     }

@@ -114,6 +114,29 @@ test "larger modules never go among three stations" with Demand = City { sites: 
   expect plan_for(bikes_apart, 2, Terms { module_size: 2, most_sites: 2 }).steps.is_empty()
 }
 
+test "a site stays open when its docks return to today's number" {
+  // Station 1 can only get two bikes by way of a module, which it's then better off without.
+  sites = [site(2, 2, (0, 2)), site(2, 0, (2, 4))]
+  with Demand = Detour {} {
+    planned = plan_for(sites, 9, Terms { module_size: 2, most_sites: 2 })
+    expect jobs(planned) == [(:module(0, 1, 2, 2), 1), (:module(1, 0, 2, 0), 1)]
+    expect opened(planned) == [(0, 2, 2), (1, 2, 2)]
+  }
+}
+
+type Detour {}
+
+Detour is Demand {
+  fn estimate(self, index: Size, docks: u32, bikes: u32) -> Estimate {
+    var failed_rentals = 2.0
+    if index == 1 and bikes == 2 {
+      failed_rentals = if docks == 2 { 0.0 } else { 1.0 }
+    }
+
+    Estimate { failed_rentals, failed_returns: 0.0 }
+  }
+}
+
 const small_gain = [
   site(6, 1, (3, 6)),
   site(3, 0, (3, 3), Wants { bikes: 1, weight: 0.5 }),
