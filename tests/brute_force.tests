@@ -3,7 +3,7 @@
 
 import random
 import /docks { OpenedSite, Plan, plan, plan_with_terms }
-import /src/demand { Demand, Estimate, Failures }
+import /src/demand { Demand, Estimate, Failures, Need, Shortages }
 import /src/exchange { Exchange }
 import /src/station { Station }
 import /src/terms { Terms }
@@ -260,6 +260,21 @@ test "that holds on any terms" (seed: u32) {
     with Demand = Arbitrary.new(edit rng, stations.size, docks_for(terms)) {
       check_every_step(stations, budget, terms, plan_with_terms(stations, budget, terms))
     }
+  }
+}
+
+// A shapeless model seldom leads to a second job at a site. With lasting shortages, the best job on
+// offer is often at open sites that rank behind several closed ones.
+test "it holds when a roomy city runs out of sites" (seed: u32) {
+  var rng = random.new(seed)
+  terms = Terms { module_size: u32(1 + rng.below(3)), most_sites: u32(2 + rng.below(4)) }
+  most_docks = docks_for(terms)
+  stations = random_stations(edit rng, 9, most_docks)
+    .map(station => Station { ..station, min_docks: 0, max_docks: u32(most_docks) })
+  needs =
+    stations.map(_ => Need { bikes: rng.below(most_docks), empty_docks: rng.below(most_docks) })
+  with Demand = Shortages { needs } {
+    check_every_step(stations, 99, terms, plan_with_terms(stations, 99, terms))
   }
 }
 
