@@ -29,4 +29,4 @@ None.
 - A station outside its limits is refused. Stations are checked before the model is asked anything, and the first bad one is reported.
 - A bad answer or an error from the model fails the whole plan. No part of a list is returned.
 - The sample model in hosts/rust refuses a station whose rates are negative, or add up to more than 60 riders an hour in any period.
-- The small caller prints the opened sites if it's given any option, and refuses an option that it doesn't know or that's given twice.
+- The small caller prints the opened sites if it's given any option, and refuses an option that it doesn't know. If one is given twice, the last value counts.

@@ -1,7 +1,11 @@
-//! Prints a work list for six made-up stations. Its one argument is how many docks may move.
-use std::error::Error;
-use stet_docks::{plan, Exchange, Failures, Plan, Station};
+//! Prints a work list for six made-up stations. Its first argument is how many docks may move, and
+//! its options are the terms of the works.
+use std::{error::Error, str::FromStr};
+use stet_docks::{plan, plan_with_terms, Exchange, Failures, Plan, Station, Terms};
 use summer::{Model, Rates};
+
+const USAGE: &str =
+    "usage: summer DOCKS [--module-size DOCKS] [--most-sites SITES] [--least-saving RIDERS]";
 
 struct Site {
     name: &'static str,
@@ -36,11 +40,39 @@ const fn site(
 }
 
 fn main() -> Result<(), Box<dyn Error>> {
-    let dock_budget =
-        std::env::args().nth(1).and_then(|arg| arg.parse().ok()).ok_or("usage: summer DOCKS")?;
+    let args: Vec<String> = std::env::args().skip(1).collect();
+    let (dock_budget, options) = args.split_first().ok_or(USAGE)?;
+    let dock_budget = dock_budget.parse().map_err(|_| USAGE)?;
+    let stations = CITY.map(|site| site.station);
     let model = Model(CITY.map(|site| site.rates).to_vec());
-    print_plan(&plan(&CITY.map(|site| site.station), dock_budget, &model)?);
+    if options.is_empty() {
+        print_plan(&plan(&stations, dock_budget, &model)?);
+    } else {
+        let plan = plan_with_terms(&stations, dock_budget, &read_terms(options)?, &model)
+            .map_err(|error| error.to_string())?;
+        print_plan(&plan);
+        print_opened_sites(&plan);
+    }
     Ok(())
+}
+
+/// The library checks the terms' ranges.
+fn read_terms(options: &[String]) -> Result<Terms, String> {
+    let mut terms = Terms::default();
+    for option in options.chunks(2) {
+        let [name, value] = option else { return Err(USAGE.into()) };
+        match name.as_str() {
+            "--module-size" => terms.module_size = read_value(name, value)?,
+            "--most-sites" => terms.most_sites = Some(read_value(name, value)?),
+            "--least-saving" => terms.least_saving = read_value(name, value)?,
+            _ => return Err(USAGE.into()),
+        }
+    }
+    Ok(terms)
+}
+
+fn read_value<T: FromStr>(name: &str, value: &str) -> Result<T, String> {
+    value.parse().map_err(|_| format!("{name} can't be {value}"))
 }
 
 fn print_plan(plan: &Plan) {
@@ -57,6 +89,13 @@ fn print_plan(plan: &Plan) {
 
     let (before, after) = (riders(plan.failures_before), riders(plan.failures_after));
     println!("\nRiders turned away a day: {before:.2} now, {after:.2} afterward");
+}
+
+fn print_opened_sites(plan: &Plan) {
+    println!("\nDocks now  Afterward  Site opened");
+    for site in &plan.opened_sites {
+        println!("{:9} {:10}  {}", site.docks_before, site.docks_after, CITY[site.station].name);
+    }
 }
 
 fn describe(exchange: &Exchange) -> String {

@@ -1,0 +1,80 @@
+//! Runs the small caller as a user would.
+use std::process::{Command, Output};
+
+const EIGHT_DOCKS: &str = include_str!("eight_docks.txt");
+
+fn run(args: &str) -> Output {
+    Command::new(env!("CARGO_BIN_EXE_summer")).args(args.split_whitespace()).output().unwrap()
+}
+
+fn printed(args: &str) -> String {
+    let output = run(args);
+    assert!(output.status.success());
+    String::from_utf8(output.stdout).unwrap()
+}
+
+#[test]
+fn a_budget_alone_prints_no_sites() {
+    assert_eq!(printed("8"), EIGHT_DOCKS);
+}
+
+#[test]
+fn the_default_terms_give_the_same_jobs_and_then_the_sites() {
+    let sites = "
+Docks now  Afterward  Site opened
+       24         18  Polígono
+       16         19  Universidad
+       12         14  Playa
+       16         19  Barrio Alto
+       22         20  Estadio
+";
+    assert_eq!(
+        printed("8 --module-size 1 --least-saving 0.000004"),
+        EIGHT_DOCKS.to_owned() + sites
+    );
+}
+
+#[test]
+fn each_term_reaches_the_plan() {
+    let ending = "
+  15   0.36   20.40  bike from Plaza Mayor to Estadio
+  16   5.16   25.56  3 docks with 0 bikes from Polígono to Universidad
+  17   4.88   30.44  3 docks with 3 bikes from Polígono to Barrio Alto
+
+Docks moved  Riders saved a day
+          0  20.40
+          1  20.40
+          2  20.40
+          3  25.56
+          4  25.56
+          5  25.56
+          6  30.44
+
+Riders turned away a day: 84.20 now, 53.75 afterward
+
+Docks now  Afterward  Site opened
+       24         18  Polígono
+       16         19  Universidad
+       16         19  Barrio Alto
+";
+    let output = printed("9 --module-size 3 --most-sites 3 --least-saving 0.25");
+    assert!(output.ends_with(ending), "{output}");
+}
+
+#[test]
+fn a_bad_option_is_named_and_no_plan_is_printed() {
+    for (args, message) in [
+        ("8 --module-size 0", "the module size must be from 1 to 12 docks"),
+        ("8 --module-size 13", "the module size must be from 1 to 12 docks"),
+        ("8 --least-saving 0.000003", "the least saving must be at least 0.000004 riders"),
+        ("8 --least-saving 0.0000045", "--least-saving can't be 0.0000045"),
+        ("8 --most-sites -1", "--most-sites can't be -1"),
+        ("8 --most-sites", "usage: summer DOCKS"),
+        ("8 --sites 3", "usage: summer DOCKS"),
+        ("", "usage: summer DOCKS"),
+    ] {
+        let output = run(args);
+        assert!(output.status.code() == Some(1) && output.stdout.is_empty(), "{args}");
+        assert!(String::from_utf8(output.stderr).unwrap().contains(message), "{args}");
+    }
+}
