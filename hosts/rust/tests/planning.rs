@@ -1,7 +1,8 @@
 //! Calls the built library as the city's program would.
-use std::{cell::RefCell, collections::HashSet};
+use std::{cell::RefCell, collections::HashSet, time::Instant};
 use stet_docks::stet::{BoxError, Error};
-use stet_docks::{plan, Demand, Estimate, Exchange, PlanFailure, Station};
+use stet_docks::{plan, plan_with_terms, BadTerm, Demand, Estimate, Exchange, Failures};
+use stet_docks::{PlanFailure, PlanWithTermsFailure, Station, Terms};
 use summer::{Model, Rates};
 
 const HALF_FULL: Station = Station { docks: 10, bikes: 5, min_docks: 5, max_docks: 20 };
@@ -168,6 +169,88 @@ fn every_step_for_a_large_city_is_the_best_on_offer_until_none_helps() {
         }
     }
     assert!(best_saving(&city, &BIKE) < LEAST_SAVING && best_by_dock(&city) < LEAST_SAVING);
+}
+
+/// A quick model in whole riders. Being short of a station's needs by n turns away n * n of them.
+fn shortages(index: usize, docks: u32, bikes: u32) -> f64 {
+    let mut random = Random(index as u64);
+    let mut short_of = |has: u32| random.below(20).saturating_sub(has).pow(2);
+    f64::from(short_of(bikes) + short_of(docks - bikes))
+}
+
+/// The most that moving these docks and bikes between two stations would save, if at most
+/// `sites_left` of them may be opened.
+fn best_trip(city: &[Station], is_open: &[bool], sites_left: usize, load: (i32, i32)) -> f64 {
+    // The best giver and taker among the stations seen, by how many sites they'd open.
+    let (mut givers, mut takers, mut best) = ([IMPOSSIBLE; 2], [IMPOSSIBLE; 2], IMPOSSIBLE);
+    for (index, station) in city.iter().enumerate() {
+        let saving = |sign: i32| {
+            let docks = station.docks.checked_add_signed(sign * load.0)?;
+            let bikes = station.bikes.checked_add_signed(sign * load.1)?;
+            let fits = (station.min_docks..=station.max_docks).contains(&docks) && bikes <= docks;
+            let now = shortages(index, station.docks, station.bikes);
+            fits.then(|| now - shortages(index, docks, bikes))
+        };
+        let [giving, taking] = [-1, 1].map(|sign| saving(sign).unwrap_or(IMPOSSIBLE));
+        let opens = usize::from(load.0 > 0 && !is_open[index]);
+        for other in (0..2).filter(|other| opens + other <= sites_left) {
+            best = best.max(giving + takers[other]).max(taking + givers[other]);
+        }
+        givers[opens] = givers[opens].max(giving);
+        takers[opens] = takers[opens].max(taking);
+    }
+    best
+}
+
+#[test]
+fn a_large_city_gets_the_best_modules_within_its_sites_in_under_a_second() {
+    const MOST_SITES: usize = 201;
+    const LEAST_SAVING: f64 = 2.0;
+    let terms = Terms {
+        module_size: 3,
+        most_sites: Some(MOST_SITES as u32),
+        least_saving: Failures::from_units(2_000_000),
+    };
+    // The saving and the load of the job that should come next.
+    let best_job = |city: &[Station], is_open: &[bool]| {
+        let sites_left = MOST_SITES - is_open.iter().filter(|&&is_open| is_open).count();
+        let job = |load| (best_trip(city, is_open, sites_left, load), load);
+        let mut best = job((0, 1));
+        if best.0 < LEAST_SAVING {
+            for module in (0..=3).map(|bikes| job((3, bikes))) {
+                best = if module.0 > best.0 { module } else { best };
+            }
+        }
+        (best.0 >= LEAST_SAVING).then_some(best)
+    };
+
+    let (mut stations, _) = random_city(1_000);
+    let started = Instant::now();
+    let plan = plan_with_terms(&stations, u32::MAX, &terms, &asked_once(shortages)).unwrap();
+    assert!(started.elapsed().as_secs() < 1);
+
+    let mut is_open = vec![false; stations.len()];
+    for step in &plan.steps {
+        let (docks, bikes) = (step.exchange.docks_moved(), step.exchange.bikes_moved());
+        let load = (docks.unwrap() as i32, bikes.unwrap() as i32);
+        assert_eq!(best_job(&stations, &is_open), Some((step.saving.units() as f64 / 1e6, load)));
+        for (index, docks, bikes) in gains(&step.exchange) {
+            let station = &mut stations[index];
+            station.docks = station.docks.checked_add_signed(docks).unwrap();
+            station.bikes = station.bikes.checked_add_signed(bikes).unwrap();
+            is_open[index] |= docks != 0;
+        }
+    }
+    assert_eq!(best_job(&stations, &is_open), None);
+    assert_eq!(plan.stations, stations);
+    assert_eq!(plan.opened_sites.len(), MOST_SITES);
+}
+
+#[test]
+fn a_bad_term_is_named() {
+    let terms = Terms { module_size: 13, ..Terms::default() };
+    let error = plan_with_terms(&[HALF_FULL], 1, &terms, &random_city(1).1).unwrap_err();
+    assert!(matches!(error, Error::Failed(PlanWithTermsFailure::BadTerm(BadTerm::ModuleSize))));
 }
 
 #[test]
