@@ -12,9 +12,10 @@ import ./src/exchange { Exchange }
 import ./src/network { Network }
 import ./src/rules {
   after_first_trip, after_steps, allows_sites, bad_term_in, docks_moved_by, failures_in,
-  has_best_steps, has_changed_by_modules, has_changed_only_at, has_flaw, has_same_limits,
-  has_same_totals, is_best_after, is_curve_of, is_made_of_modules, is_within_limits, layout_of,
-  opened_by, saved_by, saves_as_listed, site_allows,
+  has_best_steps, has_changed_by_modules, has_changed_only_at, has_same_limits, has_same_totals,
+  is_best_after, is_curve_of, is_first_flaw, is_made_of_modules, is_within_limits,
+  keeps_whole_modules, layout_of, opened_by, opens_what_it_changes, saved_by, saves_as_listed,
+  site_allows, starts_unchanged,
 }
 import ./src/station { Flaw, Station }
 import ./src/terms { BadTerm, Terms }
@@ -81,13 +82,19 @@ export fn plan(stations: [Station], dock_budget: u32) -> Plan
   }
 
   claim if succeeds { last plan_with_terms returned planned and planned == result }
+  claim if fails BadStation(bad) { is_first_flaw(stations, bad.station, bad.flaw) }
+  claim if fails BadEstimate(bad) { is_to_blame(bad) }
+  claim (fails TooManyFailures) == (plan_with_terms failed TooManyFailures(_))
 
   plan_with_terms(stations, dock_budget, Terms {}) catch BadTerm(_) {
+    prove false  // This rules out the panic.
     panic("the default terms are in range")
   }
 }
 
-// The same as `plan`, on the city's own terms. With those, a better layout may exist.
+// The same as `plan`, on the city's own terms. Docks move in whole modules, a job that would open
+// too many sites is passed over, and so is one that saves too little. Each step is the best on
+// offer, but a better layout may exist.
 export fn plan_with_terms(stations: [Station], dock_budget: u32, terms: Terms) -> Plan
     fails BadTerm | BadStation | BadEstimate | TooManyFailures {
   claim terminates
@@ -100,15 +107,8 @@ export fn plan_with_terms(stations: [Station], dock_budget: u32, terms: Terms) -
 
   // It's the first bad station that's named, before the model is asked anything.
   claim if fails BadStation(bad) {
-    Demand.estimate never called
-      and bad.station < stations.size
-      and every index in 0..=bad.station {
-        site_allows(stations, index, stations[index].docks, stations[index].bikes)
-          == (index < bad.station)
-      }
+    Demand.estimate never called and is_first_flaw(stations, bad.station, bad.flaw)
   }
-
-  claim if fails BadStation(bad) { has_flaw(stations[bad.station], bad.flaw) }
 
   // An unusable answer is never let through, and the model is never blamed for one that it didn't
   // give.
@@ -227,6 +227,7 @@ export fn plan_with_terms(stations: [Station], dock_budget: u32, terms: Terms) -
   failures_before = network.failures() else fail TooManyFailures {}
 
   var steps = List<Step>(), docks_left = Int(dock_budget), total_saving: Failures = 0
+  proof starts_unchanged(stations, terms.module_size)
   while network.best_offer(may_move_a_module: docks_left >= terms.module_size) is some(offer) {
     decreases Int.max_value() - total_saving.units
     invariant docks_left == dock_budget - docks_moved_by(steps)
@@ -239,6 +240,16 @@ export fn plan_with_terms(stations: [Station], dock_budget: u32, terms: Terms) -
     invariant network.layout() == after_steps(stations, steps)
     invariant every done in 0..=steps.size {
       is_within_limits(after_steps(stations, steps[..done]), stations)
+    }
+
+    invariant every done in 0..=steps.size {
+      has_changed_by_modules(after_steps(stations, steps[..done]), stations, terms.module_size)
+    }
+
+    invariant every done in 0..=steps.size {
+      opened = opened_by(steps[..done])
+      allows_sites(terms, opened.size)
+        and has_changed_only_at(after_steps(stations, steps[..done]), stations, opened)
     }
 
     invariant every at, step in steps {
@@ -278,6 +289,9 @@ export fn plan_with_terms(stations: [Station], dock_budget: u32, terms: Terms) -
     prove every done in 0..=earlier.size { steps[..done] == earlier[..done] }
     prove network.layout() == after_steps(stations, steps)
     proof network.keeps_the_limits(stations)
+    spec before = after_steps(stations, earlier)
+    proof keeps_whole_modules(before, offer.exchange, stations, terms.module_size)
+    proof opens_what_it_changes(before, offer.exchange, stations, opened_by(earlier))
   }
 
   prove is_answered_by(network.model())

@@ -13,6 +13,7 @@ import ./rules {
   Stock, after_exchange, after_first_trip, allows_sites, beats, bikes_in, failures_at, failures_in,
   has_same_limits, has_three_stops, is_best_choice, is_made_of_modules, is_on_offer, is_simpler,
   is_within_limits, is_within_one_change, layout_of, opened_after, saving_of, site_allows, touches,
+  with_site,
 }
 import ./station { ModuleSize, Station }
 import ./terms { Terms }
@@ -72,6 +73,7 @@ pub fn Network.new(stations: [Station], terms: Terms) -> Network {
     result.terms == terms and result.sites() == stations and result.has_every_answer()
   }
 
+  claim if succeeds { result.opened.is_empty() }
   claim every model: Model {
     if succeeds and is_answered_by(model) { result.agrees_with(model) }
   }
@@ -298,6 +300,12 @@ fn Network.change_station(edit self, stop: Stop) {
   }
 
   claim if succeeds {
+    was_open = (old @opened).keys()
+    @opened.keys()
+      == if stop.change.moves_docks() { with_site(was_open, stop.index) } else { was_open }
+  }
+
+  claim if succeeds {
     @layout() == after_stop(old @layout(), stop, old @terms.module_size)
   }
 
@@ -314,14 +322,19 @@ fn Network.change_station(edit self, stop: Stop) {
   proof one_station_changes(@layout(), stop, @terms.module_size)
   station = @outlooks[stop.index].station.after(stop.change, @terms.module_size)
     else panic("an offer only has changes that its stations can take")
+  spec earlier = self
   refreshed = Outlook.new(stop.index, station, @terms.module_size, edit @answers)
-  @ranking.remove(:everywhere, @outlooks[stop.index])
-  @ranking.add(:everywhere, refreshed)
   if stop.change.moves_docks() { @opened.add(stop.index) }
-  if @terms.most_sites is not none and @opened.has(stop.index) {
-    @ranking.remove(:open, @outlooks[stop.index])
-    @ranking.add(:open, refreshed)
-  }
-
+  is_in_open_pool = @terms.most_sites is not none and @opened.has(stop.index)
+  @ranking.refresh(@outlooks[stop.index], refreshed, is_in_open_pool)
   @outlooks[stop.index] = refreshed
+
+  spec open = if @terms.most_sites is none { [] } else { @opened.keys() }
+  proof @ranking.stays_up_to_date(
+    earlier.ranking,
+    earlier.outlooks,
+    @outlooks[stop.index],
+    earlier.open_pool(),
+    open,
+  )
 }

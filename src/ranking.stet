@@ -7,7 +7,7 @@ import sorted { SortedMap }
 import ./demand { Failures }
 import ./exchange { Exchange }
 import ./outlook { Outlook }
-import ./rules { is_made_of_modules, is_simpler }
+import ./rules { bikes_in, is_made_of_modules, is_simpler }
 import ./station { Change, ModuleSize, Position, max_changes }
 
 // An exchange has at most two other stops, so one of the best three stations for a stop is always
@@ -93,7 +93,7 @@ pub fn Ranking.add(edit self, pool: Pool, outlook: Outlook) {
   }
 }
 
-pub fn Ranking.remove(edit self, pool: Pool, outlook: Outlook) {
+fn Ranking.remove(edit self, pool: Pool, outlook: Outlook) {
   claim every other: Pool {
     every change: Change {
       every rank: Rank {
@@ -119,6 +119,42 @@ pub fn Ranking.remove(edit self, pool: Pool, outlook: Outlook) {
 
     saving = quote else continue
     _ = @by_slot[slot(pool, position)].remove((-saving, outlook.index))
+  }
+}
+
+// Moves a station to the ranks of its new outlook, among the open sites too if it's one of them.
+pub fn Ranking.refresh(edit self, stale: Outlook, fresh: Outlook, is_open: Bool) {
+  claim @is_refresh_of(old self, stale, fresh, is_open)
+
+  @remove(:everywhere, stale)
+  @add(:everywhere, fresh)
+  if is_open {
+    @remove(:open, stale)
+    @add(:open, fresh)
+  }
+}
+
+pub spec fn Ranking.is_refresh_of(
+  self,
+  earlier: Ranking,
+  stale: Outlook,
+  fresh: Outlook,
+  is_open: Bool,
+) -> Bool {
+  opaque
+
+  every pool: Pool {
+    every change: Change {
+      every rank: Rank {
+        had = earlier.has(pool, change, rank)
+        @has(pool, change, rank)
+          == if pool is :open and not is_open {
+            had
+          } else {
+            (had and not is_rank_of(stale, change, rank)) or is_rank_of(fresh, change, rank)
+          }
+      }
+    }
   }
 }
 
@@ -188,6 +224,17 @@ pub fn Ranking.dock_shortlist(self, module_size: ModuleSize) -> List<Exchange> {
 
   var shortlist = List<Exchange>()
   for bikes in 0..module_size + 1 {
+    invariant has_simpler_jobs_first(shortlist)
+    invariant every exchange in shortlist {
+      @is_dock_candidate(exchange, module_size) and bikes_in(exchange) < bikes
+    }
+
+    invariant every exchange: Exchange {
+      if @is_dock_candidate(exchange, module_size) and bikes_in(exchange) < bikes {
+        shortlist.has(exchange)
+      }
+    }
+
     shortlist += @pairs(
       :lose_module(bikes),
       :gain_module(bikes),
@@ -262,8 +309,10 @@ fn Ranking.pairs(
   }
 
   claim every exchange in result {
-    any from in @leaders(loss) {
-      any to in @leaders(gain) { exchange == make(from, to) }
+    any from: Size {
+      any to: Size {
+        @is_leader(loss, from) and @is_leader(gain, to) and exchange == make(from, to)
+      }
     }
   }
 

@@ -1,6 +1,8 @@
 // The terms in which `plan_with_terms` makes its promises. They're written from what a crew does,
 // and call none of the planner's code.
 
+part proofs/rules
+
 import /docks { Step }
 import ./demand { Estimate, Failures, Model }
 import ./exchange { Exchange }
@@ -174,7 +176,14 @@ pub spec fn is_within_one_change(stock: Stock, docks: u32, bikes: u32, module_si
     or (more_docks == -module_size and -module_size <= more_bikes <= 0)
 }
 
-pub spec fn has_flaw(station: Station, flaw: Flaw) -> Bool {
+// The station at this index is the first that breaks its limits, and it has this flaw.
+pub spec fn is_first_flaw(stations: [Station], first: Size, flaw: Flaw) -> Bool {
+  first < stations.size and has_flaw(stations[first], flaw) and every index in 0..=first {
+    site_allows(stations, index, stations[index].docks, stations[index].bikes) == (index < first)
+  }
+}
+
+spec fn has_flaw(station: Station, flaw: Flaw) -> Bool {
   match flaw {
     :too_few_docks => station.docks < station.min_docks
     :too_many_docks => station.docks > station.max_docks

@@ -23,6 +23,22 @@ spec fn Ranking.is_complete_so_far(
   }
 }
 
+pub proof fn Ranking.stays_up_to_date(
+  self,
+  earlier: Ranking,
+  outlooks: [Outlook],
+  fresh: Outlook,
+  was_open: [Size],
+  open: [Size],
+) {
+  require earlier.is_up_to_date(outlooks, was_open)
+  require fresh.index < outlooks.size, every index, outlook in outlooks { outlook.index == index }
+  require @is_refresh_of(earlier, outlooks[fresh.index], fresh, open.has(fresh.index))
+  require every index in was_open { open.has(index) }
+  require every index in open { index == fresh.index or was_open.has(index) }
+  claim @is_up_to_date(outlooks.with_item_at(fresh.index, fresh), open)
+}
+
 pub proof fn Ranking.leaders_exist(self, outlooks: [Outlook], open: [Size]) {
   require @is_up_to_date(outlooks, open)
   claim every change: Change {
