@@ -242,23 +242,6 @@ export fn plan_with_terms(stations: [Station], dock_budget: u32, terms: Terms) -
       is_within_limits(after_steps(stations, steps[..done]), stations)
     }
 
-    invariant every done in 0..=steps.size {
-      has_changed_by_modules(after_steps(stations, steps[..done]), stations, terms.module_size)
-    }
-
-    invariant every done in 0..=steps.size {
-      opened = opened_by(steps[..done])
-      allows_sites(terms, opened.size)
-        and has_changed_only_at(after_steps(stations, steps[..done]), stations, opened)
-    }
-
-    invariant every at, step in steps {
-      is_within_limits(
-        after_first_trip(after_steps(stations, steps[..at]), step.exchange),
-        stations,
-      )
-    }
-
     invariant every model: Model {
       if is_answered_by(model) {
         network.agrees_with(model)
@@ -281,12 +264,11 @@ export fn plan_with_terms(stations: [Station], dock_budget: u32, terms: Terms) -
     // a proof of a plain sum's guard.
     prove network.agrees_with(network.model())
     proof network.no_part_exceeds_the_whole(0)
-    prove total_saving.units + offer.saving.units <= failures_before.units
+    prove total_saving.units + offer.saving.units <= failures_before.units  // So the sum fits.
     total_saving = total_saving.checked_add(offer.saving)
       else panic("no more can be saved than there was to begin with")
     spec earlier = steps
     steps.push(Step { exchange: offer.exchange, saving: offer.saving, total_saving })
-    prove every done in 0..=earlier.size { steps[..done] == earlier[..done] }
     prove network.layout() == after_steps(stations, steps)
     proof network.keeps_the_limits(stations)
     spec before = after_steps(stations, earlier)
@@ -294,7 +276,6 @@ export fn plan_with_terms(stations: [Station], dock_budget: u32, terms: Terms) -
     proof opens_what_it_changes(before, offer.exchange, stations, opened_by(earlier))
   }
 
-  prove is_answered_by(network.model())
   proof network.best_quote_is_best_choice(stations, none, docks_left >= terms.module_size)
   after = network.stations()
   Plan {

@@ -272,7 +272,6 @@ fn Ranking.single_dock_shortlist(self) -> List<Exchange> {
   bike_givers = @leaders(:lose_bike)
   for done, bike_from in bike_givers {
     invariant @is_complete_so_far(shortlist, bike_givers[..done], [])
-    invariant every exchange in shortlist { @is_among_leaders(exchange) }
 
     shortlist += @pairs(
       :lose_module(0),

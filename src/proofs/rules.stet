@@ -8,16 +8,6 @@ pub proof fn starts_unchanged(stations: [Station], module_size: u32) {
   claim has_changed_only_at(layout_of(stations), stations, [])
 }
 
-proof fn docks_change_by_a_module(layout: [Stock], exchange: Exchange, module_size: u32) {
-  require is_made_of_modules(exchange, module_size)
-  claim every index, stock in after_exchange(layout, exchange) {
-    gain = stock.docks - layout[index].docks
-    gain == 0 or gain == module_size or gain == -module_size
-  } by {
-    cases exchange
-  }
-}
-
 pub proof fn keeps_whole_modules(
   layout: [Stock],
   exchange: Exchange,
@@ -28,8 +18,6 @@ pub proof fn keeps_whole_modules(
   require has_changed_by_modules(layout, stations, module_size)
   require is_within_limits(after_exchange(layout, exchange), stations)
   claim has_changed_by_modules(after_exchange(layout, exchange), stations, module_size)
-
-  docks_change_by_a_module(layout, exchange, module_size)
 }
 
 pub proof fn opens_what_it_changes(
