@@ -1,6 +1,6 @@
 # docks
 
-A library for Rust, written in Stet, that reallocates a bike share's docks and morning bikes. You give it the stations, the number of docks that may move, and your demand model. It returns an ordered work list, and shows how the benefit grows with each move.
+A library for Rust, written in Stet, that reallocates a bike share's docks and morning bikes. You give it the stations, the number of docks that may move, and your demand model. It returns an ordered work list, and shows how the benefit grows with each move. It can also plan by modules of docks, with a limit on the sites that are opened.
 
 ## Try it
 
@@ -23,6 +23,20 @@ The first line builds the crate. The second runs the small caller in hosts/rust,
               8  34.00
 
     Riders turned away a day: 84.20 now, 50.20 afterward
+
+Options set the terms of the works, and then the opened sites are printed too:
+
+    cargo run --manifest-path hosts/rust/Cargo.toml -- 9 --module-size 3 --most-sites 3 --least-saving 0.25
+
+     ...
+      15   0.36   20.40  bike from Plaza Mayor to Estadio
+      16   5.16   25.56  3 docks with 0 bikes from Polígono to Universidad
+      17   4.88   30.44  3 docks with 3 bikes from Polígono to Barrio Alto
+     ...
+    Docks now  Afterward  Site opened
+           24         18  Polígono
+           16         19  Universidad
+           16         19  Barrio Alto
 
 ## Call it
 
@@ -54,48 +68,75 @@ fn main() -> Result<(), Box<dyn std::error::Error>> {
 }
 ```
 
-Beside `steps`, a plan has `saving_by_docks_moved`, the final `stations`, `failures_before` and `failures_after`.
+Beside `steps`, a plan has `saving_by_docks_moved`, `opened_sites`, the final `stations`, `failures_before` and `failures_after`.
 
 `plan` fails with `BadStation` if a station already breaks its limits, with `BadEstimate` if an answer is negative, isn't a number or totals over a billion, and with `TooManyFailures` if the city's total is over about nine trillion. An error from your model comes back as the `cause` of an `Error::Call`.
 
+## Plan by modules and sites
+
+`plan_with_terms` takes three terms beside the budget. Their defaults give the same plan as `plan`.
+
+```rust
+let terms = Terms { module_size: 3, most_sites: Some(20), least_saving: "0.25".parse()? };
+let plan = plan_with_terms(&stations, 90, &terms, &model)?;
+for site in &plan.opened_sites {
+    println!("station {}: {} docks to {}", site.station, site.docks_before, site.docks_after);
+}
+```
+
+| Term | Range | Default | What it does |
+|-|-|-|-|
+| `module_size` | 1 to 12 | 1 | A dock job moves one module, with any number of the giver's bikes from none to a full load. The budget still counts docks, and a remainder too small for a module goes unused. |
+| `most_sites` | 0 or more, or `None` | `None` | A site is opened when docks are first added or removed there, and it stays open. A job that would open too many is passed over. Moving only bikes opens nothing. |
+| `least_saving` | 0.000004 or more | 0.000004 | A job is only listed if it saves this many riders. |
+
+A term outside its range fails with `BadTerm`, which names it, before the stations are checked or the model is asked anything.
+
+With modules of two or more, each dock job is an `Exchange::Module { from, to, docks, bikes }`, and none involves three stations. Modules of one keep the exchanges that `plan` lists. Any exchange has `docks_moved()` and `bikes_moved()`. In `saving_by_docks_moved`, the items between whole modules repeat.
+
+**With these terms, a better layout may exist,** whatever the model. Each job is the best on offer at its turn, but the list doesn't look ahead. In the run under "Try it", the first dock job opens a giver that has only two modules to spare, and the third module of the budget goes unused.
+
 ## How it chooses
 
-An exchange moves a bike, an empty dock or an occupied dock. It can also involve three stations, where a dock and its bike come from different places or go to different ones. Each step moves the bike that saves most or, if no bike alone would help, the dock that saves most. Only docks count against the budget.
+An exchange moves a bike, an empty dock or an occupied dock. It can also involve three stations, where a dock and its bike come from different places or go to different ones. Each step moves the bike that saves most or, if no bike alone would help, the dock job that saves most. A tie goes to fewer stops, and then to fewer bikes carried. Only docks count against the budget.
 
-The model is asked up to seven questions about each station at the start, and then only about the stations that each exchange touches. It's never asked the same thing twice, so it may be slow. Its answers are rounded to a millionth of a rider, and an exchange has to save at least four millionths, which is more than that rounding could account for.
+The model is asked up to seven questions about each station at the start (with modules of n docks, 2n + 5), and then only about the stations that each exchange touches. It's never asked the same thing twice, so it may be slow. Its answers are rounded to a millionth of a rider, and an exchange has to save at least four millionths, which is more than that rounding could account for.
 
-This is the method of Freund, Henderson and Shmoys, in "Minimizing Multimodular Functions and Allocating Capacity in Bike-Sharing Systems". If your model counts the riders turned away as they arrive through the day, with the same demand for every question, it gives the best layout for each budget, apart from that rounding and any exchanges too small to list. With any other model every step still lowers the answers that were given, but a better layout may exist.
+This is the method of Freund, Henderson and Shmoys, in "Minimizing Multimodular Functions and Allocating Capacity in Bike-Sharing Systems". If your model counts the riders turned away as they arrive through the day, with the same demand for every question, `plan` gives the best layout for each budget, apart from that rounding and any exchanges too small to list. With any other model every step still lowers the answers that were given, but a better layout may exist.
 
 **If your model samples, give a station the same sampled days for every question,** for example by seeding from its position. Otherwise the plan takes luck for benefit, and stops once each station holds a lucky answer. In a trial with 100 stations and 200 docks to move, the best plan saved 579 riders a day. With 30 fresh days for each question, the plan moved only 46 docks, showed 339 and really saved 138. With the same 30 days, it showed 591 and saved 570.
 
-Apart from the model's time, 1,000 stations take about 20 ms with no limit on docks, and 100,000 take about 6 s and 220 MB.
+Apart from the model's time, 1,000 stations take about 20 ms with no limit on docks, and 100,000 take about 5 s and 240 MB. With modules of three and at most 500 sites, 1,000 stations take about 15 ms.
 
 ## What's proved, and what's tested
 
-The claims are on `plan` in docks.stet. Their terms are in src/rules.stet and, for the model's calls, src/demand.stet, and they call none of the planner's code.
+The claims are on `plan_with_terms` in docks.stet, and hold on any terms. `plan` is proved to be one call of it with the defaults. Their words are defined in src/rules.stet and, for the model's calls, src/demand.stet, and they call none of the planner's code.
 
 These are proved for every plan that's returned:
 
 - After every step, and between the two trips of an exchange among three stations, the totals of docks and of bikes are unchanged, and each station is within its site limits and has no more bikes than docks.
 - The list moves no more docks than the budget, and leads to the plan's `stations`, whose site limits are unchanged.
-- Every step lowers the modeled failures by just the saving that's shown, which is at least four millionths. The running totals, the saving for each number of docks and the failures before and after are right too.
-- Every step is the best of all the exchanges that the limits allow: the bike that saves most or, if no bike saves four millionths, the dock that saves most. A tie goes to the exchange with fewer stops. When the list ends, no exchange within the budget saves four millionths.
+- Each dock job moves just one module, with at most a full load of bikes. After every step, each station's docks have changed by whole modules, no more sites have been opened than the limit, and docks have changed only at opened sites.
+- `opened_sites` has just the sites that the steps open, in order and giver first, with their docks before and after.
+- Every step lowers the modeled failures by just the saving that's shown, which is at least the least saving. The running totals, the saving for each number of docks and the failures before and after are right too.
+- Every step is the best of all the exchanges that the stations' limits, the terms and the budget allow: the bike that saves most or, if no bike meets the least saving, the dock job that saves most. A tie goes to fewer stops, and then to fewer bikes. When the list ends, no such exchange meets the least saving.
 
 The last two are about the model's answers once rentals and returns are added and rounded to a millionth.
 
 These are proved for every call, unless an error from the model or a panic cuts it short:
 
-- It fails with `BadStation` just when a station breaks its limits. It names the first one and a flaw that it really has, and asks the model nothing.
+- It fails with `BadTerm` just when a term is out of range. It names that term, and asks the model nothing.
+- It fails with `BadStation` just when the terms are in range and a station breaks its limits. It names the first one and a flaw that it really has, and asks the model nothing.
 - It fails with `BadEstimate` just when the model gave a bad answer, and it reports that question and answer.
 - It fails with `TooManyFailures` only if the city's total at the start is over 9,223,372,036,854.775807, and no plan is returned for such a city.
-- The model is only asked about numbers that a station's site allows, and never the same thing twice. After the start, it's only asked about the stations of the exchange that's being carried out. Each question is within one change of a station as it starts, or as that exchange leaves it. Parts of that claim are on `new` and `carry_out` in src/network.stet.
+- The model is only asked about numbers that a station's site allows, and never the same thing twice. After the start, it's only asked about the stations of the exchange that's being carried out. Each question is within one job of a station as it starts, or as that exchange leaves it. Parts of that claim are on `new` and `carry_out` in src/network.stet.
 - Planning ends if the model's calls do.
 
 These are only tested:
 
 - That rounding changes an answer by at most 0.625 millionths (a half, plus the error of the floats), and that each step lowers the unrounded failures too.
-- That a smaller budget gives the start of the same list.
-- That a model which replays riders, even if it averages several days or weights the failed returns, gets the best layout for its budget. Cities of up to five stations are compared with a search of every layout.
-- The Rust binding and caller, by test/hosts.sh. It replays a plan for 1,000 stations against the unrounded model, and searches all of them for a better exchange at each step.
+- That a smaller budget gives the start of the same list, and that a limit on sites which the plan keeps anyway changes nothing.
+- That a model which replays riders, even if it averages several days or weights the failed returns, gets the best layout for its budget from `plan`. Cities of up to five stations are compared with a search of every layout.
+- The Rust binding and caller, by test/hosts.sh. It replays a plan for 1,000 stations against the unrounded model, and searches all of them for a better exchange at each step. It does that search for modules of three and a limit on sites too.
 
-It's proved that the library's own indexes are in range, that its sums of failures don't overflow, and that the conditions behind its two calls of `panic` always hold. It isn't proved that a whole call never panics: Stet's sorted map does at 2^48 entries, and a proof can't rule that out. So only tests would catch a call of `panic` that's added later. Rust would get it as an error. The proofs rely on the claims of Stet's own libraries.
+It's proved that the library's own indexes are in range, that its sums of failures don't overflow, and that the conditions behind its three calls of `panic` always hold. It isn't proved that a whole call never panics: Stet's sorted map does at 2^48 entries, and a proof can't rule that out. So only tests would catch a call of `panic` that's added later. Rust would get it as an error. The proofs rely on the claims of Stet's own libraries.
