@@ -133,6 +133,7 @@ export fn plan_with_terms(stations: [Station], dock_budget: u32, terms: Terms) -
   // step and only asks about that exchange's stations.
   claim never uses Demand except [Network.new, Network.carry_out]
   claim before Network.new(_, _) { Network.new never called and Network.carry_out never called }
+  claim before Network.new(sites, given) { sites == stations and given == terms }
   claim if succeeds { Network.carry_out.calls.size == result.steps.size }
 
   // Wherever the crew stops, nothing has been added or lost, and every station is within its

@@ -245,6 +245,7 @@ pub fn Network.carry_out(edit self, exchange: Exchange) {
   claim succeeds == are_all_answers_usable()
   claim if fails BadEstimate(bad) { is_to_blame(bad) }
   claim if succeeds { @layout() == after_exchange(old @layout(), exchange) }
+  claim @terms == old @terms
   claim if succeeds {
     @opened.keys() == opened_after((old @opened).keys(), exchange)
   }
