@@ -17,13 +17,14 @@ import ./src/rules {
   keeps_whole_modules, layout_of, opened_by, opens_what_it_changes, saved_by, saves_as_listed,
   site_allows, starts_unchanged,
 }
+import ./src/sheet { Line, lines_for }
 import ./src/station { Flaw, Station }
 import ./src/terms { BadTerm, Terms }
 
 // The claims on `plan_with_terms` cover every question that the library asks.
 claim never uses Demand.estimate except [plan_with_terms]
 
-// One line of the work list.
+// One job of the work list.
 pub data Step {
   exchange: Exchange,
   // The failures that this exchange saves, once those before it are done.
@@ -307,3 +308,7 @@ fn saving_by_docks_moved(steps: [Step]) -> List<Failures> {
 
   savings + [so_far]
 }
+
+// The plan's jobs as a sheet for the crew, who finish each line before they start the next. Alike
+// jobs share a line, which stands where the first of them does.
+export fn Plan.sheet(self) -> List<Line> { lines_for(@steps.map(step => step.exchange)) }

@@ -1,4 +1,4 @@
-// Plans on a city's own terms, for cities small enough to work out by hand.
+// Plans and sheets on a city's own terms, for cities small enough to work out by hand.
 
 import /docks { Plan, plan_with_terms }
 import /src/demand { Demand, Estimate, Failures }
@@ -189,4 +189,43 @@ const large_move = [site(12, 12, (0, 12)), site(0, 0, (0, 12), Wants { bikes: 12
 test "the largest module can travel full" with Demand = City { sites: large_move } {
   planned = plan_for(large_move, 12, Terms { module_size: 12, least_saving: 0.000004 })
   expect jobs(planned) == [(:module(0, 1, 12, 12), 12)]
+}
+
+fn lines(planned: Plan) -> List<(Int, Exchange)> {
+  planned.sheet().map(line => (Int(line.times), line.exchange))
+}
+
+const bikes_only = [
+  site(6, 5, (6, 6)),
+  site(6, 0, (6, 6), Wants { bikes: 3, weight: 2.0 }),
+  site(6, 0, (6, 6), Wants { bikes: 1 }),
+]
+
+test "alike jobs share a line of the sheet" with Demand = City { sites: bikes_only } {
+  expect lines(plan_for(bikes_only, 0, Terms {})) == [(3, :bike(0, 1)), (1, :bike(0, 2))]
+}
+
+test "they share it even with another job between them" with Demand = City { sites: two_takers } {
+  expect lines(plan_for(two_takers, 9, threes))
+    == [(2, :module(0, 1, 3, 0)), (1, :module(0, 2, 3, 0))]
+}
+
+test "a plan with no jobs has an empty sheet" with Demand = City { sites: two_takers } {
+  expect lines(plan_for(two_takers, 9, Terms { ..threes, most_sites: 1 })).is_empty()
+  expect lines(plan_for([], 9, threes)).is_empty()
+}
+
+test "modules with different loads aren't alike" with Demand = City { sites: one_taker } {
+  expect lines(plan_for(one_taker, 7, threes))
+    == [(1, :module(0, 1, 3, 0)), (1, :module(0, 1, 3, 2))]
+}
+
+test "an exchange among three stations stays one job" with Demand = City { sites: bikes_apart } {
+  expect lines(plan_for(bikes_apart, 2, Terms {})) == [(2, :dock_then_bike(0, 1, 2))]
+}
+
+test "the model is asked nothing for the sheet" with Demand = City { sites: two_takers } {
+  planned = plan_for(two_takers, 9, threes)
+  asked = Demand.estimate.calls.size
+  expect lines(planned).size == 2 and Demand.estimate.calls.size == asked
 }
