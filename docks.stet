@@ -17,7 +17,7 @@ import ./src/rules {
   keeps_whole_modules, layout_of, opened_by, opens_what_it_changes, saved_by, saves_as_listed,
   site_allows, starts_unchanged,
 }
-import ./src/sheet { Line, lines_for }
+import ./src/sheet { Line, lines_for, stations_before }
 import ./src/station { Flaw, Station }
 import ./src/terms { BadTerm, Terms }
 
@@ -309,6 +309,18 @@ fn saving_by_docks_moved(steps: [Step]) -> List<Failures> {
   savings + [so_far]
 }
 
+// A plan was changed after it was made, and its steps can't have led to its stations.
+pub data BadPlan {}
+
+BadPlan is Shown {
+  fn text(self) -> Text { "the plan's steps can't have led to its stations" }
+}
+
 // The plan's jobs as a sheet for the crew, who finish each line before they start the next. Alike
-// jobs share a line, which stands where the first of them does.
-export fn Plan.sheet(self) -> List<Line> { lines_for(@steps.map(step => step.exchange)) }
+// jobs share a line, which stands where the first of them does. They only take further lines if a
+// station would otherwise break its limits on the way.
+export fn Plan.sheet(self) -> List<Line> fails BadPlan {
+  jobs = @steps.map(step => step.exchange)
+  start = stations_before(jobs, @stations) else fail BadPlan {}
+  lines_for(jobs, start)
+}

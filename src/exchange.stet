@@ -1,7 +1,7 @@
 // The jobs that a work list is made of.
 
 import ./rules { bikes_in, docks_in }
-import ./station { Change, Load, ModuleSize }
+import ./station { Change, Gain, Load, ModuleSize }
 
 // One job for the crew. It names each station by its position in the list that was planned.
 pub type Exchange =
@@ -43,6 +43,23 @@ pub fn Exchange.stops(self) -> List<Stop> {
 }
 
 fn stop(index: Size, change: Change) -> Stop { Stop { index, change } }
+
+// What it does to the station at this position, which is nothing if it doesn't stop there.
+pub fn Exchange.gain_at(self, index: Size) -> Gain {
+  (docks, bikes) = match self {
+    :bike(from, to) | :empty_dock(from, to) | :occupied_dock(from, to) | :module(from, to, _, _) =>
+      (sign_at(index, from, to), sign_at(index, from, to))
+    :dock_then_bike(dock_from, bike_from, to) =>
+      (sign_at(index, dock_from, to), sign_at(index, bike_from, to))
+    :bike_then_dock(from, bike_to, dock_to) =>
+      (sign_at(index, from, dock_to), sign_at(index, from, bike_to))
+  }
+
+  Gain { docks: docks * @docks_moved(), bikes: bikes * @bikes_moved() }
+}
+
+// It's -1 where a trip starts, 1 where it ends, and 0 anywhere else.
+fn sign_at(index: Size, from: Size, to: Size) -> Int { Int(index == to) - Int(index == from) }
 
 // How many docks it moves.
 export fn Exchange.docks_moved(self) -> u32 {

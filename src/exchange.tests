@@ -16,3 +16,14 @@ test "a repeated station is noticed in any position" (exchange: Exchange) {
   indexes = exchange.stops().map(stop => stop.index)
   expect exchange.repeats_a_station() == (Set.of(indexes).size < indexes.size)
 }
+
+test "a station gains what the stops there add up to" (exchange: Exchange, other: Size) {
+  module_size = if exchange is :module(_, _, docks, _) { docks } else { 1 }
+  for index in exchange.stops().map(stop => stop.index) + [other] {
+    stops = exchange.stops().filter(stop => stop.index == index)
+    expect exchange.gain_at(index) == Gain {
+      docks: stops.sum(stop => stop.change.docks(module_size)),
+      bikes: stops.sum(stop => stop.change.bikes()),
+    }
+  }
+}

@@ -85,8 +85,16 @@ pub fn Change.bikes(self) -> Int {
 // or the module can't hold that many bikes.
 pub fn Station.after(self, change: Change, module_size: ModuleSize) -> Station? {
   if change.bikes().abs() > module_size { return none }
-  docks = Int(@docks) + change.docks(module_size)
-  bikes = Int(@bikes) + change.bikes()
+  @after_gains(Gain { docks: change.docks(module_size), bikes: change.bikes() }, 1)
+}
+
+// The docks and the bikes that one exchange adds to a station. A loss is negative.
+pub data Gain { docks: Int, bikes: Int }
+
+// Returns the station after so many of these gains, or none if it would be outside its limits.
+pub fn Station.after_gains(self, gain: Gain, times: Int) -> Station? {
+  docks = @docks + gain.docks * times
+  bikes = @bikes + gain.bikes * times
   if not (@min_docks <= docks <= @max_docks and 0 <= bikes <= docks) { return none }
   Station { ..self, docks: u32(docks), bikes: u32(bikes) }
 }

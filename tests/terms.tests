@@ -1,6 +1,6 @@
 // Plans and sheets on a city's own terms, for cities small enough to work out by hand.
 
-import /docks { Plan, plan_with_terms }
+import /docks { BadPlan, Plan, plan_with_terms }
 import /src/demand { Demand, Estimate, Failures }
 import /src/exchange { Exchange }
 import /src/station { Station }
@@ -228,4 +228,24 @@ test "the model is asked nothing for the sheet" with Demand = City { sites: two_
   planned = plan_for(two_takers, 9, threes)
   asked = Demand.estimate.calls.size
   expect lines(planned).size == 2 and Demand.estimate.calls.size == asked
+}
+
+const one_dock = [site(6, 3, (6, 6)), site(1, 0, (1, 4), Wants { bikes: 4 }), site(3, 1, (0, 3))]
+
+test "bikes wait for the module that makes room for them" with Demand = City { sites: one_dock } {
+  expect lines(plan_for(one_dock, 3, threes))
+    == [(1, :bike(0, 1)), (1, :module(2, 1, 3, 1)), (2, :bike(0, 1))]
+}
+
+test "a plan whose steps can't have led to its stations has no sheet"
+    with Demand = City { sites: bikes_only } {
+  var planned = plan_for(bikes_only, 0, Terms {})
+  match each(0..4) {
+    0 => planned.stations = bikes_only.map(site => site.station)
+    1 => planned.stations.truncate(2)
+    2 => planned.stations.push(site(2, 3, (2, 2)).station)
+    else => planned.steps[0].exchange = :bike(1, 1)
+  }
+
+  expect planned.sheet() fails BadPlan {}
 }
