@@ -58,3 +58,11 @@ test "a job needn't wait for a bike that a line above has come to bring" {
   expect sheet(clash + jobs, clashing + [fixed(2, 2), fixed(2, 0), fixed(2, 0), fixed(1, 1)])[3..]
     == [(2, :bike(3, 4)), (2, :bike(4, 5)), (1, :bike(6, 4))]
 }
+
+test "two jobs that can only move up together both do" {
+  // Stations 0 and 1 swap a bike, give all theirs to station 2, get one back, and swap again.
+  swap: List<Exchange> = [:bike(0, 1), :bike(1, 0)]
+  between: List<Exchange> = [:bike(0, 2), :bike(0, 2), :bike(1, 2), :bike(2, 0)]
+  expect sheet(swap + between + swap, [fixed(4, 2), fixed(4, 1), fixed(4, 0)])
+    == [(2, :bike(0, 1)), (2, :bike(1, 0)), (2, :bike(0, 2)), (1, :bike(1, 2)), (1, :bike(2, 0))]
+}

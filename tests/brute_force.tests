@@ -1,10 +1,11 @@
-// Checks plans for small cities against searches that try everything, and share no code with the
-// planner.
+// Checks plans and sheets for small cities against searches that try everything, and share no code
+// with the planner.
 
 import random
-import /docks { OpenedSite, Plan, plan, plan_with_terms }
+import /docks { OpenedSite, Plan, Step, plan, plan_with_terms }
 import /src/demand { Demand, Estimate, Failures, Need, Shortages }
 import /src/exchange { Exchange }
+import /src/sheet { Line }
 import /src/station { Station }
 import /src/terms { Terms }
 
@@ -396,5 +397,80 @@ test "nor does one for a model that averages and weights the same days each time
   with Demand = Season { days, return_weight: F64(rng.below(4)) } {
     expect fewest_failures(stations, 0, all_docks, all_bikes, budget)
       == failures(plan(stations, budget).stations)
+  }
+}
+
+// Works down a sheet one trip at a time. Returns none if any trip would break a limit.
+fn work_down(take stations: List<Station>, sheet: [Line]) -> List<Station>? {
+  for line in sheet {
+    for _ in 0..line.times { stations = try carry_out(stations, line.exchange) }
+  }
+
+  stations
+}
+
+fn check_sheet(stations: [Station], planned: Plan) {
+  sheet = planned.sheet()
+  expect work_down(stations, sheet) == planned.stations
+
+  jobs = planned.steps.map(step => step.exchange)
+  one_line_each =
+    Set.of(jobs).map(exchange => Line { exchange, times: jobs.count(job => job == exchange) })
+  if work_down(stations, one_line_each) is not none { expect sheet == one_line_each }
+
+  // Each job's first line keeps its place, and its lines add up.
+  expect sheet.all(line => line.times > 0)
+  expect one_line_each == Set.of(sheet.map(line => line.exchange)).map(exchange => Line {
+    exchange,
+    times: sheet.filter(line => line.exchange == exchange).sum(line => line.times),
+  })
+
+  // No further line could have been saved by moving it up.
+  for later, line in sheet {
+    for earlier in 0..later {
+      if sheet[earlier].exchange != line.exchange { continue }
+      var shorter = copy sheet
+      shorter[earlier].times += shorter.remove(later).times
+      expect work_down(stations, shorter) is none
+    }
+  }
+}
+
+test "a crew can work down any plan's sheet, and it's only split where it must be" (seed: u32) {
+  var rng = random.new(seed)
+  terms = random_terms(edit rng)
+  most_docks = docks_for(terms)
+  stations = random_stations(edit rng, 2 + rng.below(4), most_docks)
+    .map(station => Station { ..station, max_docks: u32(most_docks) })
+  needs =
+    stations.map(_ => Need { bikes: rng.below(most_docks), empty_docks: rng.below(most_docks) })
+  with Demand = Shortages { needs } { check_sheet(stations, plan_with_terms(stations, 99, terms)) }
+  with Demand = Arbitrary.new(edit rng, stations.size, most_docks) {
+    check_sheet(stations, plan_with_terms(stations, 99, terms))
+  }
+}
+
+// A planner's jobs seldom depend on each other. A few jobs that are repeated at random often do.
+test "that holds for any jobs that can be done in turn" (seed: u32) {
+  var rng = random.new(seed)
+  for _ in 0..cities_per_seed {
+    stations = random_stations(edit rng, 2 + rng.below(3), 8)
+    choices = all_jobs(stations.size, u32(1 + rng.below(2)))
+    few = List.filled_by(2 + rng.below(12), _ => choices[rng.below(choices.size)].exchange)
+    var now = copy stations, steps = List<Step>()
+    for _ in 0..rng.below(60) {
+      exchange = few[rng.below(few.size)]
+      now = carry_out(now, exchange) else continue
+      steps.push(Step { exchange, saving: 0, total_saving: 0 })
+    }
+
+    check_sheet(stations, Plan {
+      steps,
+      saving_by_docks_moved: [],
+      opened_sites: [],
+      stations: now,
+      failures_before: 0,
+      failures_after: 0,
+    })
   }
 }
