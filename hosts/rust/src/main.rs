@@ -1,11 +1,11 @@
 //! Prints a work list for six made-up stations. Its first argument is how many docks may move, and
-//! its options are the terms of the works.
+//! its options are the terms of the works. With `--sheet`, it prints only the crew's sheet.
 use std::{error::Error, str::FromStr};
-use stet_docks::{plan, plan_with_terms, Exchange, Failures, Plan, Station, Terms};
+use stet_docks::{plan, plan_with_terms, Exchange, Failures, Line, Plan, Station, Terms};
 use summer::{Model, Rates};
 
-const USAGE: &str =
-    "usage: summer DOCKS [--module-size DOCKS] [--most-sites SITES] [--least-saving RIDERS]";
+const USAGE: &str = "usage: summer DOCKS [--module-size DOCKS] [--most-sites SITES] \
+                     [--least-saving RIDERS] [--sheet]";
 
 struct Site {
     name: &'static str,
@@ -43,15 +43,24 @@ fn main() -> Result<(), Box<dyn Error>> {
     let args: Vec<String> = std::env::args().skip(1).collect();
     let (dock_budget, options) = args.split_first().ok_or(USAGE)?;
     let dock_budget = dock_budget.parse().map_err(|_| USAGE)?;
+    let wants_sheet = options.iter().any(|option| option == "--sheet");
+    let terms: Vec<_> = options.iter().filter(|option| *option != "--sheet").cloned().collect();
     let stations = CITY.map(|site| site.station);
     let model = Model(CITY.map(|site| site.rates).to_vec());
-    if options.is_empty() {
-        print_plan(&plan(&stations, dock_budget, &model)?);
+    let plan = if terms.is_empty() {
+        plan(&stations, dock_budget, &model)?
     } else {
-        let plan = plan_with_terms(&stations, dock_budget, &read_terms(options)?, &model)
-            .map_err(|error| error.to_string())?;
+        plan_with_terms(&stations, dock_budget, &read_terms(&terms)?, &model)
+            .map_err(|error| error.to_string())?
+    };
+
+    if wants_sheet {
+        print_sheet(&plan.sheet()?);
+    } else {
         print_plan(&plan);
-        print_opened_sites(&plan);
+        if !terms.is_empty() {
+            print_opened_sites(&plan);
+        }
     }
     Ok(())
 }
@@ -95,6 +104,13 @@ fn print_opened_sites(plan: &Plan) {
     println!("\nDocks now  Afterward  Site opened");
     for site in &plan.opened_sites {
         println!("{:9} {:10}  {}", site.docks_before, site.docks_after, CITY[site.station].name);
+    }
+}
+
+fn print_sheet(sheet: &[Line]) {
+    println!("Times  Job");
+    for line in sheet {
+        println!("{:5}  {}", line.times, describe(&line.exchange));
     }
 }
 

@@ -62,6 +62,53 @@ Docks now  Afterward  Site opened
 }
 
 #[test]
+fn the_sheet_is_printed_alone() {
+    let sheet = "\
+Times  Job
+    6  bike from Universidad to Barrio Alto
+    2  bike from Playa to Barrio Alto
+    4  bike from Playa to Polígono
+    1  bike from Universidad to Polígono
+    1  bike from Universidad to Estadio
+    2  bike from Plaza Mayor to Estadio
+    1  bike from Plaza Mayor to Polígono
+    1  empty dock from Polígono to Universidad
+    1  bike from Polígono to Estadio, then its dock from Polígono to Playa
+    2  dock and its bike from Polígono to Barrio Alto
+    1  bike from Polígono to Plaza Mayor, then its dock from Polígono to Universidad
+    1  empty dock from Polígono to Playa
+    1  empty dock from Estadio to Universidad
+    1  dock and its bike from Estadio to Barrio Alto
+";
+    assert_eq!(printed("8 --sheet"), sheet);
+}
+
+#[test]
+fn the_sheet_can_be_asked_for_anywhere_among_the_terms() {
+    let sheet = "\
+Times  Job
+    6  bike from Universidad to Barrio Alto
+    2  bike from Playa to Barrio Alto
+    4  bike from Playa to Polígono
+    1  bike from Universidad to Polígono
+    1  bike from Universidad to Estadio
+    1  bike from Plaza Mayor to Estadio
+    1  3 docks with 0 bikes from Polígono to Universidad
+    1  3 docks with 3 bikes from Polígono to Barrio Alto
+";
+    let args = ["9", "--module-size", "3", "--most-sites", "3", "--least-saving", "0.25"];
+    for at in 1..=args.len() {
+        let args = [&args[..at], &["--sheet"], &args[at..]].concat().join(" ");
+        assert_eq!(printed(&args), sheet, "{args}");
+    }
+}
+
+#[test]
+fn an_empty_sheet_has_just_its_heading() {
+    assert_eq!(printed("8 --least-saving 100 --sheet"), "Times  Job\n");
+}
+
+#[test]
 fn a_bad_option_is_named_and_no_plan_is_printed() {
     for (args, message) in [
         ("8 --module-size 0", "the module size must be from 1 to 12 docks"),
@@ -71,6 +118,9 @@ fn a_bad_option_is_named_and_no_plan_is_printed() {
         ("8 --most-sites -1", "--most-sites can't be -1"),
         ("8 --most-sites", "usage: summer DOCKS"),
         ("8 --sites 3", "usage: summer DOCKS"),
+        ("8 --sheet --module-size 0", "the module size must be from 1 to 12 docks"),
+        ("8 --most-sites --sheet", "usage: summer DOCKS"),
+        ("--sheet 8", "usage: summer DOCKS"),
         ("", "usage: summer DOCKS"),
     ] {
         let output = run(args);
