@@ -247,6 +247,33 @@ fn a_large_city_gets_the_best_modules_within_its_sites_in_under_a_second() {
 }
 
 #[test]
+fn a_large_city_gets_a_sheet_that_can_be_done_in_under_a_second() {
+    for module_size in [1, 3, 12] {
+        let (mut stations, _) = random_city(1_000);
+        let terms = Terms { module_size, ..Terms::default() };
+        let started = Instant::now();
+        let plan = plan_with_terms(&stations, u32::MAX, &terms, &asked_once(shortages)).unwrap();
+        let sheet = plan.sheet().unwrap();
+        assert!(started.elapsed().as_secs() < 1);
+        assert!(sheet.len() < plan.steps.len());
+
+        let mut jobs: Vec<_> = plan.steps.iter().map(|step| &step.exchange).collect();
+        for job in sheet.iter().flat_map(|line| vec![&line.exchange; line.times]) {
+            jobs.remove(jobs.iter().position(|&planned| planned == job).unwrap());
+            for (index, docks, bikes) in gains(job) {
+                let station = &mut stations[index];
+                station.docks = station.docks.checked_add_signed(docks).unwrap();
+                station.bikes = station.bikes.checked_add_signed(bikes).unwrap();
+                assert!((station.min_docks..=station.max_docks).contains(&station.docks));
+                assert!(station.bikes <= station.docks);
+            }
+        }
+        assert!(jobs.is_empty());
+        assert_eq!(plan.stations, stations);
+    }
+}
+
+#[test]
 fn a_bad_term_is_named() {
     let terms = Terms { module_size: 13, ..Terms::default() };
     let error = plan_with_terms(&[HALF_FULL], 1, &terms, &random_city(1).1).unwrap_err();
