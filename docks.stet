@@ -13,7 +13,7 @@ import ./src/network { Network }
 import ./src/rules {
   after_first_trip, after_steps, allows_sites, bad_term_in, docks_moved_by, failures_in,
   has_best_steps, has_changed_by_modules, has_changed_only_at, has_same_limits, has_same_totals,
-  is_best_after, is_curve_of, is_first_flaw, is_made_of_modules, is_within_limits,
+  is_best_after, is_curve_of, is_first_flaw, is_made_of_modules, is_within_limits, jobs_of, jobs_on,
   keeps_whole_modules, layout_of, opened_by, opens_what_it_changes, saved_by, saves_as_listed,
   site_allows, starts_unchanged,
 }
@@ -320,6 +320,15 @@ BadPlan is Shown {
 // jobs share a line, which stands where the first of them does. They only take further lines if a
 // station would otherwise break its limits on the way.
 export fn Plan.sheet(self) -> List<Line> fails BadPlan {
+  claim terminates
+  claim never uses Demand
+
+  // It has every job of the plan just once, and no other.
+  claim if succeeds { is_permutation(jobs_on(result), jobs_of(@steps)) }
+  claim if succeeds {
+    every line in result { line.times > 0 }
+  }
+
   jobs = @steps.map(step => step.exchange)
   start = stations_before(jobs, @stations) else fail BadPlan {}
   lines_for(jobs, start)

@@ -1,5 +1,5 @@
-// The terms in which `plan_with_terms` makes its promises. They're written from what a crew does,
-// and call none of the planner's code.
+// The terms in which `plan_with_terms` and `Plan.sheet` make their promises. They're written from
+// what a crew does, and call none of the planner's code.
 
 part proofs/rules
 
@@ -7,6 +7,7 @@ import /docks { Step }
 import ./demand { Estimate, Failures, Model }
 import ./exchange { Exchange }
 import ./network { Offer }
+import ./sheet { Line }
 import ./station { Flaw, Station }
 import ./terms { BadTerm, Terms }
 
@@ -355,5 +356,27 @@ pub spec fn is_curve_of(curve: [Failures], steps: [Step]) -> Bool {
     every docks in moved..moved + more {
       curve.get(docks) == (steps[..done].last()?.total_saving else 0)
     }
+  }
+}
+
+pub spec fn jobs_of(steps: [Step]) -> [Exchange] { steps.map(step => step.exchange) }
+
+// What a crew does, one job at a time, as it works down a sheet.
+pub spec fn jobs_on(sheet: [Line]) -> [Exchange] {
+  last = sheet.last() else return []
+  jobs_on(sheet[..sheet.size - 1]) + repeats_of(last.exchange, last.times)
+}
+
+pub spec fn repeats_of(job: Exchange, times: Int) -> [Exchange] {
+  if times <= 0 { [] } else { repeats_of(job, times - 1) + [job] }
+}
+
+// It names different stations, of a city with this many.
+pub spec fn is_among(job: Exchange, count: Int) -> Bool {
+  match job {
+    :bike(a, b) | :empty_dock(a, b) | :occupied_dock(a, b) | :module(a, b, _, _) =>
+      a != b and max(a, b) < count
+    :dock_then_bike(a, b, c) | :bike_then_dock(a, b, c) =>
+      a != b and a != c and b != c and max(a, max(b, c)) < count
   }
 }
