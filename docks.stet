@@ -14,8 +14,8 @@ import ./src/rules {
   after_first_trip, after_steps, allows_sites, bad_term_in, docks_moved_by, failures_in,
   has_best_steps, has_changed_by_modules, has_changed_only_at, has_same_limits, has_same_totals,
   is_best_after, is_curve_of, is_first_flaw, is_made_of_modules, is_within_limits, jobs_of, jobs_on,
-  keeps_whole_modules, layout_of, opened_by, opens_what_it_changes, saved_by, saves_as_listed,
-  site_allows, starts_unchanged,
+  leads, after_jobs, is_safe_order, keeps_whole_modules, layout_of, opened_by,
+  opens_what_it_changes, saved_by, saves_as_listed, site_allows, starts_unchanged,
 }
 import ./src/sheet { Line, lines_for, stations_before }
 import ./src/station { Flaw, Station }
@@ -176,6 +176,9 @@ export fn plan_with_terms(stations: [Station], dock_budget: u32, terms: Terms) -
       and has_same_limits(result.stations, stations)
   }
 
+  // So `Plan.sheet`'s claims hold for this plan, from these stations.
+  claim if succeeds { leads(stations, jobs_of(result.steps), result.stations) }
+
   claim if succeeds {
     result.opened_sites.map(site => site.station) == opened_by(result.steps)
   }
@@ -240,6 +243,8 @@ export fn plan_with_terms(stations: [Station], dock_budget: u32, terms: Terms) -
     invariant network.opened.keys() == opened_by(steps)
     invariant has_same_limits(network.sites(), stations)
     invariant network.layout() == after_steps(stations, steps)
+    invariant network.layout() == after_jobs(stations, jobs_of(steps))
+    invariant is_safe_order(stations, jobs_of(steps))
     invariant every done in 0..=steps.size {
       is_within_limits(after_steps(stations, steps[..done]), stations)
     }
@@ -327,6 +332,14 @@ export fn Plan.sheet(self) -> List<Line> fails BadPlan {
   claim if succeeds { is_permutation(jobs_on(result), jobs_of(@steps)) }
   claim if succeeds {
     every line in result { line.times > 0 }
+  }
+
+  // Wherever the crew stops, every station is within its limits. If it finishes, it leaves the
+  // stations as the plan does.
+  claim every start: List<Station> {
+    if leads(start, jobs_of(@steps), @stations) {
+      succeeds and leads(start, jobs_on(result), @stations)
+    }
   }
 
   jobs = @steps.map(step => step.exchange)

@@ -65,7 +65,7 @@ pub spec fn after_first_trip(layout: [Stock], exchange: Exchange) -> [Stock] {
   }
 }
 
-pub spec fn touches(exchange: Exchange, index: Size) -> Bool {
+pub spec fn touches(exchange: Exchange, index: Int) -> Bool {
   match exchange {
     :bike(a, b) | :empty_dock(a, b) | :occupied_dock(a, b) | :module(a, b, _, _) =>
       index == a or index == b
@@ -379,4 +379,32 @@ pub spec fn is_among(job: Exchange, count: Int) -> Bool {
     :dock_then_bike(a, b, c) | :bike_then_dock(a, b, c) =>
       a != b and a != c and b != c and max(a, max(b, c)) < count
   }
+}
+
+pub spec fn after_jobs(stations: [Station], jobs: [Exchange]) -> [Stock] {
+  claim result.is_empty() or has_same_totals(result, layout_of(stations))
+
+  last = jobs.last() else return layout_of(stations)
+  after_exchange(after_jobs(stations, jobs[..jobs.size - 1]), last)
+}
+
+// A crew can do these jobs in turn. Every station is within its limits at the start, after each
+// job, and between the two trips of an exchange among three stations.
+pub spec fn is_safe_order(stations: [Station], jobs: [Exchange]) -> Bool {
+  claim if result { is_within_limits(layout_of(stations), stations) }
+  claim if result { is_within_limits(after_jobs(stations, jobs), stations) }
+
+  last = jobs.last() else return is_within_limits(layout_of(stations), stations)
+  earlier = jobs[..jobs.size - 1]
+  is_safe_order(stations, earlier)
+    and is_among(last, stations.size)
+    and is_within_limits(after_first_trip(after_jobs(stations, earlier), last), stations)
+    and is_within_limits(after_jobs(stations, jobs), stations)
+}
+
+// Done in turn, these jobs safely take the stations from how they start to how they end.
+pub spec fn leads(start: [Station], jobs: [Exchange], end: [Station]) -> Bool {
+  is_safe_order(start, jobs)
+    and after_jobs(start, jobs) == layout_of(end)
+    and has_same_limits(end, start)
 }

@@ -1,9 +1,12 @@
 // Gathers a plan's alike jobs into the lines of a sheet for the crew.
 
-part proofs/sheet
+part proofs/sheet, proofs/limits
 
 import ./exchange { Exchange }
-import ./rules { is_among, jobs_on, repeats_of }
+import ./rules {
+  Stock, after_exchange, after_first_trip, after_jobs, bikes_in, docks_in, has_same_limits,
+  is_among, is_safe_order, is_within_limits, jobs_on, layout_of, leads, repeats_of, touches,
+}
 import ./station { Station }
 
 // One line of the crew's sheet: a job, and how many times to do it.
@@ -15,8 +18,31 @@ pub fn stations_before(jobs: [Exchange], take stations: List<Station>) -> List<S
     every job in jobs { is_among(job, start.size) }
   }
 
+  claim every start: List<Station> {
+    if leads(start, jobs, old stations) { result == start }
+  }
+
   if stations.any(station => station.flaw() is not none) { return none }
-  for job in reverse jobs { stations = try after_repeats(stations, job, -1) }
+  for left, job in reverse jobs {
+    invariant stations.size == (old stations).size
+    invariant every undone in jobs[left..] { is_among(undone, stations.size) }
+    invariant every start: List<Station> {
+      if leads(start, jobs, old stations) { leads(start, jobs[..left], stations) }
+    }
+
+    prove every start: List<Station> {
+      if leads(start, jobs[..left + 1], stations) {
+        can_repeat(stations, job, -1) and every earlier: List<Station> {
+          if is_after_repeats(earlier, stations, job, -1) { leads(start, jobs[..left], earlier) }
+        }
+      }
+    } by {
+      last_job_can_be_undone(start, jobs[..left + 1], stations)
+    }
+
+    stations = try after_repeats(stations, job, -1)
+  }
+
   stations
 }
 
@@ -25,9 +51,8 @@ pub fn stations_before(jobs: [Exchange], take stations: List<Station>) -> List<S
 // Each time moves a station the same way, so if it ends within its limits, it never left them.
 fn after_repeats(take stations: List<Station>, job: Exchange, times: Int) -> List<Station>? {
   proved require -1 <= times <= Size.largest()
-  claim if result is some(after) {
-    after.size == (old stations).size and is_among(job, after.size)
-  }
+  claim (result is not none) == can_repeat(old stations, job, times)
+  claim if result is some(after) { is_after_repeats(after, old stations, job, times) }
 
   if job.repeats_a_station() { return none }
   for stop in job.stops() {
@@ -44,21 +69,31 @@ pub fn lines_for(jobs: [Exchange], stations: [Station]) -> List<Line> {
   proved require every job in jobs { is_among(job, stations.size) }
   claim is_permutation(jobs_on(result), jobs)
   claim every line in result { line.times > 0 }
+  claim if is_safe_order(stations, jobs) {
+    is_safe_order(stations, jobs_on(result))
+      and after_jobs(stations, jobs_on(result)) == after_jobs(stations, jobs)
+  }
 
   tallied = tally(jobs)
   proof counts_agree(tallied, jobs)
+  proof lines_are_safe(tallied, stations)
+  proof order_leaves_no_trace(jobs_on(tallied), jobs, stations)
   if can_be_done(tallied, stations) { return tallied }
 
   // The plan's own order can be done, and each join keeps it so. One join may clear the way for
   // another that was refused before it.
   var lines = jobs.map(exchange => Line { exchange, times: 1 })
   proof singles_count(lines, jobs)
+  proof lines_are_safe(lines, stations)
   loop {
     decreases lines.size
     invariant every job: Exchange { times_on(lines, job) == jobs.count_of(job) }
     invariant are_among(lines, stations.size) and every line in lines { line.times > 0 }
+    invariant if is_safe_order(stations, jobs) { is_workable(lines, stations) }
 
     proof counts_agree(lines, jobs)
+    proof lines_are_safe(lines, stations)
+    proof order_leaves_no_trace(jobs_on(lines), jobs, stations)
     fewer = joined(lines, stations)
     if fewer.size == lines.size { return lines }
     lines = fewer
@@ -75,7 +110,16 @@ fn tally(jobs: [Exchange]) -> List<Line> {
 }
 
 fn can_be_done(lines: [Line], take stations: List<Station>) -> Bool {
-  for line in lines {
+  claim if is_workable([], old stations) { result == is_workable(lines, old stations) }
+
+  for done, line in lines {
+    invariant if is_workable([], old stations) { is_workable(lines[..done], old stations) }
+    invariant stations.size == (old stations).size
+    invariant every index, start in old stations {
+      is_like(stations[index], start, stock_after(start, index, lines[..done]))
+    }
+
+    proof top_is_workable(lines, done + 1, old stations)
     stations = after_repeats(stations, line.exchange, line.times) else return false
   }
 
@@ -89,12 +133,18 @@ fn joined(lines: [Line], stations: [Station]) -> List<Line> {
   claim result.size <= lines.size
   claim are_among(result, stations.size) and every line in result { line.times > 0 }
   claim every job: Exchange { times_on(result, job) == times_on(lines, job) }
+  claim if is_workable(lines, stations) { is_workable(result, stations) }
 
   var draft = Draft { lines: [], last_line: Map(), visits: List.filled(stations.size, []) }
   for done, line in lines {
     invariant draft.lines.size <= done and draft.visits.size == stations.size
     invariant every job: Exchange { times_on(draft.lines, job) == times_on(lines[..done], job) }
+    invariant if is_workable(lines, stations) { is_workable(draft.lines, stations) }
+    invariant every index, start in stations {
+      stock_after(start, index, draft.lines) == stock_after(start, index, lines[..done])
+    }
 
+    proof top_is_workable(lines, done + 1, stations)
     if not draft.join(line, stations) { draft.push(line) }
   }
 
@@ -111,12 +161,11 @@ type Draft {
 }
   claim are_among(@lines, @visits.size) and every line in @lines { line.times > 0 }
   claim every job, at in @last_line { at < @lines.size and @lines[at].exchange == job }
-  claim every visits in @visits {
-    every at in visits { at < @lines.size }
-  }
+  claim every index, visits in @visits { lists_the_visits(visits, index, @lines) }
 
 fn Draft.push(edit self, line: Line) {
   proved require is_among(line.exchange, @visits.size) and line.times > 0
+  claim @lines == old @lines + [line] and @visits.size == (old @visits).size
 
   for stop in line.exchange.stops() { @visits[stop.index].push(@lines.size) }
   @last_line[line.exchange] = @lines.size
@@ -127,9 +176,31 @@ fn Draft.push(edit self, line: Line) {
 fn Draft.join(edit self, line: Line, stations: [Station]) -> Bool {
   proved require stations.size == @visits.size
   proved require times_on(@lines, line.exchange) + line.times <= Size.largest()
+  claim @visits == old @visits and @lines.size == (old @lines).size
+  claim if not result { @lines == old @lines }
+  claim every job: Exchange {
+    if result { times_on(@lines, job) == times_on(old @lines + [line], job) }
+  }
+
+  claim every index, start in stations {
+    if result {
+      stock_after(start, index, @lines) == stock_after(start, index, old @lines + [line])
+    }
+  }
+
+  claim if is_workable(old @lines, stations) { is_workable(@lines, stations) }
 
   at = @last_line.get(line.exchange) else return false
   @lines[at].times += line.times
+  prove every index, start in stations {
+    stock_after(start, index, @lines) == stock_after(start, index, old @lines + [line])
+      and if not touches(line.exchange, index) {
+        keeps_limits(start, index, @lines) == keeps_limits(start, index, old @lines)
+      }
+  } by {
+    join_only_moves_its_stations(start, index, old @lines, @lines, at, line)
+  }
+
   fits = line.exchange.stops().all(stop => @keeps_limits_at(stop.index, stations[stop.index]))
   if not fits { @lines[at].times -= line.times }
   fits
@@ -137,12 +208,21 @@ fn Draft.join(edit self, line: Line, stations: [Station]) -> Bool {
 
 fn Draft.keeps_limits_at(self, index: Size, start: Station) -> Bool {
   proved require index < @visits.size
+  claim if result and keeps_limits(start, index, []) { keeps_limits(start, index, @lines) }
 
   var station = start
-  for at in @visits[index] {
+  spec var next = 0
+  for done, at in @visits[index] {
+    invariant next == if done == 0 { 0 } else { @visits[index][done - 1] + 1 }
+    invariant is_like(station, start, stock_after(start, index, @lines[..next]))
+    invariant if keeps_limits(start, index, []) { keeps_limits(start, index, @lines[..next]) }
+
+    proof other_lines_change_nothing(start, index, @lines[..at], next)
+    spec next = at + 1
     Line { exchange, times } = @lines[at]
     station = station.after_gains(exchange.gain_at(index), times) else return false
   }
 
+  proof other_lines_change_nothing(start, index, @lines, next)
   true
 }

@@ -36,6 +36,7 @@ proof fn repeats_count(job: Exchange, times: Size) {
 
 proof fn singles_count(lines: [Line], jobs: [Exchange]) {
   require lines == jobs.map(exchange => Line { exchange, times: 1 })
+  claim jobs_on(lines) == jobs
   claim every job: Exchange { times_on(lines, job) == jobs.count_of(job) }
 
   if jobs.size > 0 {
