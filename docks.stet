@@ -14,7 +14,7 @@ import ./src/rules {
   after_first_trip, after_steps, allows_sites, bad_term_in, docks_moved_by, failures_in,
   has_best_steps, has_changed_by_modules, has_changed_only_at, has_same_limits, has_same_totals,
   is_best_after, is_curve_of, is_first_flaw, is_made_of_modules, is_within_limits, jobs_of, jobs_on,
-  leads, after_jobs, is_safe_order, keeps_whole_modules, layout_of, opened_by,
+  leads, after_jobs, is_safe_order, is_tally_of, keeps_whole_modules, layout_of, opened_by,
   opens_what_it_changes, saved_by, saves_as_listed, site_allows, starts_unchanged,
 }
 import ./src/sheet { Line, lines_for, stations_before }
@@ -339,6 +339,17 @@ export fn Plan.sheet(self) -> List<Line> fails BadPlan {
   claim every start: List<Station> {
     if leads(start, jobs_of(@steps), @stations) {
       succeeds and leads(start, jobs_on(result), @stations)
+    }
+  }
+
+  // Alike jobs all share one line whenever a crew could follow that sheet.
+  claim every start: List<Station> {
+    every tally: List<Line> {
+      if leads(start, jobs_of(@steps), @stations)
+          and is_tally_of(tally, jobs_of(@steps))
+          and is_safe_order(start, jobs_on(tally)) {
+        succeeds and result == tally
+      }
     }
   }
 

@@ -408,3 +408,15 @@ pub spec fn leads(start: [Station], jobs: [Exchange], end: [Station]) -> Bool {
     and after_jobs(start, jobs) == layout_of(end)
     and has_same_limits(end, start)
 }
+
+// It has one line for each different job, in the order of their first turns, with all its turns.
+pub spec fn is_tally_of(sheet: [Line], jobs: [Exchange]) -> Bool {
+  sheet.map(line => line.exchange) == first_turns(jobs)
+    and every line in sheet { line.times == jobs.count_of(line.exchange) }
+}
+
+pub spec fn first_turns(jobs: [Exchange]) -> [Exchange] {
+  last = jobs.last() else return []
+  earlier = jobs[..jobs.size - 1]
+  if earlier.has(last) { first_turns(earlier) } else { first_turns(earlier) + [last] }
+}

@@ -5,7 +5,8 @@ part proofs/sheet, proofs/limits
 import ./exchange { Exchange }
 import ./rules {
   Stock, after_exchange, after_first_trip, after_jobs, bikes_in, docks_in, has_same_limits,
-  is_among, is_safe_order, is_within_limits, jobs_on, layout_of, leads, repeats_of, touches,
+  is_among, is_safe_order, is_tally_of, first_turns, is_within_limits, jobs_on, layout_of, leads,
+  repeats_of, touches,
 }
 import ./station { Station }
 
@@ -74,6 +75,10 @@ pub fn lines_for(jobs: [Exchange], stations: [Station]) -> List<Line> {
       and after_jobs(stations, jobs_on(result)) == after_jobs(stations, jobs)
   }
 
+  claim every sheet: List<Line> {
+    if is_tally_of(sheet, jobs) and is_safe_order(stations, jobs_on(sheet)) { result == sheet }
+  }
+
   tallied = tally(jobs)
   proof counts_agree(tallied, jobs)
   proof lines_are_safe(tallied, stations)
@@ -101,11 +106,19 @@ pub fn lines_for(jobs: [Exchange], stations: [Station]) -> List<Line> {
 }
 
 fn tally(jobs: [Exchange]) -> List<Line> {
+  claim is_tally_of(result, jobs)
   claim every job: Exchange { times_on(result, job) == jobs.count_of(job) }
   claim every line in result { line.times > 0 }
 
   var counts = Map<Exchange, Size>()
-  for job in jobs { counts.get_or_insert(job, 0) += 1 }
+  for done, job in jobs {
+    invariant counts.keys() == first_turns(jobs[..done])
+    invariant every other: Exchange { counts.has(other) == jobs[..done].has(other) }
+    invariant every other, times in counts { times == jobs[..done].count_of(other) }
+
+    counts.get_or_insert(job, 0) += 1
+  }
+
   counts.map((exchange, times) => Line { exchange, times })
 }
 
