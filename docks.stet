@@ -11,10 +11,10 @@ import ./src/demand {
 import ./src/exchange { Exchange }
 import ./src/network { Network }
 import ./src/rules {
-  after_first_trip, after_steps, allows_sites, bad_term_in, docks_moved_by, failures_in,
+  after_first_trip, after_jobs, after_steps, allows_sites, bad_term_in, docks_moved_by, failures_in,
   has_best_steps, has_changed_by_modules, has_changed_only_at, has_same_limits, has_same_totals,
-  is_best_after, is_curve_of, is_first_flaw, is_made_of_modules, is_within_limits, jobs_of, jobs_on,
-  leads, after_jobs, is_safe_order, is_tally_of, keeps_whole_modules, layout_of, opened_by,
+  is_best_after, is_curve_of, is_first_flaw, is_made_of_modules, is_safe_order, is_tally_of,
+  is_within_limits, jobs_of, jobs_on, keeps_whole_modules, layout_of, leads, opened_by,
   opens_what_it_changes, saved_by, saves_as_listed, site_allows, starts_unchanged,
 }
 import ./src/sheet { Line, lines_for, stations_before }

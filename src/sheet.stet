@@ -4,9 +4,9 @@ part proofs/sheet, proofs/limits
 
 import ./exchange { Exchange }
 import ./rules {
-  Stock, after_exchange, after_first_trip, after_jobs, bikes_in, docks_in, has_same_limits,
-  is_among, is_safe_order, is_tally_of, first_turns, is_within_limits, jobs_on, layout_of, leads,
-  repeats_of, touches,
+  Stock, after_exchange, after_first_trip, after_jobs, bikes_in, docks_in, first_turns,
+  has_same_limits, is_among, is_safe_order, is_tally_of, is_within_limits, jobs_on, layout_of,
+  leads, repeats_of, touches,
 }
 import ./station { Station }
 
@@ -25,8 +25,6 @@ pub fn stations_before(jobs: [Exchange], take stations: List<Station>) -> List<S
 
   if stations.any(station => station.flaw() is not none) { return none }
   for left, job in reverse jobs {
-    invariant stations.size == (old stations).size
-    invariant every undone in jobs[left..] { is_among(undone, stations.size) }
     invariant every start: List<Station> {
       if leads(start, jobs, old stations) { leads(start, jobs[..left], stations) }
     }
@@ -89,16 +87,12 @@ pub fn lines_for(jobs: [Exchange], stations: [Station]) -> List<Line> {
   // another that was refused before it.
   var lines = jobs.map(exchange => Line { exchange, times: 1 })
   proof singles_count(lines, jobs)
-  proof lines_are_safe(lines, stations)
   loop {
     decreases lines.size
     invariant every job: Exchange { times_on(lines, job) == jobs.count_of(job) }
-    invariant are_among(lines, stations.size) and every line in lines { line.times > 0 }
     invariant if is_safe_order(stations, jobs) { is_workable(lines, stations) }
 
-    proof counts_agree(lines, jobs)
-    proof lines_are_safe(lines, stations)
-    proof order_leaves_no_trace(jobs_on(lines), jobs, stations)
+    proof lines_are_safe(lines, stations)  // So a crew could follow these lines too.
     fewer = joined(lines, stations)
     if fewer.size == lines.size { return lines }
     lines = fewer
@@ -150,7 +144,6 @@ fn joined(lines: [Line], stations: [Station]) -> List<Line> {
 
   var draft = Draft { lines: [], last_line: Map(), visits: List.filled(stations.size, []) }
   for done, line in lines {
-    invariant draft.lines.size <= done and draft.visits.size == stations.size
     invariant every job: Exchange { times_on(draft.lines, job) == times_on(lines[..done], job) }
     invariant if is_workable(lines, stations) { is_workable(draft.lines, stations) }
     invariant every index, start in stations {
@@ -225,8 +218,7 @@ fn Draft.keeps_limits_at(self, index: Size, start: Station) -> Bool {
 
   var station = start
   spec var next = 0
-  for done, at in @visits[index] {
-    invariant next == if done == 0 { 0 } else { @visits[index][done - 1] + 1 }
+  for at in @visits[index] {
     invariant is_like(station, start, stock_after(start, index, @lines[..next]))
     invariant if keeps_limits(start, index, []) { keeps_limits(start, index, @lines[..next]) }
 

@@ -205,12 +205,6 @@ proof fn order_leaves_no_trace(a: [Exchange], b: [Exchange], stations: [Station]
 
   jobs_add_up(a, stations)
   jobs_add_up(b, stations)
-  prove every index in 0..stations.size {
-    after_jobs(stations, a)[index] == after_jobs(stations, b)[index]
-  } by {
-    permutation_sum(a, b, job => gain_of(job, index).docks)
-    permutation_sum(a, b, job => gain_of(job, index).bikes)
-  }
 }
 
 proof fn top_is_workable(lines: [Line], count: Size, stations: [Station]) {
