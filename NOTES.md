@@ -31,6 +31,7 @@
 - If both the module size and the least saving are bad, the module size is reported.
 - A station outside its limits is refused. Stations are checked before the model is asked anything, and the first bad one is reported.
 - A bad answer or an error from the model fails the whole plan. No part of a list is returned.
+- A sheet is for a plan as it was returned. An edited plan is refused if its steps can't have led to its stations.
 - The sample model in hosts/rust refuses a station whose rates are negative, or add up to more than 60 riders an hour in any period.
 - The small caller prints the opened sites if it's given any term and no `--sheet`, and refuses an option that it doesn't know. If one is given twice, the last value counts.
 - `--sheet` may stand anywhere after the budget, even between another option and its value. An empty sheet still has its heading.

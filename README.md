@@ -1,6 +1,6 @@
 # docks
 
-A library for Rust, written in Stet, that reallocates a bike share's docks and morning bikes. You give it the stations, the number of docks that may move, and your demand model. It returns an ordered work list, and shows how the benefit grows with each move. It can also plan by modules of docks, with a limit on the sites that are opened.
+A library for Rust, written in Stet, that reallocates a bike share's docks and morning bikes. You give it the stations, the number of docks that may move, and your demand model. It returns an ordered work list, and shows how the benefit grows with each move. It can also plan by modules of docks, with a limit on the sites that are opened, and gather a plan's alike jobs into a sheet for the crew.
 
 ## Try it
 
@@ -37,6 +37,19 @@ Options set the terms of the works, and then the opened sites are printed too:
            24         18  Polígono
            16         19  Universidad
            16         19  Barrio Alto
+
+With `--sheet`, anywhere after the budget, it prints only the crew's sheet:
+
+    cargo run --manifest-path hosts/rust/Cargo.toml -- 8 --sheet
+
+    Times  Job
+        6  bike from Universidad to Barrio Alto
+        2  bike from Playa to Barrio Alto
+        4  bike from Playa to Polígono
+      ...
+        1  bike from Polígono to Estadio, then its dock from Polígono to Playa
+        2  dock and its bike from Polígono to Barrio Alto
+      ...
 
 ## Call it
 
@@ -96,6 +109,26 @@ With modules of two or more, each dock job is an `Exchange::Module { from, to, d
 
 **With these terms, a better layout may exist,** whatever the model. Each job is the best on offer at its turn, but the list doesn't look ahead. In the run under "Try it", the first dock job opens a giver that has only two modules to spare, and the third module of the budget goes unused.
 
+## Give the crew a sheet
+
+Any plan has a sheet, whose lines each have a job and how many times to do it. The crew finishes each line before it starts the next.
+
+```rust
+for line in plan.sheet()? {
+    println!("{} times {:?}", line.times, line.exchange);
+}
+```
+
+Jobs are alike when they're of the same kind, have the same stations in the same roles, and move the same numbers of docks and bikes. Alike jobs share a line, which stands where the first of them does. Jobs in opposite directions don't cancel.
+
+**A job takes a further line where one line couldn't be done.** Say a plan fills a station's only dock with a bike, adds a module, and brings two more bikes from the same giver. One line would bring three bikes to one dock, so the sheet has the bike, the module, and then the two bikes. That's rare: with the sample model, 1,000 stations and modules of three, it added two lines to about 4,900.
+
+The sheet shows no savings, and the model is asked nothing for it. A crew can stop anywhere with every station within its limits, but the order isn't the plan's, so the plan's benefit is only promised for a finished sheet.
+
+The sheet finds how the stations started by undoing the steps from the plan's `stations`, so use the plan as it was returned. For a shorter sheet, plan with a smaller budget. An edited plan fails with `BadPlan` if its steps can't have led to its stations, but not every edit can be noticed.
+
+The sheet takes about 1 ms for 1,000 stations, and about 50 ms for 100,000.
+
 ## How it chooses
 
 An exchange moves a bike, an empty dock or an occupied dock. It can also involve three stations, where a dock and its bike come from different places or go to different ones. Each step moves the bike that saves most or, if no bike alone would help, the dock job that saves most. A tie goes to fewer stops, and then to fewer bikes carried. Only docks count against the budget.
@@ -110,7 +143,7 @@ Apart from the model's time, 1,000 stations take about 20 ms with no limit on do
 
 ## What's proved, and what's tested
 
-The claims are on `plan_with_terms` in docks.stet, and hold on any terms. `plan` is proved to be one call of it with the defaults. Their words are defined in src/rules.stet and, for the model's calls, src/demand.stet, and they call none of the planner's code.
+The claims are on `plan_with_terms` and `Plan.sheet` in docks.stet, and hold on any terms. `plan` is proved to be one call of it with the defaults. Their words are defined in src/rules.stet and, for the model's calls, src/demand.stet, and they call none of the planner's code.
 
 These are proved for every plan that's returned:
 
@@ -132,11 +165,19 @@ These are proved for every call, unless an error from the model or a panic cuts 
 - The model is only asked about numbers that a station's site allows, and never the same thing twice. After the start, it's only asked about the stations of the exchange that's being carried out. Each question is within one job of a station as it starts, or as that exchange leaves it. Parts of that claim are on `new` and `carry_out` in src/network.stet.
 - Planning ends if the model's calls do.
 
+These are proved for the sheet of every plan that's returned, unless a panic cuts it short:
+
+- Making it ends, doesn't fail, and asks the model nothing.
+- It has every job of the plan just once and no other, and no line is done zero times. A crew that finishes it leaves the stations as the plan does.
+- After every job on it, and between the two trips of an exchange among three stations, each station is within its site limits and has no more bikes than docks.
+- If one line for each different job, where the first of them stands, would keep those limits, then that's the sheet.
+
 These are only tested:
 
+- That on any other sheet each job's first line keeps its place, and no further line could be moved up into an earlier one. That an impossible plan fails with `BadPlan`.
 - That rounding changes an answer by at most 0.625 millionths (a half, plus the error of the floats), and that each step lowers the unrounded failures too.
 - That a smaller budget gives the start of the same list, and that a limit on sites which the plan keeps anyway changes nothing.
 - That a model which replays riders, even if it averages several days or weights the failed returns, gets the best layout for its budget from `plan`. Cities of up to five stations are compared with a search of every layout.
-- The Rust binding and caller, by test/hosts.sh. It replays a plan for 1,000 stations against the unrounded model, and searches all of them for a better exchange at each step. It does that search for modules of three and a limit on sites too.
+- The Rust binding and caller, by test/hosts.sh. It replays a plan for 1,000 stations against the unrounded model, and searches all of them for a better exchange at each step. It does that search for modules of three and a limit on sites too, and works down sheets for 1,000 stations.
 
 It's proved that the library's own indexes are in range, that its sums of failures don't overflow, and that the conditions behind its three calls of `panic` always hold. It isn't proved that a whole call never panics: Stet's sorted map does at 2^48 entries, and a proof can't rule that out. So only tests would catch a call of `panic` that's added later. Rust would get it as an error. The proofs rely on the claims of Stet's own libraries.
