@@ -121,13 +121,13 @@ for line in plan.sheet()? {
 
 Jobs are alike when they're of the same kind, have the same stations in the same roles, and move the same numbers of docks and bikes. Alike jobs share a line, which stands where the first of them does. Jobs in opposite directions don't cancel.
 
-**A job takes a further line where one line couldn't be done.** Say a plan fills a station's only dock with a bike, adds a module, and brings two more bikes from the same giver. One line would bring three bikes to one dock, so the sheet has the bike, the module, and then the two bikes. That's rare: with the sample model, 1,000 stations and modules of three, it added two lines to about 4,900.
+**A job takes a further line where one line couldn't be done.** Say a plan fills a station's only dock with a bike, adds a module, and brings two more bikes from the same giver. One line would bring three bikes to one dock, so the sheet has the bike, the module, and then the two bikes. With the sample model, 1,000 stations and modules of three, that added two lines to about 4,900. The small caller has one with `12 --module-size 12 --sheet`.
 
-The sheet shows no savings, and the model is asked nothing for it. A crew can stop anywhere with every station within its limits, but the order isn't the plan's, so the plan's benefit is only promised for a finished sheet.
+The sheet shows no savings, and the model is asked nothing for it. A crew can stop anywhere with every station within its limits, but the order isn't the plan's, so the plan's benefit is only promised for a finished sheet. An unfinished one can even turn away more riders than today.
 
-The sheet finds how the stations started by undoing the steps from the plan's `stations`, so use the plan as it was returned. For a shorter sheet, plan with a smaller budget. An edited plan fails with `BadPlan` if its steps can't have led to its stations, but not every edit can be noticed.
+The sheet finds how the stations started by undoing the steps from the plan's `stations`, so use the plan as it was returned. For a shorter sheet, plan with a smaller budget. An edited plan fails with `BadPlan` if its steps can't have led to its stations, but not every edit can be noticed. **If you cut `steps` short, you may get a sheet that can't be done, with no error.**
 
-The sheet takes about 1 ms for 1,000 stations, and about 50 ms for 100,000.
+The sheet takes about 1 ms for 1,000 stations, and about 50 ms for 100,000. It's slower if it needs further lines and one station, such as a depot, is on many of its lines: under 0.1 s for 1,000 stations, but about three minutes for 100,000.
 
 ## How it chooses
 
@@ -143,41 +143,44 @@ Apart from the model's time, 1,000 stations take about 20 ms with no limit on do
 
 ## What's proved, and what's tested
 
-The claims are on `plan_with_terms` and `Plan.sheet` in docks.stet, and hold on any terms. `plan` is proved to be one call of it with the defaults. Their words are defined in src/rules.stet and, for the model's calls, src/demand.stet, and they call none of the planner's code.
+The proofs cover `plan`, `plan_with_terms` on any terms, and `sheet`. They're about calls that return a result or one of the errors named here, and not those cut short by a panic or by your model's own error. "Failures" are your model's answers, with rentals and returns added and rounded to a millionth.
 
 These are proved for every plan that's returned:
 
-- After every step, and between the two trips of an exchange among three stations, the totals of docks and of bikes are unchanged, and each station is within its site limits and has no more bikes than docks.
-- The list moves no more docks than the budget, and leads to the plan's `stations`, whose site limits are unchanged.
-- Each dock job moves just one module, with at most a full load of bikes. After every step, each station's docks have changed by whole modules, no more sites have been opened than the limit, and docks have changed only at opened sites.
-- `opened_sites` has just the sites that the steps open, in order and giver first, with their docks before and after.
-- Every step lowers the modeled failures by just the saving that's shown, which is at least the least saving. The running totals, the saving for each number of docks and the failures before and after are right too.
-- Every step is the best of all the exchanges that the stations' limits, the terms and the budget allow: the bike that saves most or, if no bike meets the least saving, the dock job that saves most. A tie goes to fewer stops, and then to fewer bikes. When the list ends, no such exchange meets the least saving.
+- No dock or bike is added or lost, and each station is within its site limits and has no more bikes than docks. That holds after every step, and between the two trips of an exchange among three stations.
+- The steps move no more docks than the budget, and lead to the plan's `stations`, whose site limits are unchanged.
+- Each dock job moves just one module, with at most a full load of bikes, so a station's docks only change by whole modules.
+- No more sites are opened than the limit, and docks change nowhere else. `opened_sites` lists just those sites, in order and giver first, with their docks before and after.
+- Every step lowers the failures by just the saving that's shown, which is at least the least saving. The running totals, and the failures before and after, are right too.
+- Item n of `saving_by_docks_moved` is what you save by following this list as far as n docks allow.
+- Every step is the best single job that the stations' limits, the terms and the budget allow: the bike that saves most or, if no bike meets the least saving, the dock job that saves most. A tie goes to fewer stops, and then to fewer bikes. The list ends only when no allowed job meets the least saving. It isn't proved that the final layout is the best one.
 
-The last two are about the model's answers once rentals and returns are added and rounded to a millionth.
+These are proved about errors, and about what your model is asked:
 
-These are proved for every call, unless an error from the model or a panic cuts it short:
+- Planning fails with `BadTerm` exactly when a term is out of range. It names that term, and asks the model nothing.
+- It fails with `BadStation` exactly when the terms are in range and a station breaks its limits. It names the first such station and a flaw that it really has, and asks the model nothing.
+- It fails with `BadEstimate` exactly when the model gave a bad answer, and it reports that question and answer.
+- It fails with `TooManyFailures` only if the city's total at the start is over 9,223,372,036,854.775807. No plan is returned for such a city.
+- The model is only asked about numbers that a station's site allows, and never the same thing twice.
+- After its first questions about the whole city, it's only asked about the stations that the latest job changed. Each question is about a station as it then stands, or as one more job would leave it.
+- Planning always ends, as long as your model answers.
 
-- It fails with `BadTerm` just when a term is out of range. It names that term, and asks the model nothing.
-- It fails with `BadStation` just when the terms are in range and a station breaks its limits. It names the first one and a flaw that it really has, and asks the model nothing.
-- It fails with `BadEstimate` just when the model gave a bad answer, and it reports that question and answer.
-- It fails with `TooManyFailures` only if the city's total at the start is over 9,223,372,036,854.775807, and no plan is returned for such a city.
-- The model is only asked about numbers that a station's site allows, and never the same thing twice. After the start, it's only asked about the stations of the exchange that's being carried out. Each question is within one job of a station as it starts, or as that exchange leaves it. Parts of that claim are on `new` and `carry_out` in src/network.stet.
-- Planning ends if the model's calls do.
-
-These are proved for the sheet of every plan that's returned, unless a panic cuts it short:
+These are proved for the sheet of any plan **that hasn't been edited since it was returned**:
 
 - Making it ends, doesn't fail, and asks the model nothing.
 - It has every job of the plan just once and no other, and no line is done zero times. A crew that finishes it leaves the stations as the plan does.
-- After every job on it, and between the two trips of an exchange among three stations, each station is within its site limits and has no more bikes than docks.
-- If one line for each different job, where the first of them stands, would keep those limits, then that's the sheet.
+- As the crew works down it, each station is within its site limits and has no more bikes than docks, after every trip.
+- Alike jobs all share one line, where the first of them stands, whenever that whole sheet would keep those limits.
 
 These are only tested:
 
-- That on any other sheet each job's first line keeps its place, and no further line could be moved up into an earlier one. That an impossible plan fails with `BadPlan`.
-- That rounding changes an answer by at most 0.625 millionths (a half, plus the error of the floats), and that each step lowers the unrounded failures too.
-- That a smaller budget gives the start of the same list, and that a limit on sites which the plan keeps anyway changes nothing.
-- That a model which replays riders, even if it averages several days or weights the failed returns, gets the best layout for its budget from `plan`. Cities of up to five stations are compared with a search of every layout.
-- The Rust binding and caller, by test/hosts.sh. It replays a plan for 1,000 stations against the unrounded model, and searches all of them for a better exchange at each step. It does that search for modules of three and a limit on sites too, and works down sheets for 1,000 stations.
+- On a sheet that needs further lines, each job's first line keeps its place, and no further line could be moved up into an earlier one.
+- A plan whose steps can't have led to its stations fails with `BadPlan`.
+- Rounding changes an answer by at most 0.625 millionths (a half, plus the error of the floats), and each step lowers the unrounded failures too.
+- A smaller budget gives the start of the same list, so item n of `saving_by_docks_moved` is also what a budget of n would save. A limit on sites that the plan keeps anyway changes nothing.
+- A model that replays riders gets the best layout for its budget from `plan`, even if it averages several days or weights the failed returns. Cities of up to five stations are compared with a search of every layout.
+- The Rust binding, the sample model and the small caller work. For 1,000 stations, test/hosts.sh replays a plan against the unrounded model, searches for a better job at each step (also with modules of three and a limit on sites), and works down sheets.
 
-It's proved that the library's own indexes are in range, that its sums of failures don't overflow, and that the conditions behind its three calls of `panic` always hold. It isn't proved that a whole call never panics: Stet's sorted map does at 2^48 entries, and a proof can't rule that out. So only tests would catch a call of `panic` that's added later. Rust would get it as an error. The proofs rely on the claims of Stet's own libraries.
+**It isn't proved that a call never panics.** It is proved that the library's own indexes are in range, that its sums of failures don't overflow, and that its three calls of `panic` can't be reached. But Stet's sorted map panics at 2^48 entries, which a proof can't rule out, and only tests would catch a call of `panic` that's added later. Rust would get either as an error.
+
+To check the wording, read the claims in docks.stet, and those about the model's questions on `new` and `carry_out` in src/network.stet. The rules that they use are defined in src/rules.stet and src/demand.stet, apart from the planner's code. The proofs rely on the claims of Stet's own libraries.
