@@ -249,3 +249,44 @@ test "a plan whose steps can't have led to its stations has no sheet"
 
   expect planned.sheet() fails BadPlan {}
 }
+
+// Station 0 gives its three bikes, and then a fourth that a module has brought.
+const passed_on = [
+  site(4, 3, (2, 13), Wants { free_docks: 9, weight: 4.0 }),
+  site(9, 4, (1, 17), Wants { bikes: 10, free_docks: 7 }),
+  site(7, 5, (3, 13), Wants { bikes: 1, weight: 4.0 }),
+]
+
+test "a plan that's cut short gets the sheet of a smaller budget"
+    with Demand = City { sites: passed_on } {
+  var planned = plan_for(passed_on, 6, threes)
+  expect planned.steps.size == 6
+
+  planned.steps.truncate(5)
+  expect lines(planned) == [(3, :bike(0, 1)), (1, :module(2, 0, 3, 1)), (1, :bike(0, 1))]
+  expect lines(planned) == lines(plan_for(passed_on, 3, threes))
+
+  planned.steps.clear()
+  expect lines(planned).is_empty()
+}
+
+test "there's no sheet without a step that a later one needs"
+    with Demand = City { sites: passed_on } {
+  var planned = plan_for(passed_on, 6, threes)
+  expect planned.steps.remove(3).exchange == :module(2, 0, 3, 1)
+  expect planned.sheet() fails BadPlan {}
+}
+
+const one_module = [site(10, 5, (4, 10)), site(4, 0, (4, 10), Wants { free_docks: 6 })]
+
+test "a module can be edited to travel full, but no fuller"
+    with Demand = City { sites: one_module } {
+  var planned = plan_for(one_module, 2, Terms { module_size: 2 })
+  expect jobs(planned) == [(:module(0, 1, 2, 0), 2)]
+
+  planned.steps[0].exchange = :module(0, 1, 2, 2)
+  expect lines(planned) == [(1, :module(0, 1, 2, 2))]
+
+  planned.steps[0].exchange = :module(0, 1, 2, 3)
+  expect planned.sheet() fails BadPlan {}
+}
