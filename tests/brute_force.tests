@@ -2,7 +2,7 @@
 // with the planner.
 
 import random
-import /docks { OpenedSite, Plan, Step, plan, plan_with_terms }
+import /docks { BadPlan, OpenedSite, Plan, Step, plan, plan_with_terms }
 import /src/demand { Demand, Estimate, Failures, Need, Shortages }
 import /src/exchange { Exchange }
 import /src/sheet { Line }
@@ -123,6 +123,7 @@ fn move_docks(
   bikes: u32,
 ) -> List<Station>? {
   (giver, taker) = (stations[from], stations[to])
+  if bikes > docks { return none }
   if giver.docks < giver.min_docks + docks or taker.docks + docks > taker.max_docks { return none }
   if giver.bikes < bikes or giver.bikes - bikes > giver.docks - docks { return none }
   stations[from].docks -= docks
@@ -409,9 +410,9 @@ fn work_down(take stations: List<Station>, sheet: [Line]) -> List<Station>? {
   stations
 }
 
-fn check_sheet(stations: [Station], planned: Plan) {
+fn check_sheet(stations: [Station], planned: Plan, finished: [Station]) {
   sheet = planned.sheet()
-  expect work_down(stations, sheet) == planned.stations
+  expect work_down(stations, sheet) == finished
 
   jobs = planned.steps.map(step => step.exchange)
   one_line_each =
@@ -444,9 +445,14 @@ test "a crew can work down any plan's sheet, and it's only split where it must b
     .map(station => Station { ..station, max_docks: u32(most_docks) })
   needs =
     stations.map(_ => Need { bikes: rng.below(most_docks), empty_docks: rng.below(most_docks) })
-  with Demand = Shortages { needs } { check_sheet(stations, plan_with_terms(stations, 99, terms)) }
+  with Demand = Shortages { needs } {
+    planned = plan_with_terms(stations, 99, terms)
+    check_sheet(stations, planned, planned.stations)
+  }
+
   with Demand = Arbitrary.new(edit rng, stations.size, most_docks) {
-    check_sheet(stations, plan_with_terms(stations, 99, terms))
+    planned = plan_with_terms(stations, 99, terms)
+    check_sheet(stations, planned, planned.stations)
   }
 }
 
@@ -464,13 +470,52 @@ test "that holds for any jobs that can be done in turn" (seed: u32) {
       steps.push(Step { exchange, saving: 0, total_saving: 0 })
     }
 
-    check_sheet(stations, Plan {
+    planned = Plan {
       steps,
       saving_by_docks_moved: [],
       opened_sites: [],
       stations: now,
       failures_before: 0,
       failures_after: 0,
-    })
+    }
+
+    check_sheet(stations, planned, now)
+  }
+}
+
+// Cuts the list short, or strikes out, moves, repeats or replaces one of its steps.
+fn edit_at_random(edit rng: random.Rng, edit steps: List<Step>, choices: [Job]) {
+  if steps.is_empty() { return }
+  (at, other) = (rng.below(steps.size), rng.below(steps.size))
+  match rng.below(6) {
+    0 => steps.truncate(at)
+    1 => _ = steps.remove(at)
+    2 => steps.swap(at, other)
+    3 => steps.insert(other, steps[at])
+    4 if steps[at].exchange is :module(from, to, docks, _) and docks < 12 =>
+      steps[at].exchange = :module(from, to, docks, docks + u32(rng.below(2)))
+    else => steps[at].exchange = choices[rng.below(choices.size)].exchange
+  }
+}
+
+test "an edited plan gets such a sheet if its steps can be done, and otherwise none" (seed: u32) {
+  var rng = random.new(seed)
+  terms = random_terms(edit rng)
+  most_docks = docks_for(terms)
+  stations = random_stations(edit rng, 2 + rng.below(4), most_docks)
+    .map(station => Station { ..station, max_docks: u32(most_docks) })
+  needs =
+    stations.map(_ => Need { bikes: rng.below(most_docks), empty_docks: rng.below(most_docks) })
+  planned = with Demand = Shortages { needs } { plan_with_terms(stations, 99, terms) }
+  choices = all_jobs(stations.size, terms.module_size)
+  for _ in 0..10 {
+    var edited = copy planned
+    for _ in 0..=rng.below(2) { edit_at_random(edit rng, edit edited.steps, choices) }
+
+    in_order = edited.steps.map(step => Line { exchange: step.exchange, times: 1 })
+    match work_down(stations, in_order) {
+      some(finished) => check_sheet(stations, edited, finished)
+      none => expect edited.sheet() fails BadPlan {}
+    }
   }
 }
