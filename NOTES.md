@@ -1,11 +1,10 @@
 # Notes
 
 ## Open questions
-- **May alike jobs take more than one line of the sheet, where one line can't be done?** The ticket puts them all on one line, but that can break rule 2. Say a plan fills a station's only dock with a bike, adds a module, and brings two more bikes from the same giver. One line would bring three bikes to one dock. Rule 2 is kept, so that sheet has three lines: the bike, the module, and then two bikes. See rule 12.
-- **Is it enough that a sheet gives the plan's benefit once it's finished?** It changes the order of the jobs and asks the model nothing, so rules 3, 5 and 6 are taken to be about the plan's steps. A crew that stops partway down a sheet leaves every station within its limits, but no saving is promised.
+None.
 
 ## Rules that must always hold
-`plan` has modules of one dock, no limit on sites and a least saving of four millionths of a rider. `plan_with_terms` takes those three terms from the city.
+`plan` has modules of one dock, no limit on sites and a least saving of four millionths of a rider. `plan_with_terms` takes those three terms from the city. Rules 3, 5 and 6 are about a plan's steps, and not its sheet.
 
 1. No dock and no bike is ever added or lost.
 2. After every exchange, and between its trips, whether the crew follows the steps or the sheet, each station is within its site limits, and has no more bikes than docks.
@@ -17,7 +16,7 @@
 8. The model is asked only about numbers that a station's site allows, and that are within one exchange of the station's own.
 9. Wherever the crew stops, each station's docks have changed by whole modules. A dock job moves just one module, and has three stations only with modules of one.
 10. A module size outside 1 to 12, or a least saving under four millionths, is refused before the stations are checked or the model is asked anything.
-11. The sheet has every job of the plan just once, and no other, so a crew that finishes it leaves the stations as the plan does. Making it asks the model nothing, and doesn't change the plan.
+11. Any sheet, even an edited plan's, has each job of the plan's steps just once and no other, and keeps rule 2 from the plan's starting stations. It's refused just when those steps can't be done in their order, or a module carries more bikes than it has docks. Making it asks the model nothing, and doesn't change the plan.
 12. Alike jobs share one line, which stands where the first of them does, unless that sheet would break rule 2. Then a job has a further line only if moving that line up into the earlier one would break rule 2.
 
 ## Other rules
@@ -31,7 +30,7 @@
 - If both the module size and the least saving are bad, the module size is reported.
 - A station outside its limits is refused. Stations are checked before the model is asked anything, and the first bad one is reported.
 - A bad answer or an error from the model fails the whole plan. No part of a list is returned.
-- A sheet is for a plan as it was returned. An edited plan is refused if its steps can't have led to its stations.
+- An edited plan's steps also can't be done if a job names one station twice or one that doesn't exist, or if any starting station breaks its limits. They aren't held to the budget or the terms.
 - The sample model in hosts/rust refuses a station whose rates are negative, or add up to more than 60 riders an hour in any period.
 - The small caller prints the opened sites if it's given any term and no `--sheet`, and refuses an option that it doesn't know. If one is given twice, the last value counts.
 - `--sheet` may stand anywhere after the budget, even between another option and its value. An empty sheet still has its heading.

@@ -81,7 +81,7 @@ fn main() -> Result<(), Box<dyn std::error::Error>> {
 }
 ```
 
-Beside `steps`, a plan has `saving_by_docks_moved`, `opened_sites`, the final `stations`, `failures_before` and `failures_after`.
+Beside `steps`, a plan has `saving_by_docks_moved`, `opened_sites`, the `starting_stations` that it was given, the final `stations`, `failures_before` and `failures_after`.
 
 `plan` fails with `BadStation` if a station already breaks its limits, with `BadEstimate` if an answer is negative, isn't a number or totals over a billion, and with `TooManyFailures` if the city's total is over about nine trillion. An error from your model comes back as the `cause` of an `Error::Call`.
 
@@ -125,7 +125,7 @@ Jobs are alike when they're of the same kind, have the same stations in the same
 
 The sheet shows no savings, and the model is asked nothing for it. A crew can stop anywhere with every station within its limits, but the order isn't the plan's, so the plan's benefit is only promised for a finished sheet. An unfinished one can even turn away more riders than today.
 
-The sheet finds how the stations started by undoing the steps from the plan's `stations`, so use the plan as it was returned. For a shorter sheet, plan with a smaller budget. An edited plan fails with `BadPlan` if its steps can't have led to its stations, but not every edit can be noticed. **If you cut `steps` short, you may get a sheet that can't be done, with no error.**
+The sheet is for the `steps` that the plan has now, starting from its `starting_stations`. Its final `stations` play no part. So you may cut `steps` short, which is never refused, or edit them. The sheet fails with `BadPlan` if the steps can't be done in their order, or a module carries more bikes than it has docks.
 
 The sheet takes about 1 ms for 1,000 stations, and about 50 ms for 100,000. It's slower if it needs further lines and one station, such as a depot, is on many of its lines: under 0.1 s for 1,000 stations, but about three minutes for 100,000.
 
@@ -148,7 +148,7 @@ The proofs cover `plan`, `plan_with_terms` on any terms, and `sheet`. They're ab
 These are proved for every plan that's returned:
 
 - No dock or bike is added or lost, and each station is within its site limits and has no more bikes than docks. That holds after every step, and between the two trips of an exchange among three stations.
-- The steps move no more docks than the budget, and lead to the plan's `stations`, whose site limits are unchanged.
+- The steps move no more docks than the budget, and lead from `starting_stations`, which are the ones you gave, to the plan's `stations`, whose site limits are unchanged.
 - Each dock job moves just one module, with at most a full load of bikes, so a station's docks only change by whole modules.
 - No more sites are opened than the limit, and docks change nowhere else. `opened_sites` lists just those sites, in order and giver first, with their docks before and after.
 - Every step lowers the failures by just the saving that's shown, which is at least the least saving. The running totals, and the failures before and after, are right too.
@@ -165,17 +165,17 @@ These are proved about errors, and about what your model is asked:
 - After its first questions about the whole city, it's only asked about the stations that the latest job changed. Each question is about a station as it then stands, or as one more job would leave it.
 - Planning always ends, as long as your model answers.
 
-These are proved for the sheet of any plan **that hasn't been edited since it was returned**:
+These are proved for the sheet of any plan, even one that's been edited:
 
-- Making it ends, doesn't fail, and asks the model nothing.
-- It has every job of the plan just once and no other, and no line is done zero times. A crew that finishes it leaves the stations as the plan does.
-- As the crew works down it, each station is within its site limits and has no more bikes than docks, after every trip.
+- Making it ends, and asks the model nothing.
+- It fails with `BadPlan` exactly when the steps can't be done in their order from `starting_stations`, or a module carries more bikes than it has docks. That never happens to a plan that's as it was returned, or only cut short.
+- It has every job of the plan just once and no other, and no line is done zero times. A crew that finishes it leaves the stations as the steps do.
+- As the crew works down it from `starting_stations`, each station is within its site limits and has no more bikes than docks, after every trip.
 - Alike jobs all share one line, where the first of them stands, whenever that whole sheet would keep those limits.
 
 These are only tested:
 
 - On a sheet that needs further lines, each job's first line keeps its place, and no further line could be moved up into an earlier one.
-- A plan whose steps can't have led to its stations fails with `BadPlan`.
 - Rounding changes an answer by at most 0.625 millionths (a half, plus the error of the floats), and each step lowers the unrounded failures too.
 - A smaller budget gives the start of the same list, so item n of `saving_by_docks_moved` is also what a budget of n would save. A limit on sites that the plan keeps anyway changes nothing.
 - A model that replays riders gets the best layout for its budget from `plan`, even if it averages several days or weights the failed returns. Cities of up to five stations are compared with a search of every layout.

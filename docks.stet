@@ -13,11 +13,11 @@ import ./src/network { Network }
 import ./src/rules {
   after_first_trip, after_jobs, after_steps, allows_sites, bad_term_in, docks_moved_by, failures_in,
   has_best_steps, has_changed_by_modules, has_changed_only_at, has_same_limits, has_same_totals,
-  is_best_after, is_curve_of, is_first_flaw, is_made_of_modules, is_safe_order, is_tally_of,
-  is_within_limits, jobs_of, jobs_on, keeps_whole_modules, layout_of, leads, opened_by,
+  is_best_after, is_curve_of, is_doable, is_first_flaw, is_made_of_modules, is_safe_order,
+  is_tally_of, is_within_limits, jobs_of, jobs_on, keeps_whole_modules, layout_of, leads, opened_by,
   opens_what_it_changes, saved_by, saves_as_listed, site_allows, starts_unchanged,
 }
-import ./src/sheet { Line, lines_for, stations_before }
+import ./src/sheet { Line, can_be_done_in_turn, lines_for }
 import ./src/station { Flaw, Station }
 import ./src/terms { BadTerm, Terms }
 
@@ -45,6 +45,8 @@ pub data Plan {
   // In the order in which they're opened, with a job's giver before its taker. A site is listed
   // even if its docks return to today's number.
   opened_sites: List<OpenedSite>,
+  // The stations as they were given, before the first step.
+  starting_stations: List<Station>,
   // The stations after the last step.
   stations: List<Station>,
   failures_before: Failures,
@@ -176,8 +178,13 @@ export fn plan_with_terms(stations: [Station], dock_budget: u32, terms: Terms) -
       and has_same_limits(result.stations, stations)
   }
 
-  // So `Plan.sheet`'s claims hold for this plan, from these stations.
+  claim if succeeds { result.starting_stations == stations }
   claim if succeeds { leads(stations, jobs_of(result.steps), result.stations) }
+
+  // So `Plan.sheet` never refuses this plan, even if it's cut short.
+  claim if succeeds {
+    every done in 0..=result.steps.size { is_doable(stations, jobs_of(result.steps[..done])) }
+  }
 
   claim if succeeds {
     result.opened_sites.map(site => site.station) == opened_by(result.steps)
@@ -244,7 +251,7 @@ export fn plan_with_terms(stations: [Station], dock_budget: u32, terms: Terms) -
     invariant has_same_limits(network.sites(), stations)
     invariant network.layout() == after_steps(stations, steps)
     invariant network.layout() == after_jobs(stations, jobs_of(steps))
-    invariant is_safe_order(stations, jobs_of(steps))
+    invariant every done in 0..=steps.size { is_safe_order(stations, jobs_of(steps[..done])) }
     invariant every done in 0..=steps.size {
       is_within_limits(after_steps(stations, steps[..done]), stations)
     }
@@ -293,6 +300,7 @@ export fn plan_with_terms(stations: [Station], dock_budget: u32, terms: Terms) -
       docks_before: stations[index].docks,
       docks_after: after[index].docks,
     }),
+    starting_stations: stations,
     stations: after,
     failures_before,
     failures_after: failures_before - total_saving,
@@ -314,46 +322,48 @@ fn saving_by_docks_moved(steps: [Step]) -> List<Failures> {
   savings + [so_far]
 }
 
-// A plan was changed after it was made, and its steps can't have led to its stations.
+// A plan was changed after it was made, and its steps can't be done from its starting stations.
 pub data BadPlan {}
 
 BadPlan is Shown {
-  fn text(self) -> Text { "the plan's steps can't have led to its stations" }
+  fn text(self) -> Text { "the plan's steps can't be done" }
 }
 
 // The plan's jobs as a sheet for the crew, who finish each line before they start the next. Alike
 // jobs share a line, which stands where the first of them does. They only take further lines if a
 // station would otherwise break its limits on the way.
+//
+// It's for the steps that the plan has now, from its starting stations, so they may be edited.
 export fn Plan.sheet(self) -> List<Line> fails BadPlan {
+  spec planned = jobs_of(@steps)
+
   claim terminates
   claim never uses Demand
+  claim succeeds == is_doable(@starting_stations, planned)
 
   // It has every job of the plan just once, and no other.
-  claim if succeeds { is_permutation(jobs_on(result), jobs_of(@steps)) }
+  claim if succeeds { is_permutation(jobs_on(result), planned) }
   claim if succeeds {
     every line in result { line.times > 0 }
   }
 
   // Wherever the crew stops, every station is within its limits. If it finishes, it leaves the
-  // stations as the plan does.
-  claim every start: List<Station> {
-    if leads(start, jobs_of(@steps), @stations) {
-      succeeds and leads(start, jobs_on(result), @stations)
-    }
+  // stations as the steps do.
+  claim if succeeds {
+    is_safe_order(@starting_stations, jobs_on(result))
+      and after_jobs(@starting_stations, jobs_on(result)) == after_jobs(@starting_stations, planned)
   }
 
   // Alike jobs all share one line whenever a crew could follow that sheet.
-  claim every start: List<Station> {
-    every tally: List<Line> {
-      if leads(start, jobs_of(@steps), @stations)
-          and is_tally_of(tally, jobs_of(@steps))
-          and is_safe_order(start, jobs_on(tally)) {
-        succeeds and result == tally
-      }
+  claim every tally: List<Line> {
+    if succeeds
+        and is_tally_of(tally, planned)
+        and is_safe_order(@starting_stations, jobs_on(tally)) {
+      result == tally
     }
   }
 
   jobs = @steps.map(step => step.exchange)
-  start = stations_before(jobs, @stations) else fail BadPlan {}
-  lines_for(jobs, start)
+  if not can_be_done_in_turn(jobs, @starting_stations) { fail BadPlan {} }
+  lines_for(jobs, @starting_stations)
 }

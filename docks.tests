@@ -18,6 +18,7 @@ test "a plan fills the empty dock, and then moves docks until the budget is spen
       OpenedSite { station: 0, docks_before: 6, docks_after: 4 },
       OpenedSite { station: 1, docks_before: 2, docks_after: 4 },
     ],
+    starting_stations: two_stations,
     stations: [roomy(4, 3), roomy(4, 4)],
     failures_before: 16,
     failures_after: 1,
@@ -46,6 +47,7 @@ test "there's nothing to exchange with fewer than two stations" {
     steps: [],
     saving_by_docks_moved: [0],
     opened_sites: [],
+    starting_stations: stations,
     stations,
     failures_before: 0,
     failures_after: 0,

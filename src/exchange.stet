@@ -93,3 +93,8 @@ pub fn Exchange.repeats_a_station(self) -> Bool {
     :dock_then_bike(a, b, c) | :bike_then_dock(a, b, c) => a == b or a == c or b == c
   }
 }
+
+// Only an edited plan can have a module with more bikes than docks.
+pub fn Exchange.is_overloaded(self) -> Bool {
+  self is :module(_, _, docks, bikes) and bikes > docks
+}

@@ -393,6 +393,9 @@ pub spec fn after_jobs(stations: [Station], jobs: [Exchange]) -> [Stock] {
 pub spec fn is_safe_order(stations: [Station], jobs: [Exchange]) -> Bool {
   claim if result { is_within_limits(layout_of(stations), stations) }
   claim if result { is_within_limits(after_jobs(stations, jobs), stations) }
+  claim if result {
+    every job in jobs { is_among(job, stations.size) }
+  }
 
   last = jobs.last() else return is_within_limits(layout_of(stations), stations)
   earlier = jobs[..jobs.size - 1]
@@ -400,6 +403,13 @@ pub spec fn is_safe_order(stations: [Station], jobs: [Exchange]) -> Bool {
     and is_among(last, stations.size)
     and is_within_limits(after_first_trip(after_jobs(stations, earlier), last), stations)
     and is_within_limits(after_jobs(stations, jobs), stations)
+}
+
+// The order is safe, and no module carries more bikes than it has docks.
+pub spec fn is_doable(stations: [Station], jobs: [Exchange]) -> Bool {
+  is_safe_order(stations, jobs) and every job in jobs {
+    if job is :module(_, _, docks, bikes) { bikes <= docks }
+  }
 }
 
 // Done in turn, these jobs safely take the stations from how they start to how they end.

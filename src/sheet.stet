@@ -4,52 +4,39 @@ part proofs/sheet, proofs/limits
 
 import ./exchange { Exchange }
 import ./rules {
-  Stock, after_exchange, after_first_trip, after_jobs, bikes_in, docks_in, first_turns,
-  has_same_limits, is_among, is_safe_order, is_tally_of, is_within_limits, jobs_on, layout_of,
-  leads, repeats_of, touches,
+  Stock, after_exchange, after_first_trip, after_jobs, bikes_in, docks_in, first_turns, is_among,
+  is_doable, is_safe_order, is_tally_of, is_within_limits, jobs_on, layout_of, repeats_of, touches,
 }
 import ./station { Station }
 
 // One line of the crew's sheet: a job, and how many times to do it.
 pub data Line { exchange: Exchange, times: Size }
 
-// Returns the stations as they were before the jobs, or none if the jobs can't have led to these.
-pub fn stations_before(jobs: [Exchange], take stations: List<Station>) -> List<Station>? {
-  claim if result is some(start) {
-    every job in jobs { is_among(job, start.size) }
+// Whether a crew could do these jobs in the order that they're given.
+pub fn can_be_done_in_turn(jobs: [Exchange], stations: [Station]) -> Bool {
+  claim result == is_doable(stations, jobs)
+
+  lines = one_line_each(jobs)
+  proof singles_count(lines, jobs)
+  prove if are_among(lines, stations.size) {
+    is_safe_order(stations, jobs) == is_workable(lines, stations)
+  } by {
+    lines_are_safe(lines, stations)
   }
 
-  claim every start: List<Station> {
-    if leads(start, jobs, old stations) { result == start }
-  }
-
-  if stations.any(station => station.flaw() is not none) { return none }
-  for left, job in reverse jobs {
-    invariant every start: List<Station> {
-      if leads(start, jobs, old stations) { leads(start, jobs[..left], stations) }
-    }
-
-    prove every start: List<Station> {
-      if leads(start, jobs[..left + 1], stations) {
-        can_repeat(stations, job, -1) and every earlier: List<Station> {
-          if is_after_repeats(earlier, stations, job, -1) { leads(start, jobs[..left], earlier) }
-        }
-      }
-    } by {
-      last_job_can_be_undone(start, jobs[..left + 1], stations)
-    }
-
-    stations = try after_repeats(stations, job, -1)
-  }
-
-  stations
+  stations.all(station => station.flaw() is none)
+    and not jobs.any(job => job.is_overloaded())
+    and can_be_done(lines, stations)
 }
 
-// Does a job so many times, or undoes it if that's negative. Returns none if it can't be done.
+fn one_line_each(jobs: [Exchange]) -> List<Line> {
+  jobs.map(exchange => Line { exchange, times: 1 })
+}
+
+// Does a job so many times. Returns none if it can't be done.
 //
 // Each time moves a station the same way, so if it ends within its limits, it never left them.
-fn after_repeats(take stations: List<Station>, job: Exchange, times: Int) -> List<Station>? {
-  proved require -1 <= times <= Size.largest()
+fn after_repeats(take stations: List<Station>, job: Exchange, times: Size) -> List<Station>? {
   claim (result is not none) == can_repeat(old stations, job, times)
   claim if result is some(after) { is_after_repeats(after, old stations, job, times) }
 
@@ -85,7 +72,7 @@ pub fn lines_for(jobs: [Exchange], stations: [Station]) -> List<Line> {
 
   // The plan's own order can be done, and each join keeps it so. One join may clear the way for
   // another that was refused before it.
-  var lines = jobs.map(exchange => Line { exchange, times: 1 })
+  var lines = one_line_each(jobs)
   proof singles_count(lines, jobs)
   loop {
     decreases lines.size

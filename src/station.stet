@@ -94,9 +94,7 @@ pub data Gain { docks: Amount, bikes: Amount }
 type Amount = Int where -max_module_size <= it <= max_module_size
 
 // Returns the station after so many of these gains, or none if it would be outside its limits.
-pub fn Station.after_gains(self, gain: Gain, times: Int) -> Station? {
-  proved require -1 <= times <= Size.largest()
-
+pub fn Station.after_gains(self, gain: Gain, times: Size) -> Station? {
   docks = @docks + gain.docks * times
   bikes = @bikes + gain.bikes * times
   if not (@min_docks <= docks <= @max_docks and 0 <= bikes <= docks) { return none }

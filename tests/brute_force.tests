@@ -474,6 +474,7 @@ test "that holds for any jobs that can be done in turn" (seed: u32) {
       steps,
       saving_by_docks_moved: [],
       opened_sites: [],
+      starting_stations: stations,
       stations: now,
       failures_before: 0,
       failures_after: 0,

@@ -237,13 +237,24 @@ test "bikes wait for the module that makes room for them" with Demand = City { s
     == [(1, :bike(0, 1)), (1, :module(2, 1, 3, 1)), (2, :bike(0, 1))]
 }
 
-test "a plan whose steps can't have led to its stations has no sheet"
+test "a plan's final stations play no part in its sheet" with Demand = City { sites: bikes_only } {
+  var planned = plan_for(bikes_only, 0, Terms {})
+  match each(0..3) {
+    0 => planned.stations = bikes_only.map(site => site.station)
+    1 => planned.stations.truncate(2)
+    else => planned.stations.push(site(2, 3, (2, 2)).station)
+  }
+
+  expect lines(planned) == [(3, :bike(0, 1)), (1, :bike(0, 2))]
+}
+
+test "a plan whose steps can't be done from its starting stations has no sheet"
     with Demand = City { sites: bikes_only } {
   var planned = plan_for(bikes_only, 0, Terms {})
   match each(0..4) {
-    0 => planned.stations = bikes_only.map(site => site.station)
-    1 => planned.stations.truncate(2)
-    2 => planned.stations.push(site(2, 3, (2, 2)).station)
+    0 => planned.starting_stations = planned.stations
+    1 => planned.starting_stations.truncate(2)
+    2 => planned.starting_stations.push(site(2, 3, (2, 2)).station)
     else => planned.steps[0].exchange = :bike(1, 1)
   }
 

@@ -102,19 +102,6 @@ proof fn first_trip_fits(layout: [Stock], job: Exchange, sites: [Station]) {
   claim is_within_limits(after_first_trip(layout, job), sites)
 }
 
-proof fn last_job_can_be_undone(start: [Station], jobs: [Exchange], end: [Station]) {
-  require jobs.size > 0, leads(start, jobs, end)
-
-  spec earlier = jobs[..jobs.size - 1]
-  spec last = jobs[jobs.size - 1]
-  claim can_repeat(end, last, -1)
-  claim every before: List<Station> {
-    if is_after_repeats(before, end, last, -1) { leads(start, earlier, before) }
-  }
-
-  one_job(after_jobs(start, earlier), last)
-}
-
 proof fn repeats_are_safe(jobs: [Exchange], job: Exchange, times: Size, stations: [Station]) {
   spec before = after_jobs(stations, jobs)
   spec all = jobs + repeats_of(job, times)

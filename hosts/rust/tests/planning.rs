@@ -274,6 +274,19 @@ fn a_large_city_gets_a_sheet_that_can_be_done_in_under_a_second() {
 }
 
 #[test]
+fn a_plan_may_be_cut_short_but_not_given_steps_that_cannot_be_done() {
+    let (stations, model) = random_city(20);
+    let mut plan = plan(&stations, u32::MAX, &model).unwrap();
+    assert_eq!(plan.starting_stations, stations);
+
+    plan.steps.truncate(5);
+    assert_eq!(plan.sheet().unwrap().iter().map(|line| line.times).sum::<usize>(), 5);
+
+    plan.steps = vec![plan.steps[0].clone(); 99];
+    assert_eq!(plan.sheet().unwrap_err().to_string(), "the plan's steps can't be done");
+}
+
+#[test]
 fn a_bad_term_is_named() {
     let terms = Terms { module_size: 13, ..Terms::default() };
     let error = plan_with_terms(&[HALF_FULL], 1, &terms, &random_city(1).1).unwrap_err();
