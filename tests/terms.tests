@@ -301,3 +301,42 @@ test "a module can be edited to travel full, but no fuller"
   planned.steps[0].exchange = :module(0, 1, 2, 3)
   expect planned.sheet() fails BadPlan {}
 }
+
+// Plans three stations in every order, and returns the position that each was given too.
+fn plan_in_each_order(sites: [Site], dock_budget: u32, terms: Terms) -> (Plan, Size, Size, Size) {
+  (a, b, c) = each((0, 1, 2), (0, 2, 1), (1, 0, 2), (1, 2, 0), (2, 0, 1), (2, 1, 0))
+  var given = copy sites
+  for at, position in [a, b, c] { given[position] = sites[at] }
+  with Demand = City { sites: given } { (plan_for(given, dock_budget, terms), a, b, c) }
+}
+
+const two_sites = Terms { most_sites: 2 }
+const short_of_docks = site(10, 0, (10, 30), Wants { free_docks: 30 })
+
+test "a tie goes to the giver that had most to spare" {
+  sites = [site(11, 0, (10, 11)), site(30, 0, (10, 30)), short_of_docks]
+  (planned, _, b, c) = plan_in_each_order(sites, 20, two_sites)
+  expect lines(planned) == [(20, :empty_dock(b, c))]
+  expect planned.failures_before == 20 and planned.failures_after == 0
+}
+
+test "next it goes to the taker that had most room" {
+  sites = [site(30, 0, (10, 30)), site(10, 0, (10, 11), Wants { free_docks: 30 }), short_of_docks]
+  (planned, a, _, c) = plan_in_each_order(sites, 20, two_sites)
+  expect lines(planned) == [(20, :empty_dock(a, c))]
+  expect planned.failures_before - planned.failures_after == 20
+}
+
+test "a larger saving still comes before more room" {
+  cramped = site(10, 0, (10, 11), Wants { free_docks: 30, weight: 2.0 })
+  sites = [site(30, 0, (10, 30)), cramped, short_of_docks]
+  (planned, a, b, _) = plan_in_each_order(sites, 20, two_sites)
+  expect jobs(planned) == [(:empty_dock(a, b), 2)]
+}
+
+test "it's what was spare at the start that counts, even with no limit on sites" {
+  sites = [site(13, 0, (10, 13)), site(14, 0, (10, 14)), short_of_docks]
+  (planned, a, b, c) = plan_in_each_order(sites, 5, Terms {})
+  saving: Failures = 1
+  expect jobs(planned) == [b, b, b, b, a].map(giver => (Exchange.empty_dock(giver, c), saving))
+}
