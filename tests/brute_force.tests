@@ -179,7 +179,7 @@ fn all_jobs(count: Size, module_size: u32) -> List<Job> {
 }
 
 // How far a crew has come.
-data Works { stations: List<Station>, opened: List<Size>, docks_left: u32 }
+data Works { start: List<Station>, stations: List<Station>, opened: List<Size>, docks_left: u32 }
 
 // Returns none if the job isn't on offer.
 fn Works.after(self, job: Job, terms: Terms) -> Works? {
@@ -193,20 +193,28 @@ fn Works.after(self, job: Job, terms: Terms) -> Works? {
   }
 
   if terms.most_sites is some(most) and opened.size > most { return none }
-  Works { stations, opened, docks_left: @docks_left - job.docks }
+  Works { start: @start, stations, opened, docks_left: @docks_left - job.docks }
 }
 
 // The job with the greatest merit should be chosen. It's none unless it's on offer and helps.
-fn Works.merit(self, job: Job, terms: Terms) -> (Bool, Int, Int, Int)? {
+fn Works.merit(self, job: Job, terms: Terms) -> (Bool, Int, Int, Int, Int, Int)? {
   after = try @after(job, terms)
   saved = failures(@stations) - failures(after.stations)
   if saved < terms.least_saving.units { return none }
-  (job.docks == 0, saved, -job.stops, -Int(job.bikes))
+
+  var spare = 0, room = 0
+  for index, start in @start {
+    gained = Int(after.stations[index].docks) - @stations[index].docks
+    if gained < 0 { spare = start.docks - start.min_docks }
+    if gained > 0 { room = start.max_docks - start.docks }
+  }
+
+  (job.docks == 0, saved, -job.stops, -Int(job.bikes), spare, room)
 }
 
 fn check_every_step(stations: [Station], budget: u32, terms: Terms, planned: Plan) {
   jobs = all_jobs(stations.size, terms.module_size)
-  var now = Works { stations, opened: [], docks_left: budget }
+  var now = Works { start: stations, stations, opened: [], docks_left: budget }
   for step in planned.steps {
     job = jobs.first_where(job => job.exchange == step.exchange) else panic("the terms rule it out")
     merit = now.merit(job, terms) else panic("it isn't on offer, or it doesn't help")
@@ -276,6 +284,32 @@ test "it holds when a roomy city runs out of sites" (seed: u32) {
   needs =
     stations.map(_ => Need { bikes: rng.below(most_docks), empty_docks: rng.below(most_docks) })
   with Demand = Shortages { needs } {
+    check_every_step(stations, 99, terms, plan_with_terms(stations, 99, terms))
+  }
+}
+
+// Each wanted bike or empty dock that a station lacks turns away one rider.
+type EvenShortages { needs: List<Need> }
+
+EvenShortages is Demand {
+  fn estimate(self, index: Size, docks: u32, bikes: u32) -> Estimate {
+    Estimate {
+      failed_rentals: F64(max(@needs[index].bikes - bikes, 0)),
+      failed_returns: F64(max(@needs[index].empty_docks - (docks - bikes), 0)),
+    }
+  }
+}
+
+test "it holds when most jobs tie" (seed: u32) {
+  var rng = random.new(seed)
+  terms = Terms { ..random_terms(edit rng), least_saving: 1 }
+  most_docks = docks_for(terms)
+
+  // Stations that are full or empty make for exchanges among three.
+  stations = random_stations(edit rng, 3 + rng.below(7), most_docks)
+    .map(station => Station { ..station, bikes: station.docks * u32(rng.below(2)) })
+  kinds = [Need {}, Need { bikes: most_docks }, Need { empty_docks: most_docks }]
+  with Demand = EvenShortages { needs: stations.map(_ => kinds[rng.below(3)]) } {
     check_every_step(stations, 99, terms, plan_with_terms(stations, 99, terms))
   }
 }
