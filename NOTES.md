@@ -11,7 +11,7 @@ None.
 3. Every listed exchange lowers the modeled number of failures by at least the least saving.
 4. The crew never moves more docks, or opens more sites, than the city allowed. A site is opened when docks are first added or removed there, and it stays open.
 5. The benefit shown beside an exchange is what the model says you get if you stop there.
-6. Each exchange is the best one on offer, and the list doesn't end while one on offer would help. An exchange helps if it saves at least the least saving. A bike that helps comes before any dock, and then the largest saving wins. A tie goes to fewer stops, and then to fewer bikes carried.
+6. Each exchange is the best one on offer, and the list doesn't end while one on offer would help. An exchange helps if it saves at least the least saving. A bike that helps comes before any dock, and then the largest saving wins. A tie goes to fewer stops, then to fewer bikes carried, then to the giver of docks that had most to spare at the start, and then to the taker of docks that had most room at the start.
 7. After an exchange, the model is asked only about the stations that it touched, and it's never asked the same thing twice.
 8. The model is asked only about numbers that a station's site allows, and that are within one exchange of the station's own.
 9. Wherever the crew stops, each station's docks have changed by whole modules. A dock job moves just one module, and has three stations only with modules of one.

@@ -131,7 +131,7 @@ The sheet takes about 1 ms for 1,000 stations, and about 50 ms for 100,000. It's
 
 ## How it chooses
 
-An exchange moves a bike, an empty dock or an occupied dock. It can also involve three stations, where a dock and its bike come from different places or go to different ones. Each step moves the bike that saves most or, if no bike alone would help, the dock job that saves most. A tie goes to fewer stops, and then to fewer bikes carried. Only docks count against the budget.
+An exchange moves a bike, an empty dock or an occupied dock. It can also involve three stations, where a dock and its bike come from different places or go to different ones. Each step moves the bike that saves most or, if no bike alone would help, the dock job that saves most. A tie goes to fewer stops, and then to fewer bikes carried. Among dock jobs, it next goes to the giver of docks that had most to spare at the start (its docks less its lower limit), and then to the taker that had most room (its upper limit less its docks). Only docks count against the budget.
 
 The model is asked up to seven questions about each station at the start (with modules of n docks, 2n + 5), and then only about the stations that each exchange touches. It's never asked the same thing twice, so it may be slow. Its answers are rounded to a millionth of a rider, and an exchange has to save at least four millionths, which is more than that rounding could account for.
 
@@ -153,7 +153,7 @@ These are proved for every plan that's returned:
 - No more sites are opened than the limit, and docks change nowhere else. `opened_sites` lists just those sites, in order and giver first, with their docks before and after.
 - Every step lowers the failures by just the saving that's shown, which is at least the least saving. The running totals, and the failures before and after, are right too.
 - Item n of `saving_by_docks_moved` is what you save by following this list as far as n docks allow.
-- Every step is the best single job that the stations' limits, the terms and the budget allow: the bike that saves most or, if no bike meets the least saving, the dock job that saves most. A tie goes to fewer stops, and then to fewer bikes. The list ends only when no allowed job meets the least saving. It isn't proved that the final layout is the best one.
+- Every step is the best single job that the stations' limits, the terms and the budget allow: the bike that saves most or, if no bike meets the least saving, the dock job that saves most. A tie goes to fewer stops, then to fewer bikes, then to the giver that had most docks to spare at the start, and then to the taker that had most room. The list ends only when no allowed job meets the least saving. It isn't proved that the final layout is the best one.
 
 These are proved about errors, and about what your model is asked:
 

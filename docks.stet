@@ -248,7 +248,7 @@ export fn plan_with_terms(stations: [Station], dock_budget: u32, terms: Terms) -
     invariant 0 <= docks_left <= dock_budget
     invariant total_saving >= 0
     invariant network.opened.keys() == opened_by(steps)
-    invariant has_same_limits(network.sites(), stations)
+    invariant has_same_limits(network.sites(), stations) and network.starts() == stations
     invariant network.layout() == after_steps(stations, steps)
     invariant network.layout() == after_jobs(stations, jobs_of(steps))
     invariant every done in 0..=steps.size { is_safe_order(stations, jobs_of(steps[..done])) }

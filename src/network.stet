@@ -8,11 +8,11 @@ import ./demand {
 }
 import ./exchange { Exchange, Stop }
 import ./outlook { Outlook }
-import ./ranking { Pool, Ranking, has_simpler_jobs_first }
+import ./ranking { Pool, Ranking }
 import ./rules {
   Stock, after_exchange, after_first_trip, allows_sites, beats, bikes_in, failures_at, failures_in,
-  has_same_limits, has_three_stops, is_best_choice, is_made_of_modules, is_on_offer, is_simpler,
-  is_within_limits, is_within_one_change, layout_of, opened_after, saving_of, site_allows, touches,
+  has_same_limits, is_best_choice, is_made_of_modules, is_on_offer, is_within_limits,
+  is_within_one_change, layout_of, opened_after, saving_of, site_allows, touches, wins_tie,
   with_site,
 }
 import ./station { ModuleSize, Station }
@@ -73,14 +73,14 @@ pub fn Network.new(stations: [Station], terms: Terms) -> Network {
     result.terms == terms and result.sites() == stations and result.has_every_answer()
   }
 
-  claim if succeeds { result.opened.is_empty() }
+  claim if succeeds { result.starts() == stations and result.opened.is_empty() }
   claim every model: Model {
     if succeeds and is_answered_by(model) { result.agrees_with(model) }
   }
 
   var outlooks = List<Outlook>(), ranking = Ranking.new(), answers = Answers.new()
   for index, station in stations {
-    outlook = Outlook.new(index, station, terms.module_size, edit answers)
+    outlook = Outlook.new(index, station, station, terms.module_size, edit answers)
     ranking.add(:everywhere, outlook)
     outlooks.push(outlook)
   }
@@ -92,6 +92,8 @@ pub fn Network.stations(self) -> List<Station> { @outlooks.map(outlook => outloo
 
 // The same, for proofs, which can't take it that code that builds a list returns.
 pub spec fn Network.sites(self) -> [Station] { @outlooks.map(outlook => outlook.station) }
+
+pub spec fn Network.starts(self) -> [Station] { @outlooks.map(outlook => outlook.start) }
 
 pub spec fn Network.layout(self) -> [Stock] { layout_of(@sites()) }
 
@@ -154,7 +156,7 @@ pub spec fn Network.has_nothing_better(self, chosen: Offer?, may_move_a_module: 
 
   every rival: Exchange {
     if @may_offer(rival) {
-      not beats(rival, @quoted(rival.stops()), chosen, @terms, may_move_a_module)
+      not beats(rival, @quoted(rival.stops()), chosen, @starts(), @terms, may_move_a_module)
     }
   }
 }
@@ -183,14 +185,13 @@ spec fn Network.is_no_better_than(self, rival: Exchange, best: Offer?) -> Bool {
   quote = @quoted(rival.stops())
   offer = best else return quote < @terms.least_saving.units
   if quote != offer.saving.units { return quote < offer.saving.units }
-  not is_simpler(rival, offer.exchange)
+  not wins_tie(rival, offer.exchange, @starts())
 }
 
-// Returns the first of the exchanges that save most, or none if none of them helps.
+// Returns the first of the best exchanges, or none if none of them helps.
 fn Network.best_of(self, shortlist: [Exchange]) -> Offer? {
   proved require every exchange in shortlist { @ranking.is_among_leaders(exchange) }
   proved require every exchange in shortlist { is_made_of_modules(exchange, @terms.module_size) }
-  proved require has_simpler_jobs_first(shortlist)
   claim if result is some(offer) { @offers(offer) and shortlist.has(offer.exchange) }
   claim every rival in shortlist { @is_no_better_than(rival, result) }
 
@@ -201,11 +202,37 @@ fn Network.best_of(self, shortlist: [Exchange]) -> Offer? {
 
     proof @ranking.leaders_exist(@outlooks, @open_pool())
     saving = @saving(exchange) else continue
-    if saving < @terms.least_saving or (best is some(offer) and saving <= offer.saving) { continue }
-    if @has_sites_for(exchange) { best = Offer { exchange, saving } }
+    if saving < @terms.least_saving { continue }
+
+    candidate = Offer { exchange, saving }
+    if best is some(offer) and not @is_better(candidate, offer) { continue }
+    if @has_sites_for(exchange) { best = candidate }
   }
 
   best
+}
+
+fn Network.is_better(self, a: Offer, b: Offer) -> Bool {
+  proved require @allows(a.exchange), @allows(b.exchange)
+  claim if a.saving == b.saving { result == wins_tie(a.exchange, b.exchange, @starts()) }
+
+  if a.saving != b.saving { return a.saving > b.saving }
+  @precedence(a.exchange) > @precedence(b.exchange)
+}
+
+// The greater one wins a tie. It's the negated stops and bikes, and then the giver's spare docks
+// and the taker's room at the start.
+fn Network.precedence(self, exchange: Exchange) -> (Int, Int, Int, Int) {
+  proved require @allows(exchange)
+
+  bikes = Int(exchange.bikes_moved())
+  (stops, giver, taker) = match exchange {
+    :bike(_, _) => return (-2, -bikes, 0, 0)
+    :empty_dock(from, to) | :occupied_dock(from, to) | :module(from, to, _, _) => (2, from, to)
+    :dock_then_bike(from, _, to) | :bike_then_dock(from, _, to) => (3, from, to)
+  }
+
+  (-stops, -bikes, @outlooks[giver].start.spare(), @outlooks[taker].start.room())
 }
 
 // Whether the sites that an exchange would open are still within the city's limit.
@@ -251,7 +278,10 @@ pub fn Network.carry_out(edit self, exchange: Exchange) {
   }
 
   claim if succeeds { @has_every_answer() and @has_answers_of(old self) }
-  claim if succeeds { has_same_limits(@sites(), old @sites()) }
+  claim if succeeds {
+    has_same_limits(@sites(), old @sites()) and @starts() == old @starts()
+  }
+
   claim every model: Model {
     if succeeds and is_answered_by(model) and (old self).agrees_with(model) {
       @agrees_with(model)
@@ -264,7 +294,7 @@ pub fn Network.carry_out(edit self, exchange: Exchange) {
   stops = exchange.stops()
   for done, stop in stops {
     invariant @has_every_answer() and @has_answers_of(old self)
-    invariant has_same_limits(@sites(), old @sites())
+    invariant has_same_limits(@sites(), old @sites()) and @starts() == old @starts()
     invariant @layout() == after_stops(old @layout(), stops[..done], @terms.module_size)
     invariant every later in stops[done..] {
       identical(@outlooks[later.index], (old @outlooks)[later.index])
@@ -311,7 +341,10 @@ fn Network.change_station(edit self, stop: Stop) {
   }
 
   claim if succeeds { @has_every_answer() and @has_answers_of(old self) }
-  claim if succeeds { has_same_limits(@sites(), old @sites()) }
+  claim if succeeds {
+    has_same_limits(@sites(), old @sites()) and @starts() == old @starts()
+  }
+
   claim every model: Model {
     if succeeds and is_answered_by(model) and (old self).agrees_with(model) {
       @agrees_with(model)
@@ -324,7 +357,8 @@ fn Network.change_station(edit self, stop: Stop) {
   station = @outlooks[stop.index].station.after(stop.change, @terms.module_size)
     else panic("an offer only has changes that its stations can take")
   spec earlier = self
-  refreshed = Outlook.new(stop.index, station, @terms.module_size, edit @answers)
+  start = @outlooks[stop.index].start
+  refreshed = Outlook.new(stop.index, start, station, @terms.module_size, edit @answers)
   if stop.change.moves_docks() { @opened.add(stop.index) }
   is_in_open_pool = @terms.most_sites is not none and @opened.has(stop.index)
   @ranking.refresh(@outlooks[stop.index], refreshed, is_in_open_pool)

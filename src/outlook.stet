@@ -9,6 +9,8 @@ import ./station { Change, ModuleSize, Station, change_count }
 
 pub type Outlook {
   pub readonly index: Size,
+  // The station as it was given, and as it is now.
+  pub readonly start: Station,
   pub readonly station: Station,
   pub readonly module_size: ModuleSize,
   pub readonly failures: Failures,
@@ -51,6 +53,7 @@ pub spec fn modeled_saving(
 
 pub fn Outlook.new(
   index: Size,
+  start: Station,
   station: Station,
   module_size: ModuleSize,
   edit answers: Answers,
@@ -72,6 +75,7 @@ pub fn Outlook.new(
 
   claim succeeds == are_all_answers_usable()
   claim if fails BadEstimate(bad) { is_to_blame(bad) }
+  claim if succeeds { result.start == start }
   claim if succeeds {
     result.index == index and result.station == station and result.module_size == module_size
   }
@@ -111,9 +115,18 @@ pub fn Outlook.new(
     })
   }
 
-  Outlook { index, station, module_size, failures, savings }
+  Outlook { index, start, station, module_size, failures, savings }
 }
 
 // How many failures a change would save here. It's negative if the change would hurt, and none if
 // the station can't take it.
 pub fn Outlook.saving(self, change: Change) -> Failures? { try @savings.get(change.position()) }
+
+// How many docks could have moved in this change's direction, at the start.
+pub fn Outlook.leeway(self, change: Change) -> Int {
+  match change {
+    :lose_bike | :gain_bike => 0
+    :lose_module(_) => @start.spare()
+    :gain_module(_) => @start.room()
+  }
+}

@@ -7,16 +7,16 @@ import sorted { SortedMap }
 import ./demand { Failures }
 import ./exchange { Exchange }
 import ./outlook { Outlook }
-import ./rules { bikes_in, is_made_of_modules, is_simpler }
+import ./rules { bikes_in, is_made_of_modules }
 import ./station { Change, ModuleSize, Position, max_changes }
 
 // An exchange has at most two other stops, so one of the best three stations for a stop is always
 // free to take it, and a fourth is never needed.
 const leader_count = 3
 
-// A negated saving and a station's index, so the largest saving comes first, and a tie goes to the
-// earlier station.
-pub type Rank = (Failures, Size)
+// A negated saving, a negated leeway and a station's index. So the largest saving comes first, and
+// a tie goes to the most leeway, and then to the earlier station.
+pub type Rank = (Failures, Int, Size)
 
 // When few sites are left to open, the best stations of all may be out of reach. So those that are
 // open already are ranked among themselves too.
@@ -34,8 +34,14 @@ pub spec fn Ranking.has(self, pool: Pool, change: Change, rank: Rank) -> Bool {
   @by_slot[slot(pool, change.position())].has(rank)
 }
 
+// Returns none if the station can't take this change.
+fn rank_of(outlook: Outlook, change: Change) -> Rank? {
+  saving = try outlook.saving(change)
+  (-saving, -outlook.leeway(change), outlook.index)
+}
+
 pub spec fn is_rank_of(outlook: Outlook, change: Change, rank: Rank) -> Bool {
-  rank.1 == outlook.index and outlook.saving(change)?.units == -rank.0.units
+  rank_of(outlook, change) == rank
 }
 
 pub spec fn is_in(pool: Pool, index: Size, open: [Size]) -> Bool {
@@ -50,9 +56,9 @@ pub spec fn Ranking.is_up_to_date(self, outlooks: [Outlook], open: [Size]) -> Bo
     every change: Change {
       every rank: Rank {
         @has(pool, change, rank)
-          == (rank.1 < outlooks.size
-            and is_in(pool, rank.1, open)
-            and is_rank_of(outlooks[rank.1], change, rank))
+          == (rank.2 < outlooks.size
+            and is_in(pool, rank.2, open)
+            and is_rank_of(outlooks[rank.2], change, rank))
       }
     }
   }
@@ -75,7 +81,7 @@ pub fn Ranking.add(edit self, pool: Pool, outlook: Outlook) {
     }
   }
 
-  for position, quote in outlook.savings {
+  for position in 0..outlook.savings.size {
     invariant every other: Pool {
       every change: Change {
         every rank: Rank {
@@ -88,8 +94,8 @@ pub fn Ranking.add(edit self, pool: Pool, outlook: Outlook) {
       }
     }
 
-    saving = quote else continue
-    _ = @by_slot[slot(pool, position)].put((-saving, outlook.index), ())
+    ranked = rank_of(outlook, Change.at(position)) else continue
+    _ = @by_slot[slot(pool, position)].put(ranked, ())
   }
 }
 
@@ -104,7 +110,7 @@ fn Ranking.remove(edit self, pool: Pool, outlook: Outlook) {
     }
   }
 
-  for position, quote in outlook.savings {
+  for position in 0..outlook.savings.size {
     invariant every other: Pool {
       every change: Change {
         every rank: Rank {
@@ -117,8 +123,8 @@ fn Ranking.remove(edit self, pool: Pool, outlook: Outlook) {
       }
     }
 
-    saving = quote else continue
-    _ = @by_slot[slot(pool, position)].remove((-saving, outlook.index))
+    ranked = rank_of(outlook, Change.at(position)) else continue
+    _ = @by_slot[slot(pool, position)].remove(ranked)
   }
 }
 
@@ -162,7 +168,7 @@ spec fn Ranking.leads(self, pool: Pool, change: Change, index: Size) -> Bool {
   opaque
 
   ranks = @by_slot[slot(pool, change.position())].entries()
-  any place in 0..min(leader_count, ranks.size) { ranks[place].key.1 == index }
+  any place in 0..min(leader_count, ranks.size) { ranks[place].key.2 == index }
 }
 
 pub spec fn Ranking.is_leader(self, change: Change, index: Size) -> Bool {
@@ -190,19 +196,13 @@ fn Ranking.leaders_in(self, pool: Pool, change: Change) -> List<Size> {
   for entry in @by_slot[slot(pool, change.position())].iter() {
     invariant leaders.size < leader_count and leaders.size <= ranks.size
     invariant _rest.entries() == ranks[leaders.size..]
-    invariant every place, index in leaders { index == ranks[place].key.1 }
+    invariant every place, index in leaders { index == ranks[place].key.2 }
 
-    leaders.push(entry.key.1)
+    leaders.push(entry.key.2)
     if leaders.size == leader_count { break }
   }
 
   leaders
-}
-
-pub spec fn has_simpler_jobs_first(shortlist: [Exchange]) -> Bool {
-  every later in 0..shortlist.size {
-    every earlier in 0..later { not is_simpler(shortlist[later], shortlist[earlier]) }
-  }
 }
 
 // A few exchanges that include the best way to move just a bike. Some may repeat a station.
@@ -215,8 +215,7 @@ pub fn Ranking.bike_shortlist(self) -> List<Exchange> {
   @pairs(:lose_bike, :gain_bike, (from, to) => :bike(from, to))
 }
 
-// A few exchanges that include the best way to move a module. Some may repeat a station. The
-// simpler jobs come first.
+// A few exchanges that include the best way to move a module. Some may repeat a station.
 pub fn Ranking.dock_shortlist(self, module_size: ModuleSize) -> List<Exchange> {
   claim @is_dock_shortlist(result, module_size)
 
@@ -224,11 +223,7 @@ pub fn Ranking.dock_shortlist(self, module_size: ModuleSize) -> List<Exchange> {
 
   var shortlist = List<Exchange>()
   for bikes in 0..module_size + 1 {
-    invariant has_simpler_jobs_first(shortlist)
-    invariant every exchange in shortlist {
-      @is_dock_candidate(exchange, module_size) and bikes_in(exchange) < bikes
-    }
-
+    invariant every exchange in shortlist { @is_dock_candidate(exchange, module_size) }
     invariant every exchange: Exchange {
       if @is_dock_candidate(exchange, module_size) and bikes_in(exchange) < bikes {
         shortlist.has(exchange)
@@ -250,8 +245,7 @@ pub spec fn Ranking.is_dock_shortlist(
   shortlist: [Exchange],
   module_size: ModuleSize,
 ) -> Bool {
-  has_simpler_jobs_first(shortlist)
-    and every exchange in shortlist { @is_dock_candidate(exchange, module_size) }
+  (every exchange in shortlist { @is_dock_candidate(exchange, module_size) })
     and every exchange: Exchange {
       if @is_dock_candidate(exchange, module_size) { shortlist.has(exchange) }
     }

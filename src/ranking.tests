@@ -7,7 +7,7 @@ fn outlook_of(index: Size, station: Station) -> Outlook {
   require station.flaw() is none
 
   var answers = Answers.new()
-  Outlook.new(index, station, 1, edit answers)
+  Outlook.new(index, station, station, 1, edit answers)
 }
 
 fn five_of(station: Station) -> Ranking {

@@ -73,6 +73,24 @@ pub spec fn touches(exchange: Exchange, index: Int) -> Bool {
   }
 }
 
+// The station that gives docks.
+pub spec fn giver_in(exchange: Exchange) -> Size? {
+  match exchange {
+    :bike(_, _) => none
+    :empty_dock(from, _) | :occupied_dock(from, _) | :module(from, _, _, _) => from
+    :dock_then_bike(from, _, _) | :bike_then_dock(from, _, _) => from
+  }
+}
+
+// The station that takes docks.
+pub spec fn taker_in(exchange: Exchange) -> Size? {
+  match exchange {
+    :bike(_, _) => none
+    :empty_dock(_, to) | :occupied_dock(_, to) | :module(_, to, _, _) => to
+    :dock_then_bike(_, _, to) | :bike_then_dock(_, _, to) => to
+  }
+}
+
 pub spec fn docks_in(exchange: Exchange) -> Int {
   if exchange is :module(_, _, docks, _) { return docks }
   if exchange is :bike(_, _) { 0 } else { 1 }
@@ -261,12 +279,12 @@ pub spec fn saves_as_listed(
 pub spec fn helps(millionths: Int, terms: Terms) -> Bool { millionths >= terms.least_saving.units }
 
 // A rival that saves these millionths should have been listed in place of what was chosen, which is
-// none where the list ends. A bike that helps beats any dock. Otherwise the larger saving wins, and
-// a tie goes to the simpler exchange.
+// none where the list ends. A bike that helps beats any dock. Otherwise the larger saving wins.
 pub spec fn beats(
   rival: Exchange,
   millionths: Int,
   chosen: Offer?,
+  stations: [Station],
   terms: Terms,
   may_move_a_module: Bool,
 ) -> Bool {
@@ -275,16 +293,34 @@ pub spec fn beats(
   offer = chosen else return true
   if is_bike != (offer.exchange is :bike(_, _)) { return is_bike }
   if millionths != offer.saving.units { return millionths > offer.saving.units }
-  is_simpler(rival, offer.exchange)
+  wins_tie(rival, offer.exchange, stations)
 }
 
-// It has fewer stops, or as many stops and fewer bikes.
-pub spec fn is_simpler(a: Exchange, b: Exchange) -> Bool {
+// A tie goes to fewer stops, then to fewer bikes, then to the giver that had most docks to spare at
+// the start, and then to the taker that had most room.
+pub spec fn wins_tie(a: Exchange, b: Exchange, stations: [Station]) -> Bool {
   if has_three_stops(a) != has_three_stops(b) { return has_three_stops(b) }
-  bikes_in(a) < bikes_in(b)
+  if bikes_in(a) != bikes_in(b) { return bikes_in(a) < bikes_in(b) }
+  if givers_spare(a, stations) != givers_spare(b, stations) {
+    return givers_spare(a, stations) > givers_spare(b, stations)
+  }
+
+  takers_room(a, stations) > takers_room(b, stations)
 }
 
-pub spec fn has_three_stops(exchange: Exchange) -> Bool {
+spec fn givers_spare(exchange: Exchange, stations: [Station]) -> Int {
+  index = giver_in(exchange) else return 0
+  giver = stations.get(index) else return 0
+  giver.docks - giver.min_docks
+}
+
+spec fn takers_room(exchange: Exchange, stations: [Station]) -> Int {
+  index = taker_in(exchange) else return 0
+  taker = stations.get(index) else return 0
+  taker.max_docks - taker.docks
+}
+
+spec fn has_three_stops(exchange: Exchange) -> Bool {
   exchange is :dock_then_bike(_, _, _) | :bike_then_dock(_, _, _)
 }
 
@@ -296,7 +332,7 @@ pub spec fn saving_of(model: Model, layout: [Stock], exchange: Exchange) -> Int 
 // none beats this choice.
 pub spec fn is_best_choice(
   model: Model,
-  sites: [Station],
+  stations: [Station],
   layout: [Stock],
   opened: [Size],
   chosen: Offer?,
@@ -307,8 +343,8 @@ pub spec fn is_best_choice(
 
   every rival: Exchange {
     if is_on_offer(rival, terms, opened)
-        and is_within_limits(after_exchange(layout, rival), sites) {
-      not beats(rival, saving_of(model, layout, rival), chosen, terms, may_move_a_module)
+        and is_within_limits(after_exchange(layout, rival), stations) {
+      not beats(rival, saving_of(model, layout, rival), chosen, stations, terms, may_move_a_module)
     }
   }
 }

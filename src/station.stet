@@ -23,6 +23,12 @@ pub fn Station.flaw(self) -> Flaw? {
   if @bikes > @docks { :too_many_bikes } else { none }
 }
 
+// How many docks it could give.
+pub fn Station.spare(self) -> Int { Int(@docks) - @min_docks }
+
+// How many docks it could take.
+pub fn Station.room(self) -> Int { Int(@max_docks) - @docks }
+
 const max_module_size = 12
 
 // The docks in a module.

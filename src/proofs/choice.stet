@@ -18,6 +18,10 @@ proof fn Network.stand_in_is_no_worse(self, stop: Stop, busy: Size, also_busy: S
   claim @ranking.is_leader(stop.change, better.index)
   claim better.index != busy and better.index != also_busy
   claim @allows_stop(better) and @quoted_at(better) >= @quoted_at(stop)
+  claim if @quoted_at(better) == @quoted_at(stop) {
+    @outlooks[better.index].leeway(stop.change) >= @outlooks[stop.index].leeway(stop.change)
+  }
+
   claim if @open_pool().has(stop.index) { @open_pool().has(better.index) }
 
   @ranking.stand_in_is_no_worse(
@@ -54,9 +58,8 @@ spec fn Network.can_replace(self, better: Exchange, rival: Exchange) -> Bool {
   @ranking.is_among_leaders(better)
     and @may_offer(better)
     and (better is :bike(_, _)) == (rival is :bike(_, _))
-    and has_three_stops(better) == has_three_stops(rival)
-    and bikes_in(better) == bikes_in(rival)
     and @quoted(better.stops()) >= @quoted(rival.stops())
+    and (@quoted(better.stops()) > @quoted(rival.stops()) or not wins_tie(rival, better, @starts()))
 }
 
 proof fn Network.leaders_are_no_worse(self, rival: Exchange) {

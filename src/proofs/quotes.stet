@@ -80,10 +80,17 @@ proof fn Network.rival_loses(
   may_move_a_module: Bool,
 ) {
   require @agrees_with(model), has_same_limits(@sites(), sites)
-  require @has_nothing_better(chosen, may_move_a_module)
+  require @starts() == sites, @has_nothing_better(chosen, may_move_a_module)
   require is_on_offer(rival, @terms, @opened.keys())
   require is_within_limits(after_exchange(@layout(), rival), sites)
-  claim not beats(rival, saving_of(model, @layout(), rival), chosen, @terms, may_move_a_module)
+  claim not beats(
+    rival,
+    saving_of(model, @layout(), rival),
+    chosen,
+    sites,
+    @terms,
+    may_move_a_module,
+  )
 
   simplified_does_the_same(@layout(), rival)
   if not sites.is_empty() and not simplified(rival).repeats_a_station() {
@@ -98,7 +105,8 @@ pub proof fn Network.best_quote_is_best_choice(
   chosen: Offer?,
   may_move_a_module: Bool,
 ) {
-  require has_same_limits(@sites(), sites), @has_nothing_better(chosen, may_move_a_module)
+  require has_same_limits(@sites(), sites)
+  require @starts() == sites, @has_nothing_better(chosen, may_move_a_module)
   claim every model: Model {
     if @agrees_with(model) {
       is_best_choice(model, sites, @layout(), @opened.keys(), chosen, @terms, may_move_a_module)
@@ -107,7 +115,14 @@ pub proof fn Network.best_quote_is_best_choice(
     prove every rival: Exchange {
       if is_on_offer(rival, @terms, @opened.keys())
           and is_within_limits(after_exchange(@layout(), rival), sites) {
-        not beats(rival, saving_of(model, @layout(), rival), chosen, @terms, may_move_a_module)
+        not beats(
+          rival,
+          saving_of(model, @layout(), rival),
+          chosen,
+          sites,
+          @terms,
+          may_move_a_module,
+        )
       }
     } by {
       @rival_loses(model, sites, rival, chosen, may_move_a_module)

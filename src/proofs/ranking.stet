@@ -59,8 +59,8 @@ pub spec fn Ranking.stand_in(
   opaque
 
   ranks = @by_slot[slot(pool, change.position())].entries()
-  place = ranks.find_where(entry => entry.key.1 != busy and entry.key.1 != also_busy) else return 0
-  ranks[place].key.1
+  place = ranks.find_where(entry => entry.key.2 != busy and entry.key.2 != also_busy) else return 0
+  ranks[place].key.2
 }
 
 pub proof fn Ranking.stand_in_is_no_worse(
@@ -84,25 +84,26 @@ pub proof fn Ranking.stand_in_is_no_worse(
     and outlooks[leader].saving(change) is some(best)
     and outlooks[index].saving(change) is some(own)
     and best >= own
+    and (best > own or outlooks[leader].leeway(change) >= outlooks[index].leeway(change))
 
   ranks = @by_slot[slot(pool, change.position())].entries()
   @by_slot[slot(pool, change.position())].is_ascending_when_valid()
   prove every entry in ranks { @has(pool, change, entry.key) }
   prove every entry in ranks {
-    entry.key.1 < outlooks.size
-      and is_in(pool, entry.key.1, open)
-      and is_rank_of(outlooks[entry.key.1], change, entry.key)
+    entry.key.2 < outlooks.size
+      and is_in(pool, entry.key.2, open)
+      and is_rank_of(outlooks[entry.key.2], change, entry.key)
   }
 
   // No station is ranked twice, so the first three can't all be busy.
   prove every later in 0..ranks.size {
     every earlier in 0..later {
-      ranks[earlier].key.1 != ranks[later].key.1 and ranks[earlier].key.0 <= ranks[later].key.0
+      ranks[earlier].key.2 != ranks[later].key.2 and ranks[earlier].key < ranks[later].key
     }
   }
 
-  if outlooks[index].saving(change) is some(saving) {
-    prove @has(pool, change, (-saving, index))
-    prove any entry in ranks { entry.key.1 == index }
+  if rank_of(outlooks[index], change) is some(rank) {
+    prove @has(pool, change, rank)
+    prove any entry in ranks { entry.key.2 == index }
   }
 }
