@@ -340,3 +340,34 @@ test "it's what was spare at the start that counts, even with no limit on sites"
   saving: Failures = 1
   expect jobs(planned) == [b, b, b, b, a].map(giver => (Exchange.empty_dock(giver, c), saving))
 }
+
+const small_steps = [
+  site(9, 9, (6, 9), Wants { free_docks: 6, weight: 0.1 }),
+  site(9, 0, (9, 12), Wants { bikes: 6, weight: 0.1 }),
+]
+
+test "a module that's been installed doesn't come back" with Demand = City { sites: small_steps } {
+  planned = plan_for(small_steps, 12, Terms { ..threes, least_saving: 0.25 })
+  expect jobs(planned) == [(:module(0, 1, 3, 3), 0.3)]
+  expect opened(planned) == [(0, 9, 6), (1, 9, 12)]
+}
+
+test "on the default least saving, bikes do that work" with Demand = City { sites: small_steps } {
+  planned = plan_for(small_steps, 12, threes)
+  expect lines(planned) == [(6, :bike(0, 1))]
+  expect planned.saving_by_docks_moved == [1.2] and planned.opened_sites.is_empty()
+}
+
+const stopover = [
+  site(4, 3, (2, 8), Wants { bikes: 4, weight: 2.0 }),
+  site(1, 0, (0, 5), Wants { bikes: 3, free_docks: 3, weight: 3.0 }),
+  site(1, 0, (1, 3), Wants { free_docks: 4, weight: 4.0 }),
+]
+
+test "a module that's been installed doesn't go on to a third station"
+    with Demand = City { sites: stopover } {
+  planned = plan_for(stopover, 4, Terms { module_size: 2 })
+  expect jobs(planned) == [(:module(0, 1, 2, 1), 4)]
+  expect planned.failures_before == 29 and planned.failures_after == 25
+  expect opened(planned) == [(0, 4, 2), (1, 1, 3)]
+}
