@@ -12,10 +12,11 @@ import ./src/exchange { Exchange }
 import ./src/network { Network }
 import ./src/rules {
   after_first_trip, after_jobs, after_steps, allows_sites, bad_term_in, docks_moved_by, failures_in,
-  has_best_steps, has_changed_by_modules, has_changed_only_at, has_same_limits, has_same_totals,
-  is_best_after, is_curve_of, is_doable, is_first_flaw, is_made_of_modules, is_safe_order,
-  is_tally_of, is_within_limits, jobs_of, jobs_on, keeps_whole_modules, layout_of, leads, opened_by,
-  opens_what_it_changes, saved_by, saves_as_listed, site_allows, starts_unchanged,
+  gives_docks, has_best_steps, has_changed_by_modules, has_changed_only_at, has_same_limits,
+  has_same_totals, is_best_after, is_curve_of, is_doable, is_first_flaw, is_made_of_modules,
+  is_safe_order, is_tally_of, is_within_limits, jobs_of, jobs_on, keeps_whole_modules, layout_of,
+  leads, opened_by, opens_what_it_changes, saved_by, saves_as_listed, site_allows, starts_unchanged,
+  takes_docks,
 }
 import ./src/sheet { Line, can_be_done_in_turn, lines_for }
 import ./src/station { Flaw, Station }
@@ -195,6 +196,17 @@ export fn plan_with_terms(stations: [Station], dock_budget: u32, terms: Terms) -
       stations.get(site.station)?.docks == site.docks_before
         and result.stations.get(site.station)?.docks == site.docks_after
     }
+  }
+
+  // No station both gains and loses docks, so no site is opened for nothing.
+  claim if succeeds {
+    every index: Size {
+      not (gives_docks(result.steps, index) and takes_docks(result.steps, index))
+    }
+  }
+
+  claim if succeeds {
+    every site in result.opened_sites { site.docks_after != site.docks_before }
   }
 
   // Wherever the crew stops, it hasn't opened too many sites, or changed the docks anywhere else.

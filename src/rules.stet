@@ -147,6 +147,14 @@ pub spec fn opened_by(steps: [Step]) -> [Size] {
   opened_after(opened_by(steps[..steps.size - 1]), last.exchange)
 }
 
+pub spec fn gives_docks(steps: [Step], index: Size) -> Bool {
+  any step in steps { giver_in(step.exchange) == index }
+}
+
+pub spec fn takes_docks(steps: [Step], index: Size) -> Bool {
+  any step in steps { taker_in(step.exchange) == index }
+}
+
 pub spec fn allows_sites(terms: Terms, count: Int) -> Bool {
   most = terms.most_sites else return true
   count <= most

@@ -179,7 +179,13 @@ fn all_jobs(count: Size, module_size: u32) -> List<Job> {
 }
 
 // How far a crew has come.
-data Works { start: List<Station>, stations: List<Station>, opened: List<Size>, docks_left: u32 }
+data Works {
+  start: List<Station>,
+  stations: List<Station>,
+  // The sign is -1 at a site that gave docks, and 1 at one that took them.
+  opened: Map<Size, Int>,
+  docks_left: u32,
+}
 
 // Returns none if the job isn't on offer.
 fn Works.after(self, job: Job, terms: Terms) -> Works? {
@@ -188,7 +194,8 @@ fn Works.after(self, job: Job, terms: Terms) -> Works? {
   var opened = copy @opened
   for sign in [-1, 1] {
     for index, station in stations {
-      if (Int(station.docks) - @stations[index].docks).sign() == sign { opened.push_unique(index) }
+      if (Int(station.docks) - @stations[index].docks).sign() != sign { continue }
+      if opened.get_or_insert(index, sign) != sign { return none }
     }
   }
 
@@ -214,7 +221,7 @@ fn Works.merit(self, job: Job, terms: Terms) -> (Bool, Int, Int, Int, Int, Int)?
 
 fn check_every_step(stations: [Station], budget: u32, terms: Terms, planned: Plan) {
   jobs = all_jobs(stations.size, terms.module_size)
-  var now = Works { start: stations, stations, opened: [], docks_left: budget }
+  var now = Works { start: stations, stations, opened: Map(), docks_left: budget }
   for step in planned.steps {
     job = jobs.first_where(job => job.exchange == step.exchange) else panic("the terms rule it out")
     merit = now.merit(job, terms) else panic("it isn't on offer, or it doesn't help")
@@ -231,7 +238,7 @@ fn check_every_step(stations: [Station], budget: u32, terms: Terms, planned: Pla
   expect planned.saving_by_docks_moved.size == budget - now.docks_left + 1
   expect planned.failures_before.units == failures(stations)
   expect planned.failures_after.units == failures(now.stations)
-  expect planned.opened_sites == now.opened.map(index => OpenedSite {
+  expect planned.opened_sites == now.opened.keys().map(index => OpenedSite {
     station: index,
     docks_before: stations[index].docks,
     docks_after: now.stations[index].docks,
