@@ -18,14 +18,14 @@ None.
 10. A module size outside 1 to 12, or a least saving under four millionths, is refused before the stations are checked or the model is asked anything.
 11. Any sheet, even an edited plan's, has each job of the plan's steps just once and no other, and keeps rule 2 from the plan's starting stations. It's refused just when those steps can't be done in their order, or a module carries more bikes than it has docks. Making it asks the model nothing, and doesn't change the plan.
 12. Alike jobs share one line, which stands where the first of them does, unless that sheet would break rule 2. Then a job has a further line only if moving that line up into the earlier one would break rule 2.
+13. No station both gains and loses docks in one plan, so no opened site ends with today's docks. A job that would do that isn't on offer. Bikes may go both ways.
 
 ## Other rules
 - The same stations, terms and answers always give the same plan.
 - A tie that rule 6 leaves doesn't favor a site that's already open. So a limit on sites that the plan would have kept anyway changes nothing.
 - An answer's rentals and returns count the same. They're added, multiplied by a million as floats, and rounded to the nearest whole number. A half goes to the even side.
 - Answers are taken as exact, and a negative one is refused, however small.
-- The budget counts dock moves, so a dock that's moved twice counts twice. Bike moves have no budget.
-- The model is asked about a station's next module even if the budget or the limit on sites would rule that job out.
+- The model is asked about a station's next module even if the budget, the limit on sites or rule 13 would rule that job out.
 - The list follows the benefit, and not a van's route. A station may get a bike early on and give it up later, once new docks have opened a better place for it.
 - If both the module size and the least saving are bad, the module size is reported.
 - A station outside its limits is refused. Stations are checked before the model is asked anything, and the first bad one is reported.

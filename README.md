@@ -133,6 +133,8 @@ The sheet takes about 1 ms for 1,000 stations, and about 50 ms for 100,000. It's
 
 An exchange moves a bike, an empty dock or an occupied dock. It can also involve three stations, where a dock and its bike come from different places or go to different ones. Each step moves the bike that saves most or, if no bike alone would help, the dock job that saves most. A tie goes to fewer stops, and then to fewer bikes carried. Among dock jobs, it next goes to the giver of docks that had most to spare at the start (its docks less its lower limit), and then to the taker that had most room (its upper limit less its docks). Only docks count against the budget.
 
+A station that has taken docks never gives any in the same plan, and one that has given docks never takes any. Such a job is passed over on any terms, even if the plan then saves less. Bikes may go both ways.
+
 The model is asked up to seven questions about each station at the start (with modules of n docks, 2n + 5), and then only about the stations that each exchange touches. It's never asked the same thing twice, so it may be slow. Its answers are rounded to a millionth of a rider, and an exchange has to save at least four millionths, which is more than that rounding could account for.
 
 This is the method of Freund, Henderson and Shmoys, in "Minimizing Multimodular Functions and Allocating Capacity in Bike-Sharing Systems". If your model counts the riders turned away as they arrive through the day, with the same demand for every question, `plan` gives the best layout for each budget, apart from that rounding and any exchanges too small to list. With any other model every step still lowers the answers that were given, but a better layout may exist.

@@ -43,8 +43,7 @@ pub data Plan {
   // Item n is the total saving with a budget of n docks, so item 0 is what bikes alone achieve. It
   // ends at the number of docks that the plan moves, and items between whole modules repeat.
   saving_by_docks_moved: List<Failures>,
-  // In the order in which they're opened, with a job's giver before its taker. A site is listed
-  // even if its docks return to today's number.
+  // In the order in which they're opened, with a job's giver before its taker.
   opened_sites: List<OpenedSite>,
   // The stations as they were given, before the first step.
   starting_stations: List<Station>,
@@ -73,7 +72,8 @@ TooManyFailures is Shown {
 // Lists the exchanges that cut the modeled failures, moving at most `dock_budget` docks.
 //
 // Each step moves the bike that saves most or, if no bike alone would help, the dock that saves
-// most. The list ends when no exchange within the budget would help.
+// most. No station both gives and takes docks. The list ends when no exchange within the budget
+// would help.
 export fn plan(stations: [Station], dock_budget: u32) -> Plan
     fails BadStation | BadEstimate | TooManyFailures {
   // It's just one call of `plan_with_terms`, so the claims on that hold here too.

@@ -12,8 +12,8 @@ import ./ranking { Pool, Ranking }
 import ./rules {
   Stock, after_exchange, after_first_trip, allows_sites, beats, bikes_in, failures_at, failures_in,
   has_same_limits, is_best_choice, is_made_of_modules, is_on_offer, is_within_limits,
-  is_within_one_change, layout_of, opened_after, saving_of, site_allows, touches, wins_tie,
-  with_site,
+  is_within_one_change, layout_of, opened_after, reverses, saving_of, site_allows, touches,
+  wins_tie, with_site,
 }
 import ./station { ModuleSize, Station }
 import ./terms { Terms }
@@ -149,6 +149,7 @@ pub spec fn Network.allows(self, exchange: Exchange) -> Bool {
 spec fn Network.allows_stop(self, stop: Stop) -> Bool {
   stop.index < @outlooks.size
     and @outlooks[stop.index].station.after(stop.change, @terms.module_size) is not none
+    and not @outlooks[stop.index].would_reverse(stop.change)
 }
 
 pub spec fn Network.has_nothing_better(self, chosen: Offer?, may_move_a_module: Bool) -> Bool {

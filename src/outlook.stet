@@ -24,7 +24,8 @@ pub type Outlook {
     if quote is some(saving) { -max_failures <= saving <= max_failures }
   }
   claim every change: Change {
-    (@saving(change) is none) == (@station.after(change, @module_size) is none)
+    (@saving(change) is none)
+      == (@would_reverse(change) or @station.after(change, @module_size) is none)
   }
 
 pub spec fn Outlook.agrees_with(self, model: Model) -> Bool {
@@ -119,8 +120,21 @@ pub fn Outlook.new(
 }
 
 // How many failures a change would save here. It's negative if the change would hurt, and none if
-// the station can't take it.
-pub fn Outlook.saving(self, change: Change) -> Failures? { try @savings.get(change.position()) }
+// the station can't take it or it would reverse an earlier one.
+pub fn Outlook.saving(self, change: Change) -> Failures? {
+  if @would_reverse(change) { return none }
+  try @savings.get(change.position())
+}
+
+// A station that has taken docks never gives any, and one that has given docks never takes any. So
+// its docks show which it has done.
+pub fn Outlook.would_reverse(self, change: Change) -> Bool {
+  match change {
+    :lose_bike | :gain_bike => false
+    :lose_module(_) => @station.docks > @start.docks
+    :gain_module(_) => @station.docks < @start.docks
+  }
+}
 
 // How many docks could have moved in this change's direction, at the start.
 pub fn Outlook.leeway(self, change: Change) -> Int {

@@ -166,6 +166,17 @@ pub spec fn is_on_offer(exchange: Exchange, terms: Terms, opened: [Size]) -> Boo
     and allows_sites(terms, opened_after(opened, exchange).size)
 }
 
+// Its giver has more docks than it started with, or its taker has fewer.
+pub spec fn reverses(exchange: Exchange, layout: [Stock], stations: [Station]) -> Bool {
+  (giver_in(exchange) is some(giver) and docks_gained(layout, stations, giver) > 0)
+    or (taker_in(exchange) is some(taker) and docks_gained(layout, stations, taker) < 0)
+}
+
+pub spec fn docks_gained(layout: [Stock], stations: [Station], index: Size) -> Int {
+  if index >= layout.size or index >= stations.size { return 0 }
+  layout[index].docks - stations[index].docks
+}
+
 // Only these stations have a different number of docks than they started with.
 pub spec fn has_changed_only_at(layout: [Stock], stations: [Station], opened: [Size]) -> Bool {
   opaque
@@ -336,8 +347,8 @@ pub spec fn saving_of(model: Model, layout: [Stock], exchange: Exchange) -> Int 
   failures_in(model, layout) - failures_in(model, after_exchange(layout, exchange))
 }
 
-// Of all the exchanges that the terms allow, and that would leave the stations within their limits,
-// none beats this choice.
+// Of all the exchanges that the terms allow, that reverse no earlier one and that would leave the
+// stations within their limits, none beats this choice.
 pub spec fn is_best_choice(
   model: Model,
   stations: [Station],
@@ -351,6 +362,7 @@ pub spec fn is_best_choice(
 
   every rival: Exchange {
     if is_on_offer(rival, terms, opened)
+        and not reverses(rival, layout, stations)
         and is_within_limits(after_exchange(layout, rival), stations) {
       not beats(rival, saving_of(model, layout, rival), chosen, stations, terms, may_move_a_module)
     }

@@ -114,13 +114,13 @@ test "larger modules never go among three stations" with Demand = City { sites: 
   expect plan_for(bikes_apart, 2, Terms { module_size: 2, most_sites: 2 }).steps.is_empty()
 }
 
-test "a site stays open when its docks return to today's number" {
-  // Station 1 can only get two bikes by way of a module, which it's then better off without.
+test "a module stays, even where the station would be better off without it" {
+  // Station 1 can only get two bikes by way of a module.
   sites = [site(2, 2, (0, 2)), site(2, 0, (2, 4))]
   with Demand = Detour {} {
     planned = plan_for(sites, 9, Terms { module_size: 2, most_sites: 2 })
-    expect jobs(planned) == [(:module(0, 1, 2, 2), 1), (:module(1, 0, 2, 0), 1)]
-    expect opened(planned) == [(0, 2, 2), (1, 2, 2)]
+    expect jobs(planned) == [(:module(0, 1, 2, 2), 1)]
+    expect opened(planned) == [(0, 2, 0), (1, 2, 4)]
   }
 }
 

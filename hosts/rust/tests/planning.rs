@@ -179,8 +179,8 @@ fn shortages(index: usize, docks: u32, bikes: u32) -> f64 {
 }
 
 /// The most that moving these docks and bikes between two stations would save, if at most
-/// `sites_left` of them may be opened.
-fn best_trip(city: &[Station], is_open: &[bool], sites_left: usize, load: (i32, i32)) -> f64 {
+/// `sites_left` of them may be opened. `gained` has the docks that each has gained so far.
+fn best_trip(city: &[Station], gained: &[i32], sites_left: usize, load: (i32, i32)) -> f64 {
     // The best giver and taker among the stations seen, by how many sites they'd open.
     let (mut givers, mut takers, mut best) = ([IMPOSSIBLE; 2], [IMPOSSIBLE; 2], IMPOSSIBLE);
     for (index, station) in city.iter().enumerate() {
@@ -189,10 +189,11 @@ fn best_trip(city: &[Station], is_open: &[bool], sites_left: usize, load: (i32, 
             let bikes = station.bikes.checked_add_signed(sign * load.1)?;
             let fits = (station.min_docks..=station.max_docks).contains(&docks) && bikes <= docks;
             let now = shortages(index, station.docks, station.bikes);
-            fits.then(|| now - shortages(index, docks, bikes))
+            let reverses = sign * load.0 * gained[index] < 0;
+            (fits && !reverses).then(|| now - shortages(index, docks, bikes))
         };
         let [giving, taking] = [-1, 1].map(|sign| saving(sign).unwrap_or(IMPOSSIBLE));
-        let opens = usize::from(load.0 > 0 && !is_open[index]);
+        let opens = usize::from(load.0 > 0 && gained[index] == 0);
         for other in (0..2).filter(|other| opens + other <= sites_left) {
             best = best.max(giving + takers[other]).max(taking + givers[other]);
         }
@@ -212,9 +213,9 @@ fn a_large_city_gets_the_best_modules_within_its_sites_in_under_a_second() {
         least_saving: Failures::from_units(2_000_000),
     };
     // The saving and the load of the job that should come next.
-    let best_job = |city: &[Station], is_open: &[bool]| {
-        let sites_left = MOST_SITES - is_open.iter().filter(|&&is_open| is_open).count();
-        let job = |load| (best_trip(city, is_open, sites_left, load), load);
+    let best_job = |city: &[Station], gained: &[i32]| {
+        let sites_left = MOST_SITES - gained.iter().filter(|&&docks| docks != 0).count();
+        let job = |load| (best_trip(city, gained, sites_left, load), load);
         let mut best = job((0, 1));
         if best.0 < LEAST_SAVING {
             for module in (0..=3).map(|bikes| job((3, bikes))) {
@@ -229,19 +230,19 @@ fn a_large_city_gets_the_best_modules_within_its_sites_in_under_a_second() {
     let plan = plan_with_terms(&stations, u32::MAX, &terms, &asked_once(shortages)).unwrap();
     assert!(started.elapsed().as_secs() < 1);
 
-    let mut is_open = vec![false; stations.len()];
+    let mut gained = vec![0; stations.len()];
     for step in &plan.steps {
         let (docks, bikes) = (step.exchange.docks_moved(), step.exchange.bikes_moved());
         let load = (docks.unwrap() as i32, bikes.unwrap() as i32);
-        assert_eq!(best_job(&stations, &is_open), Some((step.saving.units() as f64 / 1e6, load)));
+        assert_eq!(best_job(&stations, &gained), Some((step.saving.units() as f64 / 1e6, load)));
         for (index, docks, bikes) in gains(&step.exchange) {
             let station = &mut stations[index];
             station.docks = station.docks.checked_add_signed(docks).unwrap();
             station.bikes = station.bikes.checked_add_signed(bikes).unwrap();
-            is_open[index] |= docks != 0;
+            gained[index] += docks;
         }
     }
-    assert_eq!(best_job(&stations, &is_open), None);
+    assert_eq!(best_job(&stations, &gained), None);
     assert_eq!(plan.stations, stations);
     assert_eq!(plan.opened_sites.len(), MOST_SITES);
 }
