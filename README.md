@@ -153,9 +153,10 @@ These are proved for every plan that's returned:
 - The steps move no more docks than the budget, and lead from `starting_stations`, which are the ones you gave, to the plan's `stations`, whose site limits are unchanged.
 - Each dock job moves just one module, with at most a full load of bikes, so a station's docks only change by whole modules.
 - No more sites are opened than the limit, and docks change nowhere else. `opened_sites` lists just those sites, in order and giver first, with their docks before and after.
+- No station both gives and takes docks, and no opened site ends with the docks that it started with.
 - Every step lowers the failures by just the saving that's shown, which is at least the least saving. The running totals, and the failures before and after, are right too.
 - Item n of `saving_by_docks_moved` is what you save by following this list as far as n docks allow.
-- Every step is the best single job that the stations' limits, the terms and the budget allow: the bike that saves most or, if no bike meets the least saving, the dock job that saves most. A tie goes to fewer stops, then to fewer bikes, then to the giver that had most docks to spare at the start, and then to the taker that had most room. The list ends only when no allowed job meets the least saving. It isn't proved that the final layout is the best one.
+- Every step is the best single job that the stations' limits, the terms, the budget and the rule against both giving and taking docks allow: the bike that saves most or, if no bike meets the least saving, the dock job that saves most. A tie goes to fewer stops, then to fewer bikes, then to the giver that had most docks to spare at the start, and then to the taker that had most room. The list ends only when no allowed job meets the least saving. It isn't proved that the final layout is the best one.
 
 These are proved about errors, and about what your model is asked:
 

@@ -14,9 +14,9 @@ import ./src/rules {
   after_first_trip, after_jobs, after_steps, allows_sites, bad_term_in, docks_moved_by, failures_in,
   gives_docks, has_best_steps, has_changed_by_modules, has_changed_only_at, has_same_limits,
   has_same_totals, is_best_after, is_curve_of, is_doable, is_first_flaw, is_made_of_modules,
-  is_safe_order, is_tally_of, is_within_limits, jobs_of, jobs_on, keeps_whole_modules, layout_of,
-  leads, opened_by, opens_what_it_changes, saved_by, saves_as_listed, site_allows, starts_unchanged,
-  takes_docks,
+  is_safe_order, is_tally_of, is_within_limits, jobs_of, jobs_on, keeps_each_role,
+  keeps_whole_modules, layout_of, leads, opened_by, opens_what_it_changes, saved_by,
+  saves_as_listed, shows_each_role, site_allows, starts_unchanged, takes_docks,
 }
 import ./src/sheet { Line, can_be_done_in_turn, lines_for }
 import ./src/station { Flaw, Station }
@@ -262,6 +262,7 @@ export fn plan_with_terms(stations: [Station], dock_budget: u32, terms: Terms) -
     invariant network.opened.keys() == opened_by(steps)
     invariant has_same_limits(network.sites(), stations) and network.starts() == stations
     invariant network.layout() == after_steps(stations, steps)
+    invariant shows_each_role(after_steps(stations, steps), stations, steps)
     invariant network.layout() == after_jobs(stations, jobs_of(steps))
     invariant every done in 0..=steps.size { is_safe_order(stations, jobs_of(steps[..done])) }
     invariant every done in 0..=steps.size {
@@ -283,6 +284,7 @@ export fn plan_with_terms(stations: [Station], dock_budget: u32, terms: Terms) -
 
     proof network.best_quote_is_best_choice(stations, offer, docks_left >= terms.module_size)
     proof network.first_trip_is_safe(stations, offer.exchange)
+    proof network.never_reverses(offer.exchange)
     network.carry_out(offer.exchange)
     docks_left -= offer.exchange.docks_moved()
 
@@ -300,6 +302,7 @@ export fn plan_with_terms(stations: [Station], dock_budget: u32, terms: Terms) -
     spec before = after_steps(stations, earlier)
     proof keeps_whole_modules(before, offer.exchange, stations, terms.module_size)
     proof opens_what_it_changes(before, offer.exchange, stations, opened_by(earlier))
+    proof keeps_each_role(before, stations, earlier, steps[earlier.size])
   }
 
   proof network.best_quote_is_best_choice(stations, none, docks_left >= terms.module_size)

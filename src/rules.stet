@@ -327,13 +327,13 @@ pub spec fn wins_tie(a: Exchange, b: Exchange, stations: [Station]) -> Bool {
   takers_room(a, stations) > takers_room(b, stations)
 }
 
-spec fn givers_spare(exchange: Exchange, stations: [Station]) -> Int {
+pub spec fn givers_spare(exchange: Exchange, stations: [Station]) -> Int {
   index = giver_in(exchange) else return 0
   giver = stations.get(index) else return 0
   giver.docks - giver.min_docks
 }
 
-spec fn takers_room(exchange: Exchange, stations: [Station]) -> Int {
+pub spec fn takers_room(exchange: Exchange, stations: [Station]) -> Int {
   index = taker_in(exchange) else return 0
   taker = stations.get(index) else return 0
   taker.max_docks - taker.docks

@@ -11,17 +11,31 @@ spec fn Network.pool_of(self, index: Size) -> Pool {
   if @open_pool().has(index) { :open } else { :everywhere }
 }
 
+// It saves more, or as much with at least as much leeway.
+spec fn Network.is_no_worse(self, a: Stop, b: Stop) -> Bool {
+  if @quoted_at(a) != @quoted_at(b) { return @quoted_at(a) > @quoted_at(b) }
+  @leeway_at(a) >= @leeway_at(b)
+}
+
+spec fn Network.leeway_at(self, stop: Stop) -> Int {
+  @outlooks.get(stop.index)?.leeway(stop.change) else 0
+}
+
+proof fn Network.leeway_breaks_ties(self, exchange: Exchange) {
+  require @allows(exchange)
+
+  spec stops = exchange.stops()
+  claim givers_spare(exchange, @starts()) == @leeway_at(stops[0])
+  claim takers_room(exchange, @starts()) == @leeway_at(stops[stops.size - 1])
+}
+
 proof fn Network.stand_in_is_no_worse(self, stop: Stop, busy: Size, also_busy: Size) {
   require @allows_stop(stop), stop.index != busy, stop.index != also_busy
 
   spec better = Stop { index: @stand_in(stop, busy, also_busy), change: stop.change }
   claim @ranking.is_leader(stop.change, better.index)
   claim better.index != busy and better.index != also_busy
-  claim @allows_stop(better) and @quoted_at(better) >= @quoted_at(stop)
-  claim if @quoted_at(better) == @quoted_at(stop) {
-    @outlooks[better.index].leeway(stop.change) >= @outlooks[stop.index].leeway(stop.change)
-  }
-
+  claim @allows_stop(better) and @is_no_worse(better, stop)
   claim if @open_pool().has(stop.index) { @open_pool().has(better.index) }
 
   @ranking.stand_in_is_no_worse(
@@ -76,4 +90,7 @@ proof fn Network.leaders_are_no_worse(self, rival: Exchange) {
     @stand_in_is_no_worse(stops[1], a, last.index)
     @stand_in_is_no_worse(last, a, @stand_in(stops[1], a, last.index))
   }
+
+  @leeway_breaks_ties(rival)
+  @leeway_breaks_ties(@among_leaders(rival))
 }

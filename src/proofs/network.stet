@@ -64,6 +64,11 @@ pub proof fn Network.first_trip_is_safe(self, sites: [Station], exchange: Exchan
   claim is_within_limits(after_first_trip(@layout(), exchange), sites)
 }
 
+pub proof fn Network.never_reverses(self, exchange: Exchange) {
+  require @allows(exchange)
+  claim not reverses(exchange, @layout(), @starts()) by { cases exchange }
+}
+
 pub proof fn Network.no_part_exceeds_the_whole(self, count: Int) {
   require 0 <= count <= @outlooks.size
   decreases @outlooks.size - count

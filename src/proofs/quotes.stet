@@ -26,6 +26,7 @@ proof fn Network.allows_what_fits(self, sites: [Station], exchange: Exchange) {
   require has_same_limits(@sites(), sites), not sites.is_empty(), not exchange.repeats_a_station()
   require is_made_of_modules(exchange, @terms.module_size)
   require is_within_limits(after_exchange(@layout(), exchange), sites)
+  require @starts() == sites, not reverses(exchange, @layout(), sites)
   claim @allows(exchange) by { cases exchange }
 
   prove every stop in exchange.stops() { stop.index < @outlooks.size }
@@ -81,7 +82,7 @@ proof fn Network.rival_loses(
 ) {
   require @agrees_with(model), has_same_limits(@sites(), sites)
   require @starts() == sites, @has_nothing_better(chosen, may_move_a_module)
-  require is_on_offer(rival, @terms, @opened.keys())
+  require is_on_offer(rival, @terms, @opened.keys()), not reverses(rival, @layout(), sites)
   require is_within_limits(after_exchange(@layout(), rival), sites)
   claim not beats(
     rival,
@@ -114,6 +115,7 @@ pub proof fn Network.best_quote_is_best_choice(
   } by {
     prove every rival: Exchange {
       if is_on_offer(rival, @terms, @opened.keys())
+          and not reverses(rival, @layout(), sites)
           and is_within_limits(after_exchange(@layout(), rival), sites) {
         not beats(
           rival,

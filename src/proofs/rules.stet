@@ -1,4 +1,5 @@
-// Shows that an exchange changes docks only by whole modules, and only at the sites that it opens.
+// Shows that an exchange changes docks only by whole modules, only at the sites that it opens, and
+// only one way at each.
 
 part of rules
 
@@ -6,6 +7,7 @@ pub proof fn starts_unchanged(stations: [Station], module_size: u32) {
   require module_size > 0
   claim has_changed_by_modules(layout_of(stations), stations, module_size)
   claim has_changed_only_at(layout_of(stations), stations, [])
+  claim shows_each_role(layout_of(stations), stations, [])
 }
 
 pub proof fn keeps_whole_modules(
@@ -34,5 +36,35 @@ pub proof fn opens_what_it_changes(
     opened_after(opened, exchange),
   ) by {
     cases exchange
+  }
+}
+
+// The stations with fewer docks than at the start are those that gave some, and those with more
+// took some. Each opened site is one or the other.
+pub spec fn shows_each_role(layout: [Stock], stations: [Station], steps: [Step]) -> Bool {
+  opaque
+
+  every index: Size {
+    gained = docks_gained(layout, stations, index)
+    gives_docks(steps, index) == (gained < 0)
+      and takes_docks(steps, index) == (gained > 0)
+      and opened_by(steps).has(index) == (gained != 0)
+  }
+}
+
+pub proof fn keeps_each_role(layout: [Stock], stations: [Station], steps: [Step], next: Step) {
+  spec after = after_exchange(layout, next.exchange)
+
+  require shows_each_role(layout, stations, steps), layout.size == stations.size
+  require is_among(next.exchange, layout.size), not reverses(next.exchange, layout, stations)
+
+  claim shows_each_role(after, stations, steps + [next])
+
+  prove every index: Size {
+    more = docks_gained(after, stations, index) - docks_gained(layout, stations, index)
+    (more < 0) == (giver_in(next.exchange) == index)
+      and (more > 0) == (taker_in(next.exchange) == index)
+  } by {
+    cases next.exchange
   }
 }
