@@ -109,6 +109,10 @@ With modules of two or more, each dock job is an `Exchange::Module { from, to, d
 
 **With these terms, a better layout may exist,** whatever the model. Each job is the best on offer at its turn, but the list doesn't look ahead. In the run under "Try it", the first dock job opens a giver that has only two modules to spare, and the third module of the budget goes unused.
 
+- **A limit on sites can leave much of the budget and benefit unused.** To try other sites, set both of a station's limits to its docks. With 24 docks and 4 sites, the small caller's city turns away 53.31 riders, but 39.75 with Playa held at 12.
+- **With modules, an empty list doesn't mean that no layout is better.** A module that saves nothing until bikes are brought to it is never listed.
+- **The least saving applies to each single bike,** so a high one can make a module do the work of a few bike moves.
+
 ## Give the crew a sheet
 
 Any plan has a sheet, whose lines each have a job and how many times to do it. The crew finishes each line before it starts the next.
@@ -119,13 +123,13 @@ for line in plan.sheet()? {
 }
 ```
 
-Jobs are alike when they're of the same kind, have the same stations in the same roles, and move the same numbers of docks and bikes. Alike jobs share a line, which stands where the first of them does. Jobs in opposite directions don't cancel.
+Jobs are alike when they're of the same kind, have the same stations in the same roles, and move the same numbers of docks and bikes. Alike jobs share a line, which stands where the first of them does. Jobs in opposite directions don't cancel, and the crew may carry more bikes than the final layout needs.
 
 **A job takes a further line where one line couldn't be done.** Say a plan fills a station's only dock with a bike, adds a module, and brings two more bikes from the same giver. One line would bring three bikes to one dock, so the sheet has the bike, the module, and then the two bikes. With the sample model, 1,000 stations and modules of three, that added two lines to about 4,900. The small caller has one with `12 --module-size 12 --sheet`.
 
 The sheet shows no savings, and the model is asked nothing for it. A crew can stop anywhere with every station within its limits, but the order isn't the plan's, so the plan's benefit is only promised for a finished sheet. An unfinished one can even turn away more riders than today.
 
-The sheet is for the `steps` that the plan has now, starting from its `starting_stations`. Its final `stations` play no part. So you may cut `steps` short, which is never refused, or edit them. The sheet fails with `BadPlan` if the steps can't be done in their order, or a module carries more bikes than it has docks.
+The sheet is for the `steps` that the plan has now, starting from its `starting_stations`. Its final `stations` play no part. So you may cut `steps` short, which is never refused, or edit them. The sheet fails with `BadPlan` if the steps can't be done in their order, or a module carries more bikes than it has docks. A module with no docks, or with more than 12 docks or bikes, is refused before that, as an `Error::Call` that names the number.
 
 The sheet takes about 1 ms for 1,000 stations, and about 50 ms for 100,000. It's slower if it needs further lines and one station, such as a depot, is on many of its lines: under 0.1 s for 1,000 stations, but about three minutes for 100,000.
 

@@ -136,3 +136,15 @@ fn describe(exchange: &Exchange) -> String {
 fn riders(failures: Failures) -> f64 {
     failures.units() as f64 / 1e6
 }
+
+#[test]
+fn holding_playa_at_its_docks_frees_its_site_for_a_better_plan() {
+    let stations = CITY.map(|site| match site.name {
+        "Playa" => Station { min_docks: 12, max_docks: 12, ..site.station },
+        _ => site.station,
+    });
+    let model = Model(CITY.map(|site| site.rates).to_vec());
+    let terms = Terms { most_sites: Some(4), ..Terms::default() };
+    let plan = plan_with_terms(&stations, 24, &terms, &model).unwrap();
+    assert_eq!(format!("{:.2}", riders(plan.failures_after)), "39.75");
+}

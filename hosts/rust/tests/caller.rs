@@ -62,6 +62,11 @@ Docks now  Afterward  Site opened
 }
 
 #[test]
+fn a_limit_on_sites_can_leave_most_of_the_budget_unused() {
+    assert_eq!(printed("24 --most-sites 4"), include_str!("four_sites.txt"));
+}
+
+#[test]
 fn the_sheet_is_printed_alone() {
     let sheet = "\
 Times  Job
