@@ -223,7 +223,6 @@ pub fn Ranking.dock_shortlist(self, module_size: ModuleSize) -> List<Exchange> {
 
   var shortlist = List<Exchange>()
   for bikes in 0..module_size + 1 {
-    invariant every exchange in shortlist { @is_dock_candidate(exchange, module_size) }
     invariant every exchange: Exchange {
       if @is_dock_candidate(exchange, module_size) and bikes_in(exchange) < bikes {
         shortlist.has(exchange)

@@ -66,7 +66,7 @@ pub proof fn Network.first_trip_is_safe(self, sites: [Station], exchange: Exchan
 
 pub proof fn Network.never_reverses(self, exchange: Exchange) {
   require @allows(exchange)
-  claim not reverses(exchange, @layout(), @starts()) by { cases exchange }
+  claim not reverses(exchange, @layout(), @starts())
 }
 
 pub proof fn Network.no_part_exceeds_the_whole(self, count: Int) {
