@@ -125,7 +125,7 @@ for line in plan.sheet()? {
 
 Jobs are alike when they're of the same kind, have the same stations in the same roles, and move the same numbers of docks and bikes. Alike jobs share a line, which stands where the first of them does. Jobs in opposite directions don't cancel, and the crew may carry more bikes than the final layout needs.
 
-**A job takes a further line where one line couldn't be done.** Say a plan fills a station's only dock with a bike, adds a module, and brings two more bikes from the same giver. One line would bring three bikes to one dock, so the sheet has the bike, the module, and then the two bikes. With the sample model, 1,000 stations and modules of three, that added two lines to about 4,900. The small caller has one with `12 --module-size 12 --sheet`.
+**A job takes a further line where one line couldn't be done.** Say a plan fills a station's only dock with a bike, adds a module, and brings two more bikes from the same giver. One line would bring three bikes to one dock, so the sheet has the bike, the module, and then the two bikes. The small caller has such a line with `12 --module-size 12 --sheet`.
 
 The sheet shows no savings, and the model is asked nothing for it. A crew can stop anywhere with every station within its limits, but the order isn't the plan's, so the plan's benefit is only promised for a finished sheet. An unfinished one can even turn away more riders than today.
 
@@ -169,7 +169,7 @@ These are proved about errors, and about what your model is asked:
 - It fails with `BadEstimate` exactly when the model gave a bad answer, and it reports that question and answer.
 - It fails with `TooManyFailures` only if the city's total at the start is over 9,223,372,036,854.775807. No plan is returned for such a city.
 - The model is only asked about numbers that a station's site allows, and never the same thing twice.
-- After its first questions about the whole city, it's only asked about the stations that the latest job changed. Each question is about a station as it then stands, or as one more job would leave it.
+- After its first questions about the whole city, it's only asked about the stations that the latest job changed. Each question is about a station as it then stands, or as one more job would leave it, whether or not that job is on offer.
 - Planning always ends, as long as your model answers.
 
 These are proved for the sheet of any plan, even one that's been edited:

@@ -10,7 +10,7 @@ import ./exchange { Exchange, Stop }
 import ./outlook { Outlook }
 import ./ranking { Pool, Ranking }
 import ./rules {
-  Stock, after_exchange, after_first_trip, allows_sites, beats, bikes_in, failures_at, failures_in,
+  Stock, after_exchange, after_first_trip, allows_sites, beats, failures_at, failures_in,
   givers_spare, has_same_limits, is_best_choice, is_made_of_modules, is_on_offer, is_within_limits,
   is_within_one_change, layout_of, opened_after, reverses, saving_of, site_allows, takers_room,
   touches, wins_tie, with_site,
