@@ -1,6 +1,6 @@
 // Plans and sheets on a city's own terms, for cities small enough to work out by hand.
 
-import /docks { BadPlan, Plan, plan_with_terms }
+import /docks { BadPlan, Plan, Step, plan_with_terms }
 import /src/demand { Demand, Estimate, Failures }
 import /src/exchange { Exchange }
 import /src/station { Station }
@@ -302,12 +302,15 @@ test "a module can be edited to travel full, but no fuller"
   expect planned.sheet() fails BadPlan {}
 }
 
-// Plans three stations in every order, and returns the position that each was given too.
-fn plan_in_each_order(sites: [Site], dock_budget: u32, terms: Terms) -> (Plan, Size, Size, Size) {
-  (a, b, c) = each((0, 1, 2), (0, 2, 1), (1, 0, 2), (1, 2, 0), (2, 0, 1), (2, 1, 0))
-  var given = copy sites
-  for at, position in [a, b, c] { given[position] = sites[at] }
-  with Demand = City { sites: given } { (plan_for(given, dock_budget, terms), a, b, c) }
+// Plans the sites in every order, and returns the position that each was given too.
+fn plan_in_each_order<n>(sites: [Site; n], dock_budget: u32, terms: Terms) -> (Plan, [Size; n]) {
+  var given = sites, positions = [Size(0); n], free = List.filled_by(n, position => Size(position))
+  for at, site in sites {
+    positions[at] = free.remove(each(0..free.size))
+    given[positions[at]] = site
+  }
+
+  with Demand = City { sites: given } { (plan_for(given, dock_budget, terms), positions) }
 }
 
 const two_sites = Terms { most_sites: 2 }
@@ -315,14 +318,14 @@ const short_of_docks = site(10, 0, (10, 30), Wants { free_docks: 30 })
 
 test "a tie goes to the giver that had most to spare" {
   sites = [site(11, 0, (10, 11)), site(30, 0, (10, 30)), short_of_docks]
-  (planned, _, b, c) = plan_in_each_order(sites, 20, two_sites)
+  (planned, [_, b, c]) = plan_in_each_order(sites, 20, two_sites)
   expect lines(planned) == [(20, :empty_dock(b, c))]
   expect planned.failures_before == 20 and planned.failures_after == 0
 }
 
 test "next it goes to the taker that had most room" {
   sites = [site(30, 0, (10, 30)), site(10, 0, (10, 11), Wants { free_docks: 30 }), short_of_docks]
-  (planned, a, _, c) = plan_in_each_order(sites, 20, two_sites)
+  (planned, [a, _, c]) = plan_in_each_order(sites, 20, two_sites)
   expect lines(planned) == [(20, :empty_dock(a, c))]
   expect planned.failures_before - planned.failures_after == 20
 }
@@ -330,15 +333,37 @@ test "next it goes to the taker that had most room" {
 test "a larger saving still comes before more room" {
   cramped = site(10, 0, (10, 11), Wants { free_docks: 30, weight: 2.0 })
   sites = [site(30, 0, (10, 30)), cramped, short_of_docks]
-  (planned, a, b, _) = plan_in_each_order(sites, 20, two_sites)
+  (planned, [a, b, _]) = plan_in_each_order(sites, 20, two_sites)
   expect jobs(planned) == [(:empty_dock(a, b), 2)]
 }
 
 test "it's what was spare at the start that counts, even with no limit on sites" {
   sites = [site(13, 0, (10, 13)), site(14, 0, (10, 14)), short_of_docks]
-  (planned, a, b, c) = plan_in_each_order(sites, 5, Terms {})
+  (planned, [a, b, c]) = plan_in_each_order(sites, 5, Terms {})
   saving: Failures = 1
   expect jobs(planned) == [b, b, b, b, a].map(giver => (Exchange.empty_dock(giver, c), saving))
+}
+
+test "fewer bikes come before more docks to spare" {
+  sites = [
+    site(12, 0, (10, 12)),
+    site(30, 29, (10, 30)),
+    site(10, 0, (10, 30), Wants { free_docks: 11 }),
+  ]
+  (planned, [a, _, c]) = plan_in_each_order(sites, 2, Terms { module_size: 2 })
+  expect jobs(planned) == [(:module(a, c, 2, 0), 1)]
+}
+
+test "a tie among three stations goes to the giver that had most to spare" {
+  sites = [
+    site(5, 0, (4, 5)),
+    site(8, 0, (4, 8)),
+    site(2, 2, (2, 2)),
+    site(2, 2, (2, 4), Wants { bikes: 4 }),
+  ]
+  (planned, [_, b, c, d]) = plan_in_each_order(sites, 2, Terms {})
+  expect jobs(planned) == [(:dock_then_bike(b, c, d), 1), (:dock_then_bike(b, c, d), 1)]
+  expect opened(planned) == [(b, 8, 6), (d, 2, 4)]
 }
 
 const small_steps = [
@@ -370,4 +395,24 @@ test "a module that's been installed doesn't go on to a third station"
   expect jobs(planned) == [(:module(0, 1, 2, 1), 4)]
   expect planned.failures_before == 29 and planned.failures_after == 25
   expect opened(planned) == [(0, 4, 2), (1, 1, 3)]
+}
+
+const one_way = [site(4, 2, (2, 4)), site(2, 0, (2, 4), Wants { free_docks: 4 })]
+
+test "the model is asked about a module that can't come back"
+    with Demand = City { sites: one_way } {
+  expect jobs(plan_for(one_way, 2, Terms { module_size: 2 })) == [(:module(0, 1, 2, 0), 2)]
+  asked = Demand.estimate.calls.map(call => (call.args.station, call.args.docks, call.args.bikes))
+  expect asked.size == 12 and asked.last() == (0, 4, 4)
+}
+
+test "an edited plan isn't held to the budget, the terms or one-way docks"
+    with Demand = City { sites: one_way } {
+  var planned = plan_for(one_way, 2, Terms { module_size: 2 })
+  dock_back = Step { exchange: :empty_dock(1, 0), saving: 0, total_saving: 0 }
+  planned.steps += [dock_back, dock_back]
+  expect lines(planned) == [(1, :module(0, 1, 2, 0)), (2, :empty_dock(1, 0))]
+
+  planned.steps.push(dock_back)
+  expect planned.sheet() fails BadPlan {}
 }

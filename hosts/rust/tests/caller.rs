@@ -62,6 +62,20 @@ Docks now  Afterward  Site opened
 }
 
 #[test]
+fn the_last_value_of_a_repeated_option_counts() {
+    let ending = "
+Riders turned away a day: 84.20 now, 54.30 afterward
+
+Docks now  Afterward  Site opened
+       24         18  Polígono
+       16         22  Universidad
+";
+    let output = printed("8 --most-sites 0 --most-sites 2");
+    assert_eq!(output, printed("8 --most-sites 2"));
+    assert!(output.ends_with(ending), "{output}");
+}
+
+#[test]
 fn a_limit_on_sites_can_leave_most_of_the_budget_unused() {
     assert_eq!(printed("24 --most-sites 4"), include_str!("four_sites.txt"));
 }
@@ -106,6 +120,20 @@ Times  Job
         let args = [&args[..at], &["--sheet"], &args[at..]].concat().join(" ");
         assert_eq!(printed(&args), sheet, "{args}");
     }
+}
+
+#[test]
+fn bikes_that_a_module_brings_are_passed_on_in_a_further_line() {
+    let eight_docks = printed("8 --sheet");
+    let heading_and_seven_lines = eight_docks.lines().take(8);
+    let sheet: Vec<_> = heading_and_seven_lines
+        .chain([
+            "    1  12 docks with 6 bikes from Estadio to Universidad",
+            "    3  bike from Universidad to Polígono",
+            "    2  bike from Estadio to Plaza Mayor",
+        ])
+        .collect();
+    assert_eq!(printed("12 --module-size 12 --sheet"), sheet.join("\n") + "\n");
 }
 
 #[test]

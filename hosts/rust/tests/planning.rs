@@ -1,7 +1,7 @@
 //! Calls the built library as the city's program would.
 use std::{cell::RefCell, collections::HashSet, time::Instant};
 use stet_docks::stet::{BoxError, Error};
-use stet_docks::{plan, plan_with_terms, BadTerm, Demand, Estimate, Exchange, Failures};
+use stet_docks::{plan, plan_with_terms, BadPlan, BadTerm, Demand, Estimate, Exchange, Failures};
 use stet_docks::{PlanFailure, PlanWithTermsFailure, Station, Terms};
 use summer::{Model, Rates};
 
@@ -285,6 +285,32 @@ fn a_plan_may_be_cut_short_but_not_given_steps_that_cannot_be_done() {
 
     plan.steps = vec![plan.steps[0].clone(); 99];
     assert_eq!(plan.sheet().unwrap_err().to_string(), "the plan's steps can't be done");
+}
+
+#[test]
+fn an_overloaded_module_is_a_bad_plan_and_one_out_of_range_is_a_bad_call() {
+    let stations =
+        [(4, 2), (2, 0)].map(|(docks, bikes)| Station { docks, bikes, min_docks: 2, max_docks: 4 });
+    let model =
+        asked_once(|index, docks, bikes| [0, 4u32][index].saturating_sub(docks - bikes).into());
+    let terms = Terms { module_size: 2, ..Terms::default() };
+    let mut plan = plan_with_terms(&stations, 2, &terms, &model).unwrap();
+    let mut error_with = |docks, bikes| {
+        plan.steps[0].exchange = Exchange::Module { from: 0, to: 1, docks, bikes };
+        plan.sheet().unwrap_err()
+    };
+
+    assert!(matches!(error_with(2, 12), Error::Failed(BadPlan {})));
+    for (docks, bikes, named) in [(2, 13, "13"), (13, 0, "13"), (0, 0, "0")] {
+        let Error::Call(error) = error_with(docks, bikes) else {
+            panic!("the binding should have refused {docks} docks with {bikes} bikes");
+        };
+        let message = error.to_string();
+        assert!(
+            message.split(|c: char| !c.is_alphanumeric()).any(|word| word == named),
+            "{message}"
+        );
+    }
 }
 
 #[test]
