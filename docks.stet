@@ -137,7 +137,7 @@ export fn plan_with_terms(stations: [Station], dock_budget: u32, terms: Terms) -
   // step and only asks about that exchange's stations.
   claim never uses Demand except [Network.new, Network.carry_out]
   claim before Network.new(_, _) { Network.new never called and Network.carry_out never called }
-  claim before Network.new(sites, given) { sites == stations and given == terms }
+  claim before Network.new(given, given_terms) { given == stations and given_terms == terms }
   claim if succeeds { Network.carry_out.calls.size == result.steps.size }
 
   // Wherever the crew stops, nothing has been added or lost, and every station is within its
@@ -260,7 +260,7 @@ export fn plan_with_terms(stations: [Station], dock_budget: u32, terms: Terms) -
     invariant 0 <= docks_left <= dock_budget
     invariant total_saving >= 0
     invariant network.opened.keys() == opened_by(steps)
-    invariant has_same_limits(network.sites(), stations) and network.starts() == stations
+    invariant network.starting_stations() == stations
     invariant network.layout() == after_steps(stations, steps)
     invariant shows_each_role(after_steps(stations, steps), stations, steps)
     invariant network.layout() == after_jobs(stations, jobs_of(steps))
@@ -282,8 +282,8 @@ export fn plan_with_terms(stations: [Station], dock_budget: u32, terms: Terms) -
       if is_answered_by(model) { has_best_steps(model, stations, dock_budget, terms, steps) }
     }
 
-    proof network.best_quote_is_best_choice(stations, offer, docks_left >= terms.module_size)
-    proof network.first_trip_is_safe(stations, offer.exchange)
+    proof network.best_quote_is_best_choice(offer, docks_left >= terms.module_size)
+    proof network.first_trip_is_safe(offer.exchange)
     proof network.never_reverses(offer.exchange)
     network.carry_out(offer.exchange)
     docks_left -= offer.exchange.docks_moved()
@@ -298,14 +298,15 @@ export fn plan_with_terms(stations: [Station], dock_budget: u32, terms: Terms) -
     spec earlier = steps
     steps.push(Step { exchange: offer.exchange, saving: offer.saving, total_saving })
     prove network.layout() == after_steps(stations, steps)
-    proof network.keeps_the_limits(stations)
+    proof network.keeps_the_limits()
     spec before = after_steps(stations, earlier)
     proof keeps_whole_modules(before, offer.exchange, stations, terms.module_size)
     proof opens_what_it_changes(before, offer.exchange, stations, opened_by(earlier))
     proof keeps_each_role(before, stations, earlier, steps[earlier.size])
   }
 
-  proof network.best_quote_is_best_choice(stations, none, docks_left >= terms.module_size)
+  proof network.best_quote_is_best_choice(none, docks_left >= terms.module_size)
+  proof network.keeps_the_limits()
   after = network.stations()
   Plan {
     saving_by_docks_moved: saving_by_docks_moved(steps),

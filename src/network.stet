@@ -11,7 +11,7 @@ import ./outlook { Outlook }
 import ./ranking { Pool, Ranking }
 import ./rules {
   Stock, after_exchange, after_first_trip, allows_sites, beats, failures_at, failures_in,
-  givers_spare, has_same_limits, is_best_choice, is_made_of_modules, is_on_offer, is_within_limits,
+  givers_spare, has_same_limits, is_best_choice, is_made_of_modules, terms_allow, is_within_limits,
   is_within_one_change, layout_of, opened_after, reverses, saving_of, site_allows, takers_room,
   touches, wins_tie, with_site,
 }
@@ -36,8 +36,10 @@ pub type Network {
   claim @ranking.is_up_to_date(@outlooks, @open_pool())
 
 // Open sites are only ranked apart if there's a limit, since they have no advantage otherwise.
+fn has_open_pool(terms: Terms) -> Bool { terms.most_sites is not none }
+
 spec fn Network.open_pool(self) -> [Size] {
-  if @terms.most_sites is none { [] } else { @opened.keys() }
+  if has_open_pool(@terms) { @opened.keys() } else { [] }
 }
 
 pub spec fn Network.agrees_with(self, model: Model) -> Bool {
@@ -54,7 +56,7 @@ pub spec fn Network.has_answers_of(self, earlier: Network) -> Bool {
 
 // The site allows these numbers, and the question is a new one.
 pub spec fn Network.may_ask(self, index: Size, docks: u32, bikes: u32) -> Bool {
-  site_allows(@sites(), index, docks, bikes)
+  site_allows(@current_stations(), index, docks, bikes)
     and not @answers.has((index, docks, bikes))
     and Demand.estimate(index, docks, bikes) never called
 }
@@ -70,10 +72,13 @@ pub fn Network.new(stations: [Station], terms: Terms) -> Network {
   claim succeeds == are_all_answers_usable()
   claim if fails BadEstimate(bad) { is_to_blame(bad) }
   claim if succeeds {
-    result.terms == terms and result.sites() == stations and result.has_every_answer()
+    result.terms == terms and result.current_stations() == stations and result.has_every_answer()
   }
 
-  claim if succeeds { result.starts() == stations and result.opened.is_empty() }
+  claim if succeeds {
+    result.starting_stations() == stations and result.opened.is_empty()
+  }
+
   claim every model: Model {
     if succeeds and is_answered_by(model) { result.agrees_with(model) }
   }
@@ -88,14 +93,18 @@ pub fn Network.new(stations: [Station], terms: Terms) -> Network {
   Network { terms, opened: Set(), outlooks, ranking, answers }
 }
 
+// The stations as the exchanges so far have left them.
 pub fn Network.stations(self) -> List<Station> { @outlooks.map(outlook => outlook.station) }
 
 // The same, for proofs, which can't take it that code that builds a list returns.
-pub spec fn Network.sites(self) -> [Station] { @outlooks.map(outlook => outlook.station) }
+pub spec fn Network.current_stations(self) -> [Station] {
+  @outlooks.map(outlook => outlook.station)
+}
 
-pub spec fn Network.starts(self) -> [Station] { @outlooks.map(outlook => outlook.start) }
+// The stations as they were given.
+pub spec fn Network.starting_stations(self) -> [Station] { @outlooks.map(outlook => outlook.start) }
 
-pub spec fn Network.layout(self) -> [Stock] { layout_of(@sites()) }
+pub spec fn Network.layout(self) -> [Stock] { layout_of(@current_stations()) }
 
 // Returns the failures at all the stations together, or none if that's too many to count.
 pub fn Network.failures(self) -> Failures? {
@@ -122,12 +131,6 @@ pub fn Network.failures(self) -> Failures? {
   total
 }
 
-pub spec fn Network.offers(self, offer: Offer) -> Bool {
-  @may_offer(offer.exchange)
-    and offer.saving >= @terms.least_saving
-    and offer.saving.units == @quoted(offer.exchange.stops())
-}
-
 // What the outlooks say that these stops would save, in millionths.
 pub spec fn Network.quoted(self, stops: [Stop]) -> Int { stops.sum(stop => @quoted_at(stop)) }
 
@@ -136,28 +139,44 @@ spec fn Network.quoted_at(self, stop: Stop) -> Int {
   outlook.saving(stop.change)?.units else 0
 }
 
-pub spec fn Network.may_offer(self, exchange: Exchange) -> Bool {
-  @allows(exchange) and is_on_offer(exchange, @terms, @opened.keys())
-}
-
-pub spec fn Network.allows(self, exchange: Exchange) -> Bool {
+// Each of its stations can take its change, within its limits and without reversing an earlier one.
+pub spec fn Network.can_carry_out(self, exchange: Exchange) -> Bool {
   is_made_of_modules(exchange, @terms.module_size)
     and not exchange.repeats_a_station()
-    and every stop in exchange.stops() { @allows_stop(stop) }
+    and every stop in exchange.stops() { @can_make_stop(stop) }
 }
 
-spec fn Network.allows_stop(self, stop: Stop) -> Bool {
+spec fn Network.can_make_stop(self, stop: Stop) -> Bool {
   stop.index < @outlooks.size
     and @outlooks[stop.index].station.after(stop.change, @terms.module_size) is not none
     and not @outlooks[stop.index].would_reverse(stop.change)
+}
+
+// It can be carried out, and it wouldn't open too many sites.
+pub spec fn Network.is_on_offer(self, exchange: Exchange) -> Bool {
+  @can_carry_out(exchange) and terms_allow(exchange, @terms, @opened.keys())
+}
+
+// Its exchange is on offer, its saving is the quoted one, and that's at least the least saving.
+pub spec fn Network.is_worth_listing(self, offer: Offer) -> Bool {
+  @is_on_offer(offer.exchange)
+    and offer.saving >= @terms.least_saving
+    and offer.saving.units == @quoted(offer.exchange.stops())
 }
 
 pub spec fn Network.has_nothing_better(self, chosen: Offer?, may_move_a_module: Bool) -> Bool {
   opaque
 
   every rival: Exchange {
-    if @may_offer(rival) {
-      not beats(rival, @quoted(rival.stops()), chosen, @starts(), @terms, may_move_a_module)
+    if @is_on_offer(rival) {
+      not beats(
+        rival,
+        @quoted(rival.stops()),
+        chosen,
+        @starting_stations(),
+        @terms,
+        may_move_a_module,
+      )
     }
   }
 }
@@ -165,14 +184,14 @@ pub spec fn Network.has_nothing_better(self, chosen: Offer?, may_move_a_module: 
 // Bikes are free to move and docks aren't, so a dock is only offered when no bike alone would help.
 pub fn Network.best_offer(self, may_move_a_module: Bool) -> Offer? {
   claim if result is some(offer) {
-    @offers(offer) and (may_move_a_module or offer.exchange is :bike(_, _))
+    @is_worth_listing(offer) and (may_move_a_module or offer.exchange is :bike(_, _))
   }
 
   // Nothing in the whole city should have been chosen instead, whether or not it was shortlisted.
   claim @has_nothing_better(result, may_move_a_module)
 
   prove every rival: Exchange {
-    if @may_offer(rival) { @can_replace(@among_leaders(rival), rival) }
+    if @is_on_offer(rival) { @can_replace(@among_leaders(rival), rival) }
   } by {
     @leaders_are_no_worse(rival)
   }
@@ -182,23 +201,26 @@ pub fn Network.best_offer(self, may_move_a_module: Bool) -> Offer? {
 }
 
 spec fn Network.is_no_better_than(self, rival: Exchange, best: Offer?) -> Bool {
-  if not @may_offer(rival) { return true }
+  if not @is_on_offer(rival) { return true }
   quote = @quoted(rival.stops())
   offer = best else return quote < @terms.least_saving.units
   if quote != offer.saving.units { return quote < offer.saving.units }
-  not wins_tie(rival, offer.exchange, @starts())
+  not wins_tie(rival, offer.exchange, @starting_stations())
 }
 
 // Returns the first of the best exchanges, or none if none of them helps.
 fn Network.best_of(self, shortlist: [Exchange]) -> Offer? {
   proved require every exchange in shortlist { @ranking.is_among_leaders(exchange) }
   proved require every exchange in shortlist { is_made_of_modules(exchange, @terms.module_size) }
-  claim if result is some(offer) { @offers(offer) and shortlist.has(offer.exchange) }
+  claim if result is some(offer) { @is_worth_listing(offer) and shortlist.has(offer.exchange) }
   claim every rival in shortlist { @is_no_better_than(rival, result) }
 
   var best: Offer? = none
   for done, exchange in shortlist {
-    invariant if best is some(offer) { @offers(offer) and shortlist[..done].has(offer.exchange) }
+    invariant if best is some(offer) {
+      @is_worth_listing(offer) and shortlist[..done].has(offer.exchange)
+    }
+
     invariant every rival in shortlist[..done] { @is_no_better_than(rival, best) }
 
     proof @ranking.leaders_exist(@outlooks, @open_pool())
@@ -207,15 +229,17 @@ fn Network.best_of(self, shortlist: [Exchange]) -> Offer? {
 
     candidate = Offer { exchange, saving }
     if best is some(offer) and not @is_better(candidate, offer) { continue }
-    if @has_sites_for(exchange) { best = candidate }
+    if @can_open_sites_for(exchange) { best = candidate }
   }
 
   best
 }
 
 fn Network.is_better(self, a: Offer, b: Offer) -> Bool {
-  proved require @allows(a.exchange), @allows(b.exchange)
-  claim if a.saving == b.saving { result == wins_tie(a.exchange, b.exchange, @starts()) }
+  proved require @can_carry_out(a.exchange), @can_carry_out(b.exchange)
+  claim if a.saving == b.saving {
+    result == wins_tie(a.exchange, b.exchange, @starting_stations())
+  }
 
   if a.saving != b.saving { return a.saving > b.saving }
   @precedence(a.exchange) > @precedence(b.exchange)
@@ -224,7 +248,7 @@ fn Network.is_better(self, a: Offer, b: Offer) -> Bool {
 // The greater one wins a tie. It's the negated stops and bikes, and then the giver's spare docks
 // and the taker's room at the start.
 fn Network.precedence(self, exchange: Exchange) -> (Int, Int, Int, Int) {
-  proved require @allows(exchange)
+  proved require @can_carry_out(exchange)
 
   bikes = Int(exchange.bikes_moved())
   (stops, giver, taker) = match exchange {
@@ -237,7 +261,7 @@ fn Network.precedence(self, exchange: Exchange) -> (Int, Int, Int, Int) {
 }
 
 // Whether the sites that an exchange would open are still within the city's limit.
-fn Network.has_sites_for(self, exchange: Exchange) -> Bool {
+fn Network.can_open_sites_for(self, exchange: Exchange) -> Bool {
   proved require not exchange.repeats_a_station()
   claim result == allows_sites(@terms, opened_after(@opened.keys(), exchange).size)
 
@@ -250,7 +274,7 @@ fn Network.has_sites_for(self, exchange: Exchange) -> Bool {
 fn Network.saving(self, exchange: Exchange) -> Failures? {
   proved require every stop in exchange.stops() { stop.index < @outlooks.size }
   proved require is_made_of_modules(exchange, @terms.module_size)
-  claim (result is not none) == @allows(exchange)
+  claim (result is not none) == @can_carry_out(exchange)
   claim if result is some(saving) { saving.units == @quoted(exchange.stops()) }
 
   if exchange.repeats_a_station() { return none }
@@ -262,7 +286,7 @@ fn Network.saving(self, exchange: Exchange) -> Failures? {
 
 // Carries out an exchange that was just offered, and refreshes only the stations that it touches.
 pub fn Network.carry_out(edit self, exchange: Exchange) {
-  proved require @allows(exchange)
+  proved require @can_carry_out(exchange)
   claim before Demand.estimate(index, _, _) { touches(exchange, index) }
   claim before Demand.estimate(index, docks, bikes) { (old self).may_ask(index, docks, bikes) }
   claim before Demand.estimate(index, docks, bikes) {
@@ -279,10 +303,7 @@ pub fn Network.carry_out(edit self, exchange: Exchange) {
   }
 
   claim if succeeds { @has_every_answer() and @has_answers_of(old self) }
-  claim if succeeds {
-    has_same_limits(@sites(), old @sites()) and @starts() == old @starts()
-  }
-
+  claim if succeeds { @starting_stations() == old @starting_stations() }
   claim every model: Model {
     if succeeds and is_answered_by(model) and (old self).agrees_with(model) {
       @agrees_with(model)
@@ -295,7 +316,7 @@ pub fn Network.carry_out(edit self, exchange: Exchange) {
   stops = exchange.stops()
   for done, stop in stops {
     invariant @has_every_answer() and @has_answers_of(old self)
-    invariant has_same_limits(@sites(), old @sites()) and @starts() == old @starts()
+    invariant @starting_stations() == old @starting_stations()
     invariant @layout() == after_stops(old @layout(), stops[..done], @terms.module_size)
     invariant every later in stops[done..] {
       identical(@outlooks[later.index], (old @outlooks)[later.index])
@@ -319,7 +340,7 @@ pub fn Network.carry_out(edit self, exchange: Exchange) {
 }
 
 fn Network.change_station(edit self, stop: Stop) {
-  proved require @allows_stop(stop)
+  proved require @can_make_stop(stop)
   claim before Demand.estimate(index, docks, bikes) {
     index == stop.index
       and (old self).may_ask(index, docks, bikes)
@@ -342,10 +363,7 @@ fn Network.change_station(edit self, stop: Stop) {
   }
 
   claim if succeeds { @has_every_answer() and @has_answers_of(old self) }
-  claim if succeeds {
-    has_same_limits(@sites(), old @sites()) and @starts() == old @starts()
-  }
-
+  claim if succeeds { @starting_stations() == old @starting_stations() }
   claim every model: Model {
     if succeeds and is_answered_by(model) and (old self).agrees_with(model) {
       @agrees_with(model)
@@ -361,16 +379,15 @@ fn Network.change_station(edit self, stop: Stop) {
   start = @outlooks[stop.index].start
   refreshed = Outlook.new(stop.index, start, station, @terms.module_size, edit @answers)
   if stop.change.moves_docks() { @opened.add(stop.index) }
-  is_in_open_pool = @terms.most_sites is not none and @opened.has(stop.index)
+  is_in_open_pool = has_open_pool(@terms) and @opened.has(stop.index)
   @ranking.refresh(@outlooks[stop.index], refreshed, is_in_open_pool)
   @outlooks[stop.index] = refreshed
 
-  spec open = if @terms.most_sites is none { [] } else { @opened.keys() }
   proof @ranking.stays_up_to_date(
     earlier.ranking,
     earlier.outlooks,
     @outlooks[stop.index],
     earlier.open_pool(),
-    open,
+    @open_pool(),
   )
 }

@@ -18,6 +18,7 @@ pub type Outlook {
   pub readonly savings: List<Failures?>,
 }
   claim @station.flaw() is none
+  claim @station.min_docks == @start.min_docks and @station.max_docks == @start.max_docks
   claim @failures >= 0
   claim @savings.size == change_count(@module_size)
   claim every quote in @savings {
@@ -60,6 +61,7 @@ pub fn Outlook.new(
   edit answers: Answers,
 ) -> Outlook {
   proved require station.flaw() is none
+  proved require station.min_docks == start.min_docks and station.max_docks == start.max_docks
   claim before Demand.estimate(asked, docks, bikes) {
     asked == index
       and station.min_docks <= docks <= station.max_docks

@@ -161,7 +161,7 @@ pub spec fn allows_sites(terms: Terms, count: Int) -> Bool {
 }
 
 // The terms allow this exchange, when these sites are open already.
-pub spec fn is_on_offer(exchange: Exchange, terms: Terms, opened: [Size]) -> Bool {
+pub spec fn terms_allow(exchange: Exchange, terms: Terms, opened: [Size]) -> Bool {
   is_made_of_modules(exchange, terms.module_size)
     and allows_sites(terms, opened_after(opened, exchange).size)
 }
@@ -190,18 +190,18 @@ pub spec fn has_same_totals(a: [Stock], b: [Stock]) -> Bool {
     and a.sum(stock => stock.bikes) == b.sum(stock => stock.bikes)
 }
 
-pub spec fn is_within_limits(layout: [Stock], sites: [Station]) -> Bool {
+pub spec fn is_within_limits(layout: [Stock], stations: [Station]) -> Bool {
   opaque
 
-  layout.size == sites.size and every index, stock in layout {
-    sites[index].min_docks <= stock.docks <= sites[index].max_docks
+  layout.size == stations.size and every index, stock in layout {
+    stations[index].min_docks <= stock.docks <= stations[index].max_docks
       and 0 <= stock.bikes <= stock.docks
   }
 }
 
-pub spec fn site_allows(sites: [Station], index: Size, docks: u32, bikes: u32) -> Bool {
-  index < sites.size
-    and sites[index].min_docks <= docks <= sites[index].max_docks
+pub spec fn site_allows(stations: [Station], index: Size, docks: u32, bikes: u32) -> Bool {
+  index < stations.size
+    and stations[index].min_docks <= docks <= stations[index].max_docks
     and bikes <= docks
 }
 
@@ -236,13 +236,13 @@ pub spec fn bad_term_in(terms: Terms) -> BadTerm? {
 
 pub spec fn has_same_limits(a: [Station], b: [Station]) -> Bool { limits_of(a) == limits_of(b) }
 
-spec fn limits_of(sites: [Station]) -> [(u32, u32)] {
+spec fn limits_of(stations: [Station]) -> [(u32, u32)] {
   opaque
 
-  claim result.size == sites.size
-  claim every index, site in sites { result[index] == (site.min_docks, site.max_docks) }
+  claim result.size == stations.size
+  claim every index, station in stations { result[index] == (station.min_docks, station.max_docks) }
 
-  sites.map(site => (site.min_docks, site.max_docks))
+  stations.map(station => (station.min_docks, station.max_docks))
 }
 
 // Neither number is negative or a NaN, and together they're at most a billion.
@@ -361,7 +361,7 @@ pub spec fn is_best_choice(
   opaque
 
   every rival: Exchange {
-    if is_on_offer(rival, terms, opened)
+    if terms_allow(rival, terms, opened)
         and not reverses(rival, layout, stations)
         and is_within_limits(after_exchange(layout, rival), stations) {
       not beats(rival, saving_of(model, layout, rival), chosen, stations, terms, may_move_a_module)

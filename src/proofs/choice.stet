@@ -22,20 +22,20 @@ spec fn Network.leeway_at(self, stop: Stop) -> Int {
 }
 
 proof fn Network.leeway_breaks_ties(self, exchange: Exchange) {
-  require @allows(exchange)
+  require @can_carry_out(exchange)
 
   spec stops = exchange.stops()
-  claim givers_spare(exchange, @starts()) == @leeway_at(stops[0])
-  claim takers_room(exchange, @starts()) == @leeway_at(stops[stops.size - 1])
+  claim givers_spare(exchange, @starting_stations()) == @leeway_at(stops[0])
+  claim takers_room(exchange, @starting_stations()) == @leeway_at(stops[stops.size - 1])
 }
 
 proof fn Network.stand_in_is_no_worse(self, stop: Stop, busy: Size, also_busy: Size) {
-  require @allows_stop(stop), stop.index != busy, stop.index != also_busy
+  require @can_make_stop(stop), stop.index != busy, stop.index != also_busy
 
   spec better = Stop { index: @stand_in(stop, busy, also_busy), change: stop.change }
   claim @ranking.is_leader(stop.change, better.index)
   claim better.index != busy and better.index != also_busy
-  claim @allows_stop(better) and @is_no_worse(better, stop)
+  claim @can_make_stop(better) and @is_no_worse(better, stop)
   claim if @open_pool().has(stop.index) { @open_pool().has(better.index) }
 
   @ranking.stand_in_is_no_worse(
@@ -70,14 +70,15 @@ spec fn Network.among_leaders(self, exchange: Exchange) -> Exchange {
 
 spec fn Network.can_replace(self, better: Exchange, rival: Exchange) -> Bool {
   @ranking.is_among_leaders(better)
-    and @may_offer(better)
+    and @is_on_offer(better)
     and (better is :bike(_, _)) == (rival is :bike(_, _))
     and @quoted(better.stops()) >= @quoted(rival.stops())
-    and (@quoted(better.stops()) > @quoted(rival.stops()) or not wins_tie(rival, better, @starts()))
+    and (@quoted(better.stops()) > @quoted(rival.stops())
+      or not wins_tie(rival, better, @starting_stations()))
 }
 
 proof fn Network.leaders_are_no_worse(self, rival: Exchange) {
-  require @may_offer(rival)
+  require @is_on_offer(rival)
   claim @can_replace(@among_leaders(rival), rival) by { cases rival }
 
   stops = rival.stops()

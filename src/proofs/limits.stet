@@ -96,10 +96,11 @@ proof fn one_job(layout: [Stock], job: Exchange) {
   }
 }
 
-proof fn first_trip_fits(layout: [Stock], job: Exchange, sites: [Station]) {
+proof fn first_trip_fits(layout: [Stock], job: Exchange, stations: [Station]) {
   require is_among(job, layout.size)
-  require is_within_limits(layout, sites), is_within_limits(after_exchange(layout, job), sites)
-  claim is_within_limits(after_first_trip(layout, job), sites)
+  require is_within_limits(layout, stations),
+    is_within_limits(after_exchange(layout, job), stations)
+  claim is_within_limits(after_first_trip(layout, job), stations)
 }
 
 proof fn repeats_are_safe(jobs: [Exchange], job: Exchange, times: Size, stations: [Station]) {

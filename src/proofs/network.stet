@@ -54,19 +54,19 @@ proof fn one_station_changes(layout: [Stock], stop: Stop, module_size: ModuleSiz
   }
 }
 
-pub proof fn Network.keeps_the_limits(self, sites: [Station]) {
-  require has_same_limits(@sites(), sites)
-  claim is_within_limits(@layout(), sites)
+pub proof fn Network.keeps_the_limits(self) {
+  claim has_same_limits(@current_stations(), @starting_stations())
+  claim is_within_limits(@layout(), @starting_stations())
 }
 
-pub proof fn Network.first_trip_is_safe(self, sites: [Station], exchange: Exchange) {
-  require @allows(exchange), has_same_limits(@sites(), sites)
-  claim is_within_limits(after_first_trip(@layout(), exchange), sites)
+pub proof fn Network.first_trip_is_safe(self, exchange: Exchange) {
+  require @can_carry_out(exchange)
+  claim is_within_limits(after_first_trip(@layout(), exchange), @starting_stations())
 }
 
 pub proof fn Network.never_reverses(self, exchange: Exchange) {
-  require @allows(exchange)
-  claim not reverses(exchange, @layout(), @starts())
+  require @can_carry_out(exchange)
+  claim not reverses(exchange, @layout(), @starting_stations())
 }
 
 pub proof fn Network.no_part_exceeds_the_whole(self, count: Int) {

@@ -22,12 +22,12 @@ proof fn simplified_does_the_same(layout: [Stock], exchange: Exchange) {
   claim if simplified(exchange).repeats_a_station() { after.is_empty() or after == layout }
 }
 
-proof fn Network.allows_what_fits(self, sites: [Station], exchange: Exchange) {
-  require has_same_limits(@sites(), sites), not sites.is_empty(), not exchange.repeats_a_station()
+proof fn Network.can_carry_out_what_fits(self, exchange: Exchange) {
+  require not @outlooks.is_empty(), not exchange.repeats_a_station()
   require is_made_of_modules(exchange, @terms.module_size)
-  require is_within_limits(after_exchange(@layout(), exchange), sites)
-  require @starts() == sites, not reverses(exchange, @layout(), sites)
-  claim @allows(exchange) by { cases exchange }
+  require is_within_limits(after_exchange(@layout(), exchange), @starting_stations())
+  require not reverses(exchange, @layout(), @starting_stations())
+  claim @can_carry_out(exchange) by { cases exchange }
 
   prove every stop in exchange.stops() { stop.index < @outlooks.size }
   prove every stop in exchange.stops() {
@@ -39,7 +39,7 @@ proof fn Network.allows_what_fits(self, sites: [Station], exchange: Exchange) {
 }
 
 proof fn Network.quotes_the_saving(self, model: Model, exchange: Exchange) {
-  require @agrees_with(model), @allows(exchange)
+  require @agrees_with(model), @can_carry_out(exchange)
   claim @quoted(exchange.stops()) == saving_of(model, @layout(), exchange)
 
   stops_make_the_exchange(@layout(), exchange, @terms.module_size)
@@ -75,59 +75,61 @@ proof fn Network.quotes_add_up(self, model: Model, stops: [Stop]) {
 proof fn Network.rival_loses(
   self,
   model: Model,
-  sites: [Station],
   rival: Exchange,
   chosen: Offer?,
   may_move_a_module: Bool,
 ) {
-  require @agrees_with(model), has_same_limits(@sites(), sites)
-  require @starts() == sites, @has_nothing_better(chosen, may_move_a_module)
-  require is_on_offer(rival, @terms, @opened.keys()), not reverses(rival, @layout(), sites)
-  require is_within_limits(after_exchange(@layout(), rival), sites)
+  require @agrees_with(model)
+  require @has_nothing_better(chosen, may_move_a_module)
+  require terms_allow(rival, @terms, @opened.keys()),
+    not reverses(rival, @layout(), @starting_stations())
+  require is_within_limits(after_exchange(@layout(), rival), @starting_stations())
   claim not beats(
     rival,
     saving_of(model, @layout(), rival),
     chosen,
-    sites,
+    @starting_stations(),
     @terms,
     may_move_a_module,
   )
 
   simplified_does_the_same(@layout(), rival)
-  if not sites.is_empty() and not simplified(rival).repeats_a_station() {
-    @allows_what_fits(sites, simplified(rival))
+  if not @outlooks.is_empty() and not simplified(rival).repeats_a_station() {
+    @can_carry_out_what_fits(simplified(rival))
     @quotes_the_saving(model, simplified(rival))
   }
 }
 
-pub proof fn Network.best_quote_is_best_choice(
-  self,
-  sites: [Station],
-  chosen: Offer?,
-  may_move_a_module: Bool,
-) {
-  require has_same_limits(@sites(), sites)
-  require @starts() == sites, @has_nothing_better(chosen, may_move_a_module)
+pub proof fn Network.best_quote_is_best_choice(self, chosen: Offer?, may_move_a_module: Bool) {
+  require @has_nothing_better(chosen, may_move_a_module)
   claim every model: Model {
     if @agrees_with(model) {
-      is_best_choice(model, sites, @layout(), @opened.keys(), chosen, @terms, may_move_a_module)
+      is_best_choice(
+        model,
+        @starting_stations(),
+        @layout(),
+        @opened.keys(),
+        chosen,
+        @terms,
+        may_move_a_module,
+      )
     }
   } by {
     prove every rival: Exchange {
-      if is_on_offer(rival, @terms, @opened.keys())
-          and not reverses(rival, @layout(), sites)
-          and is_within_limits(after_exchange(@layout(), rival), sites) {
+      if terms_allow(rival, @terms, @opened.keys())
+          and not reverses(rival, @layout(), @starting_stations())
+          and is_within_limits(after_exchange(@layout(), rival), @starting_stations()) {
         not beats(
           rival,
           saving_of(model, @layout(), rival),
           chosen,
-          sites,
+          @starting_stations(),
           @terms,
           may_move_a_module,
         )
       }
     } by {
-      @rival_loses(model, sites, rival, chosen, may_move_a_module)
+      @rival_loses(model, rival, chosen, may_move_a_module)
     }
   }
 }
