@@ -112,6 +112,14 @@ pub spec fn Answers.has_answers_of(self, earlier: Answers) -> Bool {
 pub fn Answers.new() -> Answers { Answers { known: Map() } }
 
 pub fn Answers.failures(edit self, index: Size, station: Station) -> Failures {
+  claim before Demand.estimate(asked, docks, bikes) {
+    (asked, docks, bikes) == (index, station.docks, station.bikes)
+      and not (old self).has((asked, docks, bikes))
+      and Demand.estimate never called
+  }
+
+  claim succeeds == are_all_answers_usable()
+  claim if fails BadEstimate(bad) { is_to_blame(bad) }
   claim if succeeds { 0 <= result <= max_failures }
   claim if succeeds { @has_every_answer() and @has_answers_of(old self) }
   claim every model: Model {

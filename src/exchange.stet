@@ -22,7 +22,7 @@ pub type Exchange =
 // What an exchange does at one of its stations.
 pub data Stop { index: Size, change: Change }
 
-// The station that gives docks comes before the one that takes them.
+// The station that gives docks comes first, and the one that takes them comes last.
 pub fn Exchange.stops(self) -> List<Stop> {
   match self {
     :bike(from, to) => [stop(from, :lose_bike), stop(to, :gain_bike)]

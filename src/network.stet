@@ -7,7 +7,7 @@ import ./demand {
   is_to_blame,
 }
 import ./exchange { Exchange, Stop }
-import ./outlook { Outlook }
+import ./outlook { Outlook, would_reverse }
 import ./ranking { Pool, Ranking }
 import ./rules {
   Stock, after_exchange, after_first_trip, allows_sites, beats, failures_at, failures_in,
@@ -147,9 +147,9 @@ pub spec fn Network.can_carry_out(self, exchange: Exchange) -> Bool {
 }
 
 spec fn Network.can_make_stop(self, stop: Stop) -> Bool {
-  stop.index < @outlooks.size
-    and @outlooks[stop.index].station.after(stop.change, @terms.module_size) is not none
-    and not @outlooks[stop.index].would_reverse(stop.change)
+  outlook = @outlooks.get(stop.index) else return false
+  outlook.station.after(stop.change, @terms.module_size) is not none
+    and not would_reverse(stop.change, outlook.start, outlook.station)
 }
 
 // It can be carried out, and it wouldn't open too many sites.
@@ -245,19 +245,35 @@ fn Network.is_better(self, a: Offer, b: Offer) -> Bool {
   @precedence(a.exchange) > @precedence(b.exchange)
 }
 
-// The greater one wins a tie. It's the negated stops and bikes, and then the giver's spare docks
-// and the taker's room at the start.
-fn Network.precedence(self, exchange: Exchange) -> (Int, Int, Int, Int) {
+// Of two exchanges that save the same, the one with the greater precedence wins. The fields are
+// compared in order.
+data Precedence {
+  negated_stops: Int,
+  negated_bikes: Int,
+  // These are for the stations that give and take docks, so a bike alone has neither.
+  givers_leeway: Int = 0,
+  takers_leeway: Int = 0,
+}
+
+Precedence is Ordered
+
+fn Network.precedence(self, exchange: Exchange) -> Precedence {
   proved require @can_carry_out(exchange)
 
-  bikes = Int(exchange.bikes_moved())
+  // Building the list of `stops` for each tie would add up to a fifth to the work of planning.
+  bikes = exchange.bikes_moved()
   (stops, giver, taker) = match exchange {
-    :bike(_, _) => return (-2, -bikes, 0, 0)
+    :bike(_, _) => return Precedence { negated_stops: -2, negated_bikes: -1 }
     :empty_dock(from, to) | :occupied_dock(from, to) | :module(from, to, _, _) => (2, from, to)
     :dock_then_bike(from, _, to) | :bike_then_dock(from, _, to) => (3, from, to)
   }
 
-  (-stops, -bikes, @outlooks[giver].start.spare(), @outlooks[taker].start.room())
+  Precedence {
+    negated_stops: -stops,
+    negated_bikes: -Int(bikes),
+    givers_leeway: @outlooks[giver].leeway(:lose_module(bikes)),
+    takers_leeway: @outlooks[taker].leeway(:gain_module(bikes)),
+  }
 }
 
 // Whether the sites that an exchange would open are still within the city's limit.

@@ -14,7 +14,7 @@ pub type Outlook {
   pub readonly station: Station,
   pub readonly module_size: ModuleSize,
   pub readonly failures: Failures,
-  // One for each Change that a module of this size allows, by its position.
+  // The `saving` of each Change that a module of this size allows, by its position.
   pub readonly savings: List<Failures?>,
 }
   claim @station.flaw() is none
@@ -26,7 +26,7 @@ pub type Outlook {
   }
   claim every change: Change {
     (@saving(change) is none)
-      == (@would_reverse(change) or @station.after(change, @module_size) is none)
+      == (would_reverse(change, @start, @station) or @station.after(change, @module_size) is none)
   }
 
 pub spec fn Outlook.agrees_with(self, model: Model) -> Bool {
@@ -112,8 +112,15 @@ pub fn Outlook.new(
       }
     }
 
-    savings.push(match station.after(Change.at(done), module_size) {
-      some(changed) => failures - answers.failures(index, changed)
+    change = Change.at(done)
+    is_reversal = would_reverse(change, start, station)
+    savings.push(match station.after(change, module_size) {
+      some(changed) => {
+        // The model is asked about every change that fits the site, on offer or not. Dropping a
+        // reversal before it's priced would change the questions that a caller sees.
+        saving = failures - answers.failures(index, changed)
+        if is_reversal { none } else { saving }
+      }
       none => none
     })
   }
@@ -123,18 +130,15 @@ pub fn Outlook.new(
 
 // How many failures a change would save here. It's negative if the change would hurt, and none if
 // the station can't take it or it would reverse an earlier one.
-pub fn Outlook.saving(self, change: Change) -> Failures? {
-  if @would_reverse(change) { return none }
-  try @savings.get(change.position())
-}
+pub fn Outlook.saving(self, change: Change) -> Failures? { try @savings.get(change.position()) }
 
 // A station that has taken docks never gives any, and one that has given docks never takes any. So
 // its docks show which it has done.
-pub fn Outlook.would_reverse(self, change: Change) -> Bool {
+pub fn would_reverse(change: Change, start: Station, now: Station) -> Bool {
   match change {
     :lose_bike | :gain_bike => false
-    :lose_module(_) => @station.docks > @start.docks
-    :gain_module(_) => @station.docks < @start.docks
+    :lose_module(_) => now.docks > start.docks
+    :gain_module(_) => now.docks < start.docks
   }
 }
 

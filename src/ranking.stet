@@ -14,9 +14,11 @@ import ./station { Change, ModuleSize, Position, max_changes }
 // free to take it, and a fourth is never needed.
 const leader_count = 3
 
-// A negated saving, a negated leeway and a station's index. So the largest saving comes first, and
-// a tie goes to the most leeway, and then to the earlier station.
-pub type Rank = (Failures, Int, Size)
+// A station's place among those that could take a change. The least comes first, so the largest
+// saving leads, and a tie goes to the most leeway, and then to the earlier station.
+pub data Rank { negated_saving: Failures, negated_leeway: Int, index: Size }
+
+pub Rank is Ordered
 
 // When few sites are left to open, the best stations of all may be out of reach. So those that are
 // open already are ranked among themselves too.
@@ -37,7 +39,7 @@ pub spec fn Ranking.has(self, pool: Pool, change: Change, rank: Rank) -> Bool {
 // Returns none if the station can't take this change.
 fn rank_of(outlook: Outlook, change: Change) -> Rank? {
   saving = try outlook.saving(change)
-  (-saving, -outlook.leeway(change), outlook.index)
+  Rank { negated_saving: -saving, negated_leeway: -outlook.leeway(change), index: outlook.index }
 }
 
 pub spec fn is_rank_of(outlook: Outlook, change: Change, rank: Rank) -> Bool {
@@ -56,9 +58,9 @@ pub spec fn Ranking.is_up_to_date(self, outlooks: [Outlook], open: [Size]) -> Bo
     every change: Change {
       every rank: Rank {
         @has(pool, change, rank)
-          == (rank.2 < outlooks.size
-            and is_in(pool, rank.2, open)
-            and is_rank_of(outlooks[rank.2], change, rank))
+          == (rank.index < outlooks.size
+            and is_in(pool, rank.index, open)
+            and is_rank_of(outlooks[rank.index], change, rank))
       }
     }
   }
@@ -168,7 +170,7 @@ spec fn Ranking.leads(self, pool: Pool, change: Change, index: Size) -> Bool {
   opaque
 
   ranks = @by_slot[slot(pool, change.position())].entries()
-  any place in 0..min(leader_count, ranks.size) { ranks[place].key.2 == index }
+  any place in 0..min(leader_count, ranks.size) { ranks[place].key.index == index }
 }
 
 pub spec fn Ranking.is_leader(self, change: Change, index: Size) -> Bool {
@@ -196,9 +198,9 @@ fn Ranking.leaders_in(self, pool: Pool, change: Change) -> List<Size> {
   for entry in @by_slot[slot(pool, change.position())].iter() {
     invariant leaders.size < leader_count and leaders.size <= ranks.size
     invariant _rest.entries() == ranks[leaders.size..]
-    invariant every place, index in leaders { index == ranks[place].key.2 }
+    invariant every place, index in leaders { index == ranks[place].key.index }
 
-    leaders.push(entry.key.2)
+    leaders.push(entry.key.index)
     if leaders.size == leader_count { break }
   }
 

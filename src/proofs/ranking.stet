@@ -59,8 +59,9 @@ pub spec fn Ranking.stand_in(
   opaque
 
   ranks = @by_slot[slot(pool, change.position())].entries()
-  place = ranks.find_where(entry => entry.key.2 != busy and entry.key.2 != also_busy) else return 0
-  ranks[place].key.2
+  place = ranks.find_where(entry => entry.key.index != busy and entry.key.index != also_busy)
+    else return 0
+  ranks[place].key.index
 }
 
 pub proof fn Ranking.stand_in_is_no_worse(
@@ -90,20 +91,20 @@ pub proof fn Ranking.stand_in_is_no_worse(
   @by_slot[slot(pool, change.position())].is_ascending_when_valid()
   prove every entry in ranks { @has(pool, change, entry.key) }
   prove every entry in ranks {
-    entry.key.2 < outlooks.size
-      and is_in(pool, entry.key.2, open)
-      and is_rank_of(outlooks[entry.key.2], change, entry.key)
+    entry.key.index < outlooks.size
+      and is_in(pool, entry.key.index, open)
+      and is_rank_of(outlooks[entry.key.index], change, entry.key)
   }
 
   // No station is ranked twice, so the first three can't all be busy.
   prove every later in 0..ranks.size {
     every earlier in 0..later {
-      ranks[earlier].key.2 != ranks[later].key.2 and ranks[earlier].key < ranks[later].key
+      ranks[earlier].key.index != ranks[later].key.index and ranks[earlier].key < ranks[later].key
     }
   }
 
   if rank_of(outlooks[index], change) is some(rank) {
     prove @has(pool, change, rank)
-    prove any entry in ranks { entry.key.2 == index }
+    prove any entry in ranks { entry.key.index == index }
   }
 }
