@@ -11,12 +11,12 @@ import ./src/demand {
 import ./src/exchange { Exchange }
 import ./src/network { Network }
 import ./src/rules {
-  after_first_trip, after_jobs, after_steps, allows_sites, bad_term_in, docks_moved_by, failures_in,
-  gives_docks, has_best_steps, has_changed_by_modules, has_changed_only_at, has_same_limits,
-  has_same_totals, is_best_after, is_curve_of, is_doable, is_first_flaw, is_made_of_modules,
-  is_safe_order, is_tally_of, is_within_limits, jobs_of, jobs_on, keeps_each_role,
-  keeps_whole_modules, layout_of, leads, opened_by, opens_what_it_changes, saved_by,
-  saves_as_listed, shows_each_role, site_allows, starts_unchanged, takes_docks,
+  after_first_trip, after_jobs, allows_sites, bad_term_in, docks_moved_by, failures_in, gives_docks,
+  has_best_steps, has_changed_by_modules, has_changed_only_at, has_same_limits, has_same_totals,
+  is_best_after, is_curve_of, is_doable, is_first_flaw, is_made_of_modules, is_safe_order,
+  is_tally_of, is_within_limits, jobs_of, jobs_on, keeps_each_role, keeps_whole_modules, layout_of,
+  opened_by, opens_what_it_changes, saved_by, saves_as_listed, shows_each_role, site_allows,
+  starts_unchanged, takes_docks,
 }
 import ./src/sheet { Line, can_be_done_in_turn, lines_for }
 import ./src/station { Flaw, Station }
@@ -144,15 +144,15 @@ export fn plan_with_terms(stations: [Station], dock_budget: u32, terms: Terms) -
   // limits.
   claim if succeeds {
     every done in 0..=result.steps.size {
-      has_same_totals(after_steps(stations, result.steps[..done]), layout_of(stations))
-        and is_within_limits(after_steps(stations, result.steps[..done]), stations)
+      has_same_totals(after_jobs(stations, jobs_of(result.steps[..done])), layout_of(stations))
+        and is_within_limits(after_jobs(stations, jobs_of(result.steps[..done])), stations)
     }
   }
 
   // The same goes between the two trips of an exchange among three stations.
   claim if succeeds {
     every at, step in result.steps {
-      midway = after_first_trip(after_steps(stations, result.steps[..at]), step.exchange)
+      midway = after_first_trip(after_jobs(stations, jobs_of(result.steps[..at])), step.exchange)
       has_same_totals(midway, layout_of(stations)) and is_within_limits(midway, stations)
     }
   }
@@ -167,7 +167,7 @@ export fn plan_with_terms(stations: [Station], dock_budget: u32, terms: Terms) -
   claim if succeeds {
     every done in 0..=result.steps.size {
       has_changed_by_modules(
-        after_steps(stations, result.steps[..done]),
+        after_jobs(stations, jobs_of(result.steps[..done])),
         stations,
         terms.module_size,
       )
@@ -175,12 +175,11 @@ export fn plan_with_terms(stations: [Station], dock_budget: u32, terms: Terms) -
   }
 
   claim if succeeds {
-    layout_of(result.stations) == after_steps(stations, result.steps)
+    layout_of(result.stations) == after_jobs(stations, jobs_of(result.steps))
       and has_same_limits(result.stations, stations)
   }
 
   claim if succeeds { result.starting_stations == stations }
-  claim if succeeds { leads(stations, jobs_of(result.steps), result.stations) }
 
   // So `Plan.sheet` never refuses this plan, even if it's cut short.
   claim if succeeds {
@@ -188,7 +187,7 @@ export fn plan_with_terms(stations: [Station], dock_budget: u32, terms: Terms) -
   }
 
   claim if succeeds {
-    result.opened_sites.map(site => site.station) == opened_by(result.steps)
+    result.opened_sites.map(site => site.station) == opened_by(jobs_of(result.steps))
   }
 
   claim if succeeds {
@@ -201,7 +200,7 @@ export fn plan_with_terms(stations: [Station], dock_budget: u32, terms: Terms) -
   // No station both gains and loses docks, so no site is opened for nothing.
   claim if succeeds {
     every index: Size {
-      not (gives_docks(result.steps, index) and takes_docks(result.steps, index))
+      not (gives_docks(jobs_of(result.steps), index) and takes_docks(jobs_of(result.steps), index))
     }
   }
 
@@ -212,9 +211,13 @@ export fn plan_with_terms(stations: [Station], dock_budget: u32, terms: Terms) -
   // Wherever the crew stops, it hasn't opened too many sites, or changed the docks anywhere else.
   claim if succeeds {
     every done in 0..=result.steps.size {
-      opened = opened_by(result.steps[..done])
+      opened = opened_by(jobs_of(result.steps[..done]))
       allows_sites(terms, opened.size)
-        and has_changed_only_at(after_steps(stations, result.steps[..done]), stations, opened)
+        and has_changed_only_at(
+          after_jobs(stations, jobs_of(result.steps[..done])),
+          stations,
+          opened,
+        )
     }
   }
 
@@ -259,14 +262,13 @@ export fn plan_with_terms(stations: [Station], dock_budget: u32, terms: Terms) -
     invariant Network.carry_out.calls.size == steps.size
     invariant 0 <= docks_left <= dock_budget
     invariant total_saving >= 0
-    invariant network.opened.keys() == opened_by(steps)
+    invariant network.opened.keys() == opened_by(jobs_of(steps))
     invariant network.starting_stations() == stations
-    invariant network.layout() == after_steps(stations, steps)
-    invariant shows_each_role(after_steps(stations, steps), stations, steps)
     invariant network.layout() == after_jobs(stations, jobs_of(steps))
+    invariant shows_each_role(after_jobs(stations, jobs_of(steps)), stations, jobs_of(steps))
     invariant every done in 0..=steps.size { is_safe_order(stations, jobs_of(steps[..done])) }
     invariant every done in 0..=steps.size {
-      is_within_limits(after_steps(stations, steps[..done]), stations)
+      is_within_limits(after_jobs(stations, jobs_of(steps[..done])), stations)
     }
 
     invariant every model: Model {
@@ -295,14 +297,15 @@ export fn plan_with_terms(stations: [Station], dock_budget: u32, terms: Terms) -
     prove total_saving.units + offer.saving.units <= failures_before.units  // So the sum fits.
     total_saving = total_saving.checked_add(offer.saving)
       else panic("no more can be saved than there was to begin with")
-    spec earlier = steps
+    spec earlier = jobs_of(steps)
     steps.push(Step { exchange: offer.exchange, saving: offer.saving, total_saving })
-    prove network.layout() == after_steps(stations, steps)
+    prove jobs_of(steps) == earlier + [offer.exchange]
+    prove network.layout() == after_jobs(stations, jobs_of(steps))
     proof network.keeps_the_limits()
-    spec before = after_steps(stations, earlier)
+    spec before = after_jobs(stations, earlier)
     proof keeps_whole_modules(before, offer.exchange, stations, terms.module_size)
     proof opens_what_it_changes(before, offer.exchange, stations, opened_by(earlier))
-    proof keeps_each_role(before, stations, earlier, steps[earlier.size])
+    proof keeps_each_role(before, stations, earlier, offer.exchange)
   }
 
   proof network.best_quote_is_best_choice(none, docks_left >= terms.module_size)

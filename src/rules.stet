@@ -120,39 +120,28 @@ pub spec fn has_changed_by_modules(layout: [Stock], stations: [Station], module_
   }
 }
 
-pub spec fn after_steps(stations: [Station], steps: [Step]) -> [Stock] {
-  claim result.is_empty() or has_same_totals(result, layout_of(stations))
-
-  last = steps.last() else return layout_of(stations)
-  after_exchange(after_steps(stations, steps[..steps.size - 1]), last.exchange)
-}
-
 // The stations that have been opened once this exchange is done too, in order of opening.
 pub spec fn opened_after(opened: [Size], exchange: Exchange) -> [Size] {
-  match exchange {
-    :bike(_, _) => opened
-    :empty_dock(from, to) | :occupied_dock(from, to) | :module(from, to, _, _) =>
-      with_site(with_site(opened, from), to)
-    :dock_then_bike(from, _, to) | :bike_then_dock(from, _, to) =>
-      with_site(with_site(opened, from), to)
-  }
+  giver = giver_in(exchange) else return opened
+  taker = taker_in(exchange) else return opened
+  with_site(with_site(opened, giver), taker)
 }
 
 pub spec fn with_site(opened: [Size], index: Size) -> [Size] {
   if opened.has(index) { opened } else { opened + [index] }
 }
 
-pub spec fn opened_by(steps: [Step]) -> [Size] {
-  last = steps.last() else return []
-  opened_after(opened_by(steps[..steps.size - 1]), last.exchange)
+pub spec fn opened_by(jobs: [Exchange]) -> [Size] {
+  last = jobs.last() else return []
+  opened_after(opened_by(jobs[..jobs.size - 1]), last)
 }
 
-pub spec fn gives_docks(steps: [Step], index: Size) -> Bool {
-  any step in steps { giver_in(step.exchange) == index }
+pub spec fn gives_docks(jobs: [Exchange], index: Size) -> Bool {
+  any job in jobs { giver_in(job) == index }
 }
 
-pub spec fn takes_docks(steps: [Step], index: Size) -> Bool {
-  any step in steps { taker_in(step.exchange) == index }
+pub spec fn takes_docks(jobs: [Exchange], index: Size) -> Bool {
+  any job in jobs { taker_in(job) == index }
 }
 
 pub spec fn allows_sites(terms: Terms, count: Int) -> Bool {
@@ -266,7 +255,8 @@ pub spec fn millionths_in(estimate: Estimate) -> Int? {
 // A station's failures, in millionths. The claims hold whatever a table has for the questions that
 // were never asked, so none of them rests on the 0 that fills a gap.
 pub spec fn failures_at(model: Model, index: Int, docks: Int, bikes: Int) -> Int {
-  if not (0 <= index <= 1 << 56 and 0 <= bikes <= docks <= u32.max_value()) { return 0 }
+  // A proof's numbers have no limits, but a Question holds a Size and two u32s.
+  if not (0 <= index <= Size.largest() and 0 <= bikes <= docks <= u32.max_value()) { return 0 }
   model.get((index, u32(docks), u32(bikes)))?.units else 0
 }
 
@@ -278,7 +268,7 @@ pub spec fn failures_in(model: Model, layout: [Stock]) -> Int {
 }
 
 pub spec fn saved_by(model: Model, stations: [Station], steps: [Step]) -> Int {
-  failures_in(model, layout_of(stations)) - failures_in(model, after_steps(stations, steps))
+  failures_in(model, layout_of(stations)) - failures_in(model, after_jobs(stations, jobs_of(steps)))
 }
 
 // Each step lowers the model's failures, by just the amounts that are listed beside it.
@@ -381,8 +371,8 @@ pub spec fn is_best_after(
   is_best_choice(
     model,
     stations,
-    after_steps(stations, done),
-    opened_by(done),
+    after_jobs(stations, jobs_of(done)),
+    opened_by(jobs_of(done)),
     chosen,
     terms,
     docks_moved_by(done) + terms.module_size <= dock_budget,
@@ -466,13 +456,6 @@ pub spec fn is_doable(stations: [Station], jobs: [Exchange]) -> Bool {
   is_safe_order(stations, jobs) and every job in jobs {
     if job is :module(_, _, docks, bikes) { bikes <= docks }
   }
-}
-
-// Done in turn, these jobs safely take the stations from how they start to how they end.
-pub spec fn leads(start: [Station], jobs: [Exchange], end: [Station]) -> Bool {
-  is_safe_order(start, jobs)
-    and after_jobs(start, jobs) == layout_of(end)
-    and has_same_limits(end, start)
 }
 
 // It has one line for each different job, in the order of their first turns, with all its turns.

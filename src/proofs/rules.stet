@@ -41,30 +41,34 @@ pub proof fn opens_what_it_changes(
 
 // The stations with fewer docks than at the start are those that gave some, and those with more
 // took some. Each opened site is one or the other.
-pub spec fn shows_each_role(layout: [Stock], stations: [Station], steps: [Step]) -> Bool {
+pub spec fn shows_each_role(layout: [Stock], stations: [Station], jobs: [Exchange]) -> Bool {
   opaque
 
   every index: Size {
     gained = docks_gained(layout, stations, index)
-    gives_docks(steps, index) == (gained < 0)
-      and takes_docks(steps, index) == (gained > 0)
-      and opened_by(steps).has(index) == (gained != 0)
+    gives_docks(jobs, index) == (gained < 0)
+      and takes_docks(jobs, index) == (gained > 0)
+      and opened_by(jobs).has(index) == (gained != 0)
   }
 }
 
-pub proof fn keeps_each_role(layout: [Stock], stations: [Station], steps: [Step], next: Step) {
-  spec after = after_exchange(layout, next.exchange)
+pub proof fn keeps_each_role(
+  layout: [Stock],
+  stations: [Station],
+  jobs: [Exchange],
+  next: Exchange,
+) {
+  spec after = after_exchange(layout, next)
 
-  require shows_each_role(layout, stations, steps), layout.size == stations.size
-  require is_among(next.exchange, layout.size), not reverses(next.exchange, layout, stations)
+  require shows_each_role(layout, stations, jobs), layout.size == stations.size
+  require is_among(next, layout.size), not reverses(next, layout, stations)
 
-  claim shows_each_role(after, stations, steps + [next])
+  claim shows_each_role(after, stations, jobs + [next])
 
   prove every index: Size {
     more = docks_gained(after, stations, index) - docks_gained(layout, stations, index)
-    (more < 0) == (giver_in(next.exchange) == index)
-      and (more > 0) == (taker_in(next.exchange) == index)
+    (more < 0) == (giver_in(next) == index) and (more > 0) == (taker_in(next) == index)
   } by {
-    cases next.exchange
+    cases next
   }
 }
