@@ -11,12 +11,12 @@ import ./src/demand {
 import ./src/exchange { Exchange }
 import ./src/network { Network }
 import ./src/rules {
-  after_first_trip, after_jobs, allows_sites, bad_term_in, docks_moved_by, failures_in, gives_docks,
-  has_best_steps, has_changed_by_modules, has_changed_only_at, has_same_limits, has_same_totals,
-  is_best_after, is_curve_of, is_doable, is_first_flaw, is_made_of_modules, is_safe_order,
-  is_tally_of, is_within_limits, jobs_of, jobs_on, keeps_each_role, keeps_whole_modules, layout_of,
-  opened_by, opens_what_it_changes, saved_by, saves_as_listed, shows_each_role, site_allows,
-  starts_unchanged, takes_docks,
+  after_jobs, bad_term_in, docks_moved_by, failures_in, has_best_steps, has_same_limits,
+  is_best_after, is_curve_of, is_doable, is_first_flaw, is_safe_order, is_tally_of,
+  is_within_limits, jobs_of, jobs_on, keeps_each_role, keeps_to_allowed_sites,
+  keeps_totals_and_limits, keeps_totals_and_limits_midway, keeps_whole_modules, layout_of,
+  moves_docks_one_way, moves_whole_modules, opened_by, opens_what_it_changes, saved_by,
+  saves_as_listed, shows_each_role, site_allows, starts_unchanged,
 }
 import ./src/sheet { Line, can_be_done_in_turn, lines_for }
 import ./src/station { Flaw, Station }
@@ -103,13 +103,13 @@ export fn plan_with_terms(stations: [Station], dock_budget: u32, terms: Terms) -
     fails BadTerm | BadStation | BadEstimate | TooManyFailures {
   claim terminates
 
-  // A bad term is named before anything else is looked at.
+  // Refusals. A bad term is named before anything else is looked at.
   claim (fails BadTerm) == (bad_term_in(terms) is not none)
   claim if fails BadTerm(bad) { bad_term_in(terms) == bad and Demand.estimate never called }
+
+  // Next comes the first bad station, before the model is asked anything.
   claim (fails BadStation)
     == (bad_term_in(terms) is none and not is_within_limits(layout_of(stations), stations))
-
-  // It's the first bad station that's named, before the model is asked anything.
   claim if fails BadStation(bad) {
     Demand.estimate never called and is_first_flaw(stations, bad.station, bad.flaw)
   }
@@ -126,7 +126,7 @@ export fn plan_with_terms(stations: [Station], dock_budget: u32, terms: Terms) -
     }
   }
 
-  // The model is only asked about numbers that a site allows, and never the same thing twice.
+  // Questions. The model is only asked about numbers that a site allows, and nothing twice.
   claim before Demand.estimate(index, docks, bikes) { site_allows(stations, index, docks, bikes) }
 
   claim before Demand.estimate(index, docks, bikes) {
@@ -140,52 +140,36 @@ export fn plan_with_terms(stations: [Station], dock_budget: u32, terms: Terms) -
   claim before Network.new(given, given_terms) { given == stations and given_terms == terms }
   claim if succeeds { Network.carry_out.calls.size == result.steps.size }
 
-  // Wherever the crew stops, nothing has been added or lost, and every station is within its
-  // limits.
+  // Totals and limits. They're kept after every trip, so `Plan.sheet` never refuses this plan, even
+  // if it's cut short.
+  claim if succeeds { keeps_totals_and_limits(stations, result.steps) }
+  claim if succeeds { keeps_totals_and_limits_midway(stations, result.steps) }
   claim if succeeds {
-    every done in 0..=result.steps.size {
-      has_same_totals(after_jobs(stations, jobs_of(result.steps[..done])), layout_of(stations))
-        and is_within_limits(after_jobs(stations, jobs_of(result.steps[..done])), stations)
-    }
+    every done in 0..=result.steps.size { is_doable(stations, jobs_of(result.steps[..done])) }
   }
 
-  // The same goes between the two trips of an exchange among three stations.
-  claim if succeeds {
-    every at, step in result.steps {
-      midway = after_first_trip(after_jobs(stations, jobs_of(result.steps[..at])), step.exchange)
-      has_same_totals(midway, layout_of(stations)) and is_within_limits(midway, stations)
-    }
-  }
-
+  // The budget and the terms. They're kept wherever the crew stops.
   claim if succeeds { docks_moved_by(result.steps) <= dock_budget }
-
-  // Each job is one that modules of this size allow, and no station is left with part of one.
   claim if succeeds {
-    every step in result.steps { is_made_of_modules(step.exchange, terms.module_size) }
+    moves_whole_modules(stations, result.steps, terms.module_size)
   }
 
+  claim if succeeds { keeps_to_allowed_sites(stations, result.steps, terms) }
+
+  // One-way docks. No station both gains and loses docks, so no site is opened for nothing.
+  claim if succeeds { moves_docks_one_way(jobs_of(result.steps)) }
   claim if succeeds {
-    every done in 0..=result.steps.size {
-      has_changed_by_modules(
-        after_jobs(stations, jobs_of(result.steps[..done])),
-        stations,
-        terms.module_size,
-      )
-    }
+    every site in result.opened_sites { site.docks_after != site.docks_before }
   }
 
+  // The plan's stations. They start as they were given, and end as the steps leave them.
+  claim if succeeds { result.starting_stations == stations }
   claim if succeeds {
     layout_of(result.stations) == after_jobs(stations, jobs_of(result.steps))
       and has_same_limits(result.stations, stations)
   }
 
-  claim if succeeds { result.starting_stations == stations }
-
-  // So `Plan.sheet` never refuses this plan, even if it's cut short.
-  claim if succeeds {
-    every done in 0..=result.steps.size { is_doable(stations, jobs_of(result.steps[..done])) }
-  }
-
+  // The opened sites. They're just those that the steps open, in order and with their real docks.
   claim if succeeds {
     result.opened_sites.map(site => site.station) == opened_by(jobs_of(result.steps))
   }
@@ -197,34 +181,11 @@ export fn plan_with_terms(stations: [Station], dock_budget: u32, terms: Terms) -
     }
   }
 
-  // No station both gains and loses docks, so no site is opened for nothing.
-  claim if succeeds {
-    every index: Size {
-      not (gives_docks(jobs_of(result.steps), index) and takes_docks(jobs_of(result.steps), index))
-    }
-  }
-
-  claim if succeeds {
-    every site in result.opened_sites { site.docks_after != site.docks_before }
-  }
-
-  // Wherever the crew stops, it hasn't opened too many sites, or changed the docks anywhere else.
-  claim if succeeds {
-    every done in 0..=result.steps.size {
-      opened = opened_by(jobs_of(result.steps[..done]))
-      allows_sites(terms, opened.size)
-        and has_changed_only_at(
-          after_jobs(stations, jobs_of(result.steps[..done])),
-          stations,
-          opened,
-        )
-    }
-  }
-
+  // The curve. Item n is what the list saves if it's followed as far as n docks allow.
   claim if succeeds { is_curve_of(result.saving_by_docks_moved, result.steps) }
 
-  // These hold for any model that would have given the answers that the caller gave. There's always
-  // such a model, or they'd say nothing.
+  // Savings. They're right for any model that would have given the answers that the caller gave.
+  // There's always such a model, or the claims about one would say nothing.
   claim if succeeds {
     any model: Model { is_answered_by(model) }
   }
@@ -237,7 +198,7 @@ export fn plan_with_terms(stations: [Station], dock_budget: u32, terms: Terms) -
     }
   }
 
-  // Each step is the best on offer, and the list doesn't end while an allowed exchange would help.
+  // Choice. Each step is the best on offer, and the list doesn't end while one on offer would help.
   claim every model: Model {
     if succeeds and is_answered_by(model) {
       has_best_steps(model, stations, dock_budget, terms, result.steps)

@@ -5,6 +5,15 @@ part of rules
 
 pub spec fn docks_moved_by(steps: [Step]) -> Int { steps.sum(step => docks_in(step.exchange)) }
 
+// Each job is one that modules of this size allow, and wherever the crew stops, no station is left
+// with part of one.
+pub spec fn moves_whole_modules(stations: [Station], steps: [Step], module_size: u32) -> Bool {
+  (every step in steps { is_made_of_modules(step.exchange, module_size) })
+    and every done in 0..=steps.size {
+      has_changed_by_modules(after_jobs(stations, jobs_of(steps[..done])), stations, module_size)
+    }
+}
+
 // It moves just a bike, or else just one module, which is at most full. Only modules of one can go
 // among three stations, and they're never written as a `module`.
 pub spec fn is_made_of_modules(exchange: Exchange, module_size: Int) -> Bool {
@@ -21,6 +30,15 @@ pub spec fn has_changed_by_modules(layout: [Stock], stations: [Station], module_
 
   module_size > 0 and layout.size == stations.size and every index, stock in layout {
     (stock.docks - stations[index].docks).floor_mod(module_size) == 0
+  }
+}
+
+// Wherever the crew stops, it hasn't opened too many sites, or changed the docks anywhere else.
+pub spec fn keeps_to_allowed_sites(stations: [Station], steps: [Step], terms: Terms) -> Bool {
+  every done in 0..=steps.size {
+    jobs = jobs_of(steps[..done])
+    allows_sites(terms, opened_by(jobs).size)
+      and has_changed_only_at(after_jobs(stations, jobs), stations, opened_by(jobs))
   }
 }
 
@@ -59,11 +77,15 @@ pub spec fn has_changed_only_at(layout: [Stock], stations: [Station], opened: [S
     and every index, stock in layout { stock.docks == stations[index].docks or opened.has(index) }
 }
 
-pub spec fn gives_docks(jobs: [Exchange], index: Size) -> Bool {
+pub spec fn moves_docks_one_way(jobs: [Exchange]) -> Bool {
+  every index: Size { not (gives_docks(jobs, index) and takes_docks(jobs, index)) }
+}
+
+spec fn gives_docks(jobs: [Exchange], index: Size) -> Bool {
   any job in jobs { giver_in(job) == index }
 }
 
-pub spec fn takes_docks(jobs: [Exchange], index: Size) -> Bool {
+spec fn takes_docks(jobs: [Exchange], index: Size) -> Bool {
   any job in jobs { taker_in(job) == index }
 }
 

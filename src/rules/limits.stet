@@ -2,6 +2,22 @@
 
 part of rules
 
+// Wherever the crew stops, nothing has been added or lost, and every station is within its limits.
+pub spec fn keeps_totals_and_limits(stations: [Station], steps: [Step]) -> Bool {
+  every done in 0..=steps.size {
+    layout = after_jobs(stations, jobs_of(steps[..done]))
+    has_same_totals(layout, layout_of(stations)) and is_within_limits(layout, stations)
+  }
+}
+
+// The same goes between the two trips of an exchange among three stations.
+pub spec fn keeps_totals_and_limits_midway(stations: [Station], steps: [Step]) -> Bool {
+  every at, step in steps {
+    midway = after_first_trip(after_jobs(stations, jobs_of(steps[..at])), step.exchange)
+    has_same_totals(midway, layout_of(stations)) and is_within_limits(midway, stations)
+  }
+}
+
 pub spec fn has_same_totals(a: [Stock], b: [Stock]) -> Bool {
   a.sum(stock => stock.docks) == b.sum(stock => stock.docks)
     and a.sum(stock => stock.bikes) == b.sum(stock => stock.bikes)
