@@ -13,14 +13,14 @@ import ./src/network { Network }
 import ./src/rules {
   after_jobs, bad_term_in, docks_moved_by, failures_in, has_best_steps, has_same_limits,
   is_best_after, is_curve_of, is_doable, is_first_flaw, is_safe_order, is_tally_of,
-  is_within_limits, jobs_of, jobs_on, keeps_each_role, keeps_to_allowed_sites,
-  keeps_totals_and_limits, keeps_totals_and_limits_midway, keeps_whole_modules, layout_of,
-  moves_docks_one_way, moves_whole_modules, opened_by, opens_what_it_changes, saved_by,
-  saves_as_listed, shows_each_role, site_allows, starts_unchanged,
+  is_within_limits, jobs_of, jobs_on, keeps_to_allowed_sites, keeps_totals_and_limits,
+  keeps_totals_and_limits_midway, layout_of, moves_docks_one_way, moves_whole_modules, opened_by,
+  saves_as_listed, site_allows,
 }
 import ./src/sheet { Line, can_be_done_in_turn, lines_for }
 import ./src/station { Flaw, Station }
 import ./src/terms { BadTerm, Terms }
+import ./src/work_list { WorkList }
 
 // The claims on `plan_with_terms` cover every question that the library asks.
 claim never uses Demand.estimate except [plan_with_terms]
@@ -214,76 +214,59 @@ export fn plan_with_terms(stations: [Station], dock_budget: u32, terms: Terms) -
   var network = Network.new(stations, terms)
   failures_before = network.failures() else fail TooManyFailures {}
 
-  var steps = List<Step>(), docks_left = Int(dock_budget), total_saving: Failures = 0
-  proof starts_unchanged(stations, terms.module_size)
-  while network.best_offer(may_move_a_module: docks_left >= terms.module_size) is some(offer) {
-    decreases Int.max_value() - total_saving.units
-    invariant docks_left == dock_budget - docks_moved_by(steps)
-    invariant network.has_every_answer() and network.terms == terms
-    invariant Network.carry_out.calls.size == steps.size
-    invariant 0 <= docks_left <= dock_budget
-    invariant total_saving >= 0
-    invariant network.opened.keys() == opened_by(jobs_of(steps))
-    invariant network.starting_stations() == stations
-    invariant network.layout() == after_jobs(stations, jobs_of(steps))
-    invariant shows_each_role(after_jobs(stations, jobs_of(steps)), stations, jobs_of(steps))
-    invariant every done in 0..=steps.size { is_safe_order(stations, jobs_of(steps[..done])) }
-    invariant every done in 0..=steps.size {
-      is_within_limits(after_jobs(stations, jobs_of(steps[..done])), stations)
-    }
-
+  var list = WorkList.new(stations, dock_budget, terms)
+  while network.best_offer(list.may_move_a_module()) is some(offer) {
+    decreases Int.max_value() - list.total_saving.units
+    invariant list.start == stations and list.dock_budget == dock_budget and list.terms == terms
+    invariant list.has_led_to(network)
+    invariant network.has_every_answer() and Network.carry_out.calls.size == list.steps.size
     invariant every model: Model {
       if is_answered_by(model) {
         network.agrees_with(model)
+          and list.agrees_with(model)
           and failures_before.units == failures_in(model, layout_of(stations))
-          and total_saving.units == saved_by(model, stations, steps)
-          and saves_as_listed(model, stations, terms, steps)
       }
     }
 
-    invariant every model: Model {
-      if is_answered_by(model) { has_best_steps(model, stations, dock_budget, terms, steps) }
-    }
-
-    proof network.best_quote_is_best_choice(offer, docks_left >= terms.module_size)
+    proof list.best_offer_is_best_step(network, offer)
     proof network.first_trip_is_safe(offer.exchange)
     proof network.never_reverses(offer.exchange)
     network.carry_out(offer.exchange)
-    docks_left -= offer.exchange.docks_moved()
+    proof network.keeps_the_limits()
 
-    // These steps rule out the panic below. They rest on the model's calls, so they don't count as
-    // a proof of a plain sum's guard.
+    // The running total never passes the failures at the start, which rules out `push`'s panic.
     prove network.agrees_with(network.model())
     proof network.no_part_exceeds_the_whole(0)
-    prove total_saving.units + offer.saving.units <= failures_before.units  // So the sum fits.
-    total_saving = total_saving.checked_add(offer.saving)
-      else panic("no more can be saved than there was to begin with")
-    spec earlier = jobs_of(steps)
-    steps.push(Step { exchange: offer.exchange, saving: offer.saving, total_saving })
-    prove jobs_of(steps) == earlier + [offer.exchange]
-    prove network.layout() == after_jobs(stations, jobs_of(steps))
-    proof network.keeps_the_limits()
-    spec before = after_jobs(stations, earlier)
-    proof keeps_whole_modules(before, offer.exchange, stations, terms.module_size)
-    proof opens_what_it_changes(before, offer.exchange, stations, opened_by(earlier))
-    proof keeps_each_role(before, stations, earlier, offer.exchange)
+    prove failures_in(network.model(), network.layout()) >= 0
+    prove list.agrees_with(network.model())
+    prove failures_before.units == failures_in(network.model(), layout_of(stations))
+    prove failures_in(network.model(), network.layout())
+      == failures_before.units - list.total_saving.units - offer.saving.units
+    prove list.total_saving.units + offer.saving.units <= failures_before.units
+    list.push(offer)
   }
 
-  proof network.best_quote_is_best_choice(none, docks_left >= terms.module_size)
+  proof list.best_offer_is_best_step(network, none)
   proof network.keeps_the_limits()
-  after = network.stations()
+  finished_plan(list, network, failures_before)
+}
+
+fn finished_plan(take list: WorkList, network: Network, failures_before: Failures) -> Plan {
+  proved require list.has_led_to(network), failures_before >= 0
+
+  stations = network.stations()
   Plan {
-    saving_by_docks_moved: saving_by_docks_moved(steps),
-    steps,
+    saving_by_docks_moved: saving_by_docks_moved(list.steps),
     opened_sites: network.opened.map(index => OpenedSite {
       station: index,
-      docks_before: stations[index].docks,
-      docks_after: after[index].docks,
+      docks_before: list.start[index].docks,
+      docks_after: stations[index].docks,
     }),
-    starting_stations: stations,
-    stations: after,
+    starting_stations: list.start,
+    stations,
     failures_before,
-    failures_after: failures_before - total_saving,
+    failures_after: failures_before - list.total_saving,
+    steps: list.steps,
   }
 }
 

@@ -65,6 +65,10 @@ pub fn Network.new(stations: [Station], terms: Terms) -> Network {
   proved require terms.flaw() is none
   proved require every station in stations { station.flaw() is none }
   claim before Demand.estimate(index, docks, bikes) {
+    site_allows(stations, index, docks, bikes) and Demand.estimate(index, docks, bikes) never called
+  }
+
+  claim before Demand.estimate(index, docks, bikes) {
     layout_of(stations).get(index) is some(stock)
       and is_within_one_change(stock, docks, bikes, terms.module_size)
   }
