@@ -11,13 +11,13 @@ import ./src/demand {
 import ./src/exchange { Exchange }
 import ./src/network { Network }
 import ./src/rules {
-  after_jobs, bad_term_in, docks_moved_by, failures_in, has_best_steps, has_same_limits,
-  is_best_after, is_curve_of, is_doable, is_first_flaw, is_safe_order, is_tally_of,
+  after_jobs, bad_term_in, can_be_done, docks_moved_by, failures_in, has_best_steps,
+  has_same_limits, is_best_after, is_curve_of, is_first_flaw, is_safe_order, is_tally_of,
   is_within_limits, jobs_of, jobs_on, keeps_to_allowed_sites, keeps_totals_and_limits,
   keeps_totals_and_limits_midway, layout_of, moves_docks_one_way, moves_whole_modules, opened_by,
   saves_as_listed, site_allows,
 }
-import ./src/sheet { Line, can_be_done_in_turn, lines_for }
+import ./src/sheet { Line, is_safe_as_listed, lines_for }
 import ./src/station { Flaw, Station }
 import ./src/terms { BadTerm, Terms }
 import ./src/work_list { WorkList }
@@ -145,7 +145,7 @@ export fn plan_with_terms(stations: [Station], dock_budget: u32, terms: Terms) -
   claim if succeeds { keeps_totals_and_limits(stations, result.steps) }
   claim if succeeds { keeps_totals_and_limits_midway(stations, result.steps) }
   claim if succeeds {
-    every done in 0..=result.steps.size { is_doable(stations, jobs_of(result.steps[..done])) }
+    every done in 0..=result.steps.size { can_be_done(stations, jobs_of(result.steps[..done])) }
   }
 
   // The budget and the terms. They're kept wherever the crew stops.
@@ -302,7 +302,7 @@ export fn Plan.sheet(self) -> List<Line> fails BadPlan {
 
   claim terminates
   claim never uses Demand
-  claim succeeds == is_doable(@starting_stations, planned)
+  claim succeeds == can_be_done(@starting_stations, planned)
 
   // It has every job of the plan just once, and no other.
   claim if succeeds { is_permutation(jobs_on(result), planned) }
@@ -327,6 +327,7 @@ export fn Plan.sheet(self) -> List<Line> fails BadPlan {
   }
 
   jobs = @steps.map(step => step.exchange)
-  if not can_be_done_in_turn(jobs, @starting_stations) { fail BadPlan {} }
+  if jobs.any(job => job.is_overloaded()) { fail BadPlan {} }
+  if not is_safe_as_listed(jobs, @starting_stations) { fail BadPlan {} }
   lines_for(jobs, @starting_stations)
 }

@@ -456,13 +456,12 @@ fn check_sheet(stations: [Station], planned: Plan, finished: [Station]) {
   expect work_down(stations, sheet) == finished
 
   jobs = planned.steps.map(step => step.exchange)
-  one_line_each =
-    Set.of(jobs).map(exchange => Line { exchange, times: jobs.count(job => job == exchange) })
-  if work_down(stations, one_line_each) is not none { expect sheet == one_line_each }
+  tally = Set.of(jobs).map(exchange => Line { exchange, times: jobs.count(job => job == exchange) })
+  if work_down(stations, tally) is not none { expect sheet == tally }
 
   // Each job's first line keeps its place, and its lines add up.
   expect sheet.all(line => line.times > 0)
-  expect one_line_each == Set.of(sheet.map(line => line.exchange)).map(exchange => Line {
+  expect tally == Set.of(sheet.map(line => line.exchange)).map(exchange => Line {
     exchange,
     times: sheet.filter(line => line.exchange == exchange).sum(line => line.times),
   })

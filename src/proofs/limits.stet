@@ -1,5 +1,5 @@
-// Shows that a crew can work down a sheet just if each station, taken alone, is within its limits
-// at the end of each line.
+// Shows that a sheet is safe just if each station, taken alone, is within its limits at the end of
+// each line.
 
 part of sheet
 
@@ -44,7 +44,7 @@ spec fn is_like(station: Station, site: Station, stock: Stock) -> Bool {
     and stock_of(station) == stock
 }
 
-spec fn can_repeat(stations: [Station], job: Exchange, times: Int) -> Bool {
+spec fn ends_within_limits(stations: [Station], job: Exchange, times: Int) -> Bool {
   is_among(job, stations.size) and every index, station in stations {
     if touches(job, index) {
       can_hold(station, plus(stock_of(station), job, index, times))
@@ -63,18 +63,19 @@ spec fn stock_after(start: Station, index: Int, lines: [Line]) -> Stock {
   plus(stock_after(start, index, lines[..lines.size - 1]), last.exchange, index, last.times)
 }
 
-spec fn keeps_limits(start: Station, index: Int, lines: [Line]) -> Bool {
+// This one station is within its limits at the start, and at the end of each line.
+spec fn is_safe_at(start: Station, index: Int, lines: [Line]) -> Bool {
   claim if result {
     can_hold(start, stock_of(start)) and can_hold(start, stock_after(start, index, lines))
   }
 
   can_hold(start, stock_after(start, index, lines))
-    and (lines.is_empty() or keeps_limits(start, index, lines[..lines.size - 1]))
+    and (lines.is_empty() or is_safe_at(start, index, lines[..lines.size - 1]))
 }
 
-spec fn is_workable(lines: [Line], stations: [Station]) -> Bool {
+spec fn is_safe_at_each_station(lines: [Line], stations: [Station]) -> Bool {
   are_among(lines, stations.size)
-    and every index, start in stations { keeps_limits(start, index, lines) }
+    and every index, start in stations { is_safe_at(start, index, lines) }
 }
 
 // The positions rise, and no line that stops at the station is left out.
@@ -158,15 +159,15 @@ proof fn lines_add_up(lines: [Line], stations: [Station]) {
   }
 }
 
-proof fn lines_are_safe(lines: [Line], stations: [Station]) {
+proof fn safety_goes_by_station(lines: [Line], stations: [Station]) {
   require are_among(lines, stations.size)
-  claim is_safe_order(stations, jobs_on(lines)) == is_workable(lines, stations)
+  claim is_safe_order(stations, jobs_on(lines)) == is_safe_at_each_station(lines, stations)
 
   lines_add_up(lines, stations)
   if lines.last() is some(last) {
     top = lines[..lines.size - 1]
     lines_add_up(top, stations)
-    lines_are_safe(top, stations)
+    safety_goes_by_station(top, stations)
     repeats_are_safe(jobs_on(top), last.exchange, last.times, stations)
   }
 }
@@ -195,18 +196,20 @@ proof fn order_leaves_no_trace(a: [Exchange], b: [Exchange], stations: [Station]
   jobs_add_up(b, stations)
 }
 
-proof fn top_is_workable(lines: [Line], count: Size, stations: [Station]) {
+proof fn top_is_safe(lines: [Line], count: Size, stations: [Station]) {
   require count <= lines.size
-  claim if is_workable(lines, stations) { is_workable(lines[..count], stations) }
+  claim if is_safe_at_each_station(lines, stations) {
+    is_safe_at_each_station(lines[..count], stations)
+  }
 
-  if count < lines.size { top_is_workable(lines[..lines.size - 1], count, stations) }
+  if count < lines.size { top_is_safe(lines[..lines.size - 1], count, stations) }
 }
 
 proof fn other_lines_change_nothing(start: Station, index: Int, lines: [Line], from: Int) {
   require 0 <= from <= lines.size
   require every at in from..lines.size { not touches(lines[at].exchange, index) }
   claim stock_after(start, index, lines) == stock_after(start, index, lines[..from])
-  claim keeps_limits(start, index, lines) == keeps_limits(start, index, lines[..from])
+  claim is_safe_at(start, index, lines) == is_safe_at(start, index, lines[..from])
 
   if from < lines.size {
     other_lines_change_nothing(start, index, lines[..lines.size - 1], from)
@@ -228,7 +231,7 @@ proof fn join_only_moves_its_stations(
   claim stock_after(start, index, after)
     == plus(stock_after(start, index, before), line.exchange, index, line.times)
   claim if not touches(line.exchange, index) {
-    keeps_limits(start, index, after) == keeps_limits(start, index, before)
+    is_safe_at(start, index, after) == is_safe_at(start, index, before)
   }
 
   last = before.size - 1

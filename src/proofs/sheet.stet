@@ -34,12 +34,12 @@ proof fn repeats_count(job: Exchange, times: Size) {
   if times > 0 { repeats_count(job, times - 1) }
 }
 
-proof fn singles_count(lines: [Line], jobs: [Exchange]) {
+proof fn unjoined_lines_count(lines: [Line], jobs: [Exchange]) {
   require lines == jobs.map(exchange => Line { exchange, times: 1 })
   claim jobs_on(lines) == jobs
   claim every job: Exchange { times_on(lines, job) == jobs.count_of(job) }
 
   if jobs.size > 0 {
-    singles_count(lines[..lines.size - 1], jobs[..jobs.size - 1])
+    unjoined_lines_count(lines[..lines.size - 1], jobs[..jobs.size - 1])
   }
 }

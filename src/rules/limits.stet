@@ -43,8 +43,8 @@ spec fn limits_of(stations: [Station]) -> [(u32, u32)] {
   stations.map(station => (station.min_docks, station.max_docks))
 }
 
-// A crew can do these jobs in turn. Every station is within its limits at the start, after each
-// job, and between the two trips of an exchange among three stations.
+// Done in turn, these jobs keep every station within its limits: at the start, after each job, and
+// between the two trips of an exchange among three stations.
 pub spec fn is_safe_order(stations: [Station], jobs: [Exchange]) -> Bool {
   claim if result { is_within_limits(layout_of(stations), stations) }
   claim if result { is_within_limits(after_jobs(stations, jobs), stations) }

@@ -2,8 +2,9 @@
 
 part of rules
 
-// The order is safe, and no module carries more bikes than it has docks.
-pub spec fn is_doable(stations: [Station], jobs: [Exchange]) -> Bool {
+// A plan gets a sheet just if its jobs can be done. That means that their order is safe, and that
+// no module carries more bikes than it has docks.
+pub spec fn can_be_done(stations: [Station], jobs: [Exchange]) -> Bool {
   is_safe_order(stations, jobs) and every job in jobs {
     if job is :module(_, _, docks, bikes) { bikes <= docks }
   }
