@@ -1,10 +1,10 @@
-import ./src/demand { Demand, Estimate, Need, Shortages }
+import ./src/demand { Demand, Estimate, Need, SquaredShortages }
 import ./src/station { fixed, roomy }
 
 // A quiet station with bikes to spare, and a small one that needs five.
 const two_stations = [roomy(6, 6), roomy(2, 1)]
 
-with Demand = Shortages { needs: [Need {}, Need { bikes: 5 }] }
+with Demand = SquaredShortages { needs: [Need {}, Need { bikes: 5 }] }
 
 test "a plan fills the empty dock, and then moves docks until the budget is spent" {
   expect plan(two_stations, 2) == Plan {

@@ -1,8 +1,8 @@
-import ./demand { Demand, Need, Shortages }
+import ./demand { Demand, Need, SquaredShortages }
 import ./station { fixed, roomy }
 
 fn first_offer(city: [(Station, Need)]) -> Offer? {
-  with Demand = Shortages { needs: city.map(((_, need)) => need) } {
+  with Demand = SquaredShortages { needs: city.map(((_, need)) => need) } {
     Network.new(city.map(((station, _)) => station), Terms {}).best_offer(may_move_a_module: true)
   }
 }
@@ -42,7 +42,7 @@ test "an exchange that only moves a failure elsewhere isn't offered" {
 }
 
 test "an exchange refreshes only its own stations"
-    with Demand = Shortages { needs: [Need {}, Need {}, Need { bikes: 4 }] } {
+    with Demand = SquaredShortages { needs: [Need {}, Need {}, Need { bikes: 4 }] } {
   var network = Network.new([roomy(4, 2), roomy(4, 2), roomy(2, 2)], Terms {})
   expect network.failures() == 4
   asked = Demand.estimate.calls.size

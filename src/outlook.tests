@@ -1,7 +1,7 @@
-import ./demand { Demand, Need, Shortages }
+import ./demand { Demand, Need, SquaredShortages }
 import ./station { all_changes, fixed, roomy }
 
-with Demand = Shortages { needs: [Need { bikes: 5, empty_docks: 3 }] }
+with Demand = SquaredShortages { needs: [Need { bikes: 5, empty_docks: 3 }] }
 
 test "each change is priced against the station as it is" {
   var answers = Answers.new()

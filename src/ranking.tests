@@ -1,7 +1,7 @@
-import ./demand { Answers, Demand, Need, Shortages }
+import ./demand { Answers, Demand, Need, SquaredShortages }
 import ./station { Station, fixed, roomy }
 
-with Demand = Shortages { needs: [2, 5, 3, 5, 9].map(bikes => Need { bikes }) }
+with Demand = SquaredShortages { needs: [2, 5, 3, 5, 9].map(bikes => Need { bikes }) }
 
 fn outlook_of(index: Size, station: Station) -> Outlook {
   require station.flaw() is none

@@ -3,7 +3,7 @@
 
 import random
 import /docks { BadPlan, OpenedSite, Plan, Step, plan, plan_with_terms }
-import /src/demand { Demand, Estimate, Failures, Need, Shortages }
+import /src/demand { Demand, Estimate, Failures, Need, Shortages, SquaredShortages }
 import /src/exchange { Exchange }
 import /src/sheet { Line }
 import /src/station { Station }
@@ -14,7 +14,9 @@ const cities_per_seed = 10
 
 // The searches count failures in millionths of a rider.
 const one_rider = 1_000_000
-const todays_terms = Terms { module_size: 1, most_sites: none, least_saving: 0.000004 }
+
+// These are spelled out, so that a change to the library's defaults is noticed.
+const default_terms = Terms { module_size: 1, most_sites: none, least_saving: 0.000004 }
 
 fn random_stations(edit rng: random.Rng, count: Int, most_docks: Int = few_docks) -> List<Station> {
   List.filled_by(count, _ => {
@@ -22,6 +24,15 @@ fn random_stations(edit rng: random.Rng, count: Int, most_docks: Int = few_docks
       List.filled_by(3, _ => u32(rng.below(most_docks + 1))).sorted() else panic("three were drawn")
     Station { docks, bikes: u32(rng.below(docks + 1)), min_docks, max_docks }
   })
+}
+
+// Stations that may all grow to `most_docks`, and a need for each.
+fn random_city(edit rng: random.Rng, count: Int, most_docks: Int) -> (List<Station>, List<Need>) {
+  stations = random_stations(edit rng, count, most_docks)
+    .map(station => Station { ..station, max_docks: u32(most_docks) })
+  needs =
+    stations.map(_ => Need { bikes: rng.below(most_docks), empty_docks: rng.below(most_docks) })
+  (stations, needs)
 }
 
 // A model with no shape at all, whose answers are listed by station, docks and bikes.
@@ -263,7 +274,7 @@ test "for any model, each step is the best on offer, until none helps" (seed: u3
     stations = random_stations(edit rng, 2 + rng.below(6))
     with Demand = Arbitrary.new(edit rng, stations.size) {
       budget = u32(rng.below(6))
-      check_every_step(stations, budget, todays_terms, plan(stations, budget))
+      check_every_step(stations, budget, default_terms, plan(stations, budget))
     }
   }
 }
@@ -285,25 +296,10 @@ test "that holds on any terms" (seed: u32) {
 test "it holds when a roomy city runs out of sites" (seed: u32) {
   var rng = random.new(seed)
   terms = Terms { module_size: u32(1 + rng.below(3)), most_sites: u32(2 + rng.below(4)) }
-  most_docks = docks_for(terms)
-  stations = random_stations(edit rng, 9, most_docks)
-    .map(station => Station { ..station, min_docks: 0, max_docks: u32(most_docks) })
-  needs =
-    stations.map(_ => Need { bikes: rng.below(most_docks), empty_docks: rng.below(most_docks) })
-  with Demand = Shortages { needs } {
+  (drawn, needs) = random_city(edit rng, 9, docks_for(terms))
+  stations = drawn.map(station => Station { ..station, min_docks: 0 })
+  with Demand = SquaredShortages { needs } {
     check_every_step(stations, 99, terms, plan_with_terms(stations, 99, terms))
-  }
-}
-
-// Each wanted bike or empty dock that a station lacks turns away one rider.
-type EvenShortages { needs: List<Need> }
-
-EvenShortages is Demand {
-  fn estimate(self, index: Size, docks: u32, bikes: u32) -> Estimate {
-    Estimate {
-      failed_rentals: F64(max(@needs[index].bikes - bikes, 0)),
-      failed_returns: F64(max(@needs[index].empty_docks - (docks - bikes), 0)),
-    }
   }
 }
 
@@ -316,7 +312,7 @@ test "it holds when most jobs tie" (seed: u32) {
   stations = random_stations(edit rng, 3 + rng.below(7), most_docks)
     .map(station => Station { ..station, bikes: station.docks * u32(rng.below(2)) })
   kinds = [Need {}, Need { bikes: most_docks }, Need { empty_docks: most_docks }]
-  with Demand = EvenShortages { needs: stations.map(_ => kinds[rng.below(3)]) } {
+  with Demand = Shortages { needs: stations.map(_ => kinds[rng.below(3)]) } {
     check_every_step(stations, 99, terms, plan_with_terms(stations, 99, terms))
   }
 }
@@ -325,7 +321,7 @@ test "a smaller budget gives the start of the same list, and the saving that was
   seed: u32,
 ) {
   var rng = random.new(seed)
-  terms = each(todays_terms, random_terms(edit rng))
+  terms = each(default_terms, random_terms(edit rng))
   stations = random_stations(edit rng, 12, docks_for(terms))
   with Demand = Arbitrary.new(edit rng, stations.size, docks_for(terms)) {
     whole = plan_with_terms(stations, 99, terms)
@@ -369,7 +365,7 @@ fn questions_about(stations: [Station], module_size: Int) -> Set<(Int, Int, Int)
 
 test "the model is asked just what each new layout needs, once and in turn" (seed: u32) {
   var rng = random.new(seed)
-  terms = each(todays_terms, random_terms(edit rng))
+  terms = each(default_terms, random_terms(edit rng))
   var now = random_stations(edit rng, 12, docks_for(terms))
   with Demand = Arbitrary.new(edit rng, now.size, docks_for(terms)) {
     steps = plan_with_terms(now, 99, terms).steps
@@ -420,7 +416,7 @@ test "for a model that replays riders, no layout within the budget beats the pla
     all_bikes = stations.sum(station => Int(station.bikes))
     budget = u32(rng.below(5))
     with Demand = Replay.new(edit rng, stations.size) {
-      check_every_step(stations, budget, todays_terms, plan(stations, budget))
+      check_every_step(stations, budget, default_terms, plan(stations, budget))
       expect fewest_failures(stations, 0, all_docks, all_bikes, budget)
         == failures(plan(stations, budget).stations)
     }
@@ -480,17 +476,13 @@ fn check_sheet(stations: [Station], planned: Plan, finished: [Station]) {
 test "a crew can work down any plan's sheet, and it's only split where it must be" (seed: u32) {
   var rng = random.new(seed)
   terms = random_terms(edit rng)
-  most_docks = docks_for(terms)
-  stations = random_stations(edit rng, 2 + rng.below(4), most_docks)
-    .map(station => Station { ..station, max_docks: u32(most_docks) })
-  needs =
-    stations.map(_ => Need { bikes: rng.below(most_docks), empty_docks: rng.below(most_docks) })
-  with Demand = Shortages { needs } {
+  (stations, needs) = random_city(edit rng, 2 + rng.below(4), docks_for(terms))
+  with Demand = SquaredShortages { needs } {
     planned = plan_with_terms(stations, 99, terms)
     check_sheet(stations, planned, planned.stations)
   }
 
-  with Demand = Arbitrary.new(edit rng, stations.size, most_docks) {
+  with Demand = Arbitrary.new(edit rng, stations.size, docks_for(terms)) {
     planned = plan_with_terms(stations, 99, terms)
     check_sheet(stations, planned, planned.stations)
   }
@@ -542,12 +534,8 @@ fn edit_at_random(edit rng: random.Rng, edit steps: List<Step>, choices: [Job]) 
 test "an edited plan gets such a sheet if its steps can be done, and otherwise none" (seed: u32) {
   var rng = random.new(seed)
   terms = random_terms(edit rng)
-  most_docks = docks_for(terms)
-  stations = random_stations(edit rng, 2 + rng.below(4), most_docks)
-    .map(station => Station { ..station, max_docks: u32(most_docks) })
-  needs =
-    stations.map(_ => Need { bikes: rng.below(most_docks), empty_docks: rng.below(most_docks) })
-  planned = with Demand = Shortages { needs } { plan_with_terms(stations, 99, terms) }
+  (stations, needs) = random_city(edit rng, 2 + rng.below(4), docks_for(terms))
+  planned = with Demand = SquaredShortages { needs } { plan_with_terms(stations, 99, terms) }
   choices = all_jobs(stations.size, terms.module_size)
   for _ in 0..10 {
     var edited = copy planned

@@ -1,32 +1,34 @@
 // Plans and sheets on a city's own terms, for cities small enough to work out by hand.
 
 import /docks { BadPlan, Plan, Step, plan_with_terms }
-import /src/demand { Demand, Estimate, Failures }
+import /src/demand { Demand, Estimate, Failures, Need, Question, Shortages }
 import /src/exchange { Exchange }
 import /src/station { Station }
 import /src/terms { BadTerm, Terms }
 
-// A station's failures are the wanted bikes and free docks that it lacks, times its weight.
-data Wants { bikes: Int = 0, free_docks: Int = 0, weight: F64 = 1.0 }
-data Site { station: Station, wants: Wants }
-type City { sites: List<Site> }
+data Site { station: Station, need: Need }
 
-City is Demand {
-  fn estimate(self, index: Size, docks: u32, bikes: u32) -> Estimate {
-    wants = @sites[index].wants
-    Estimate {
-      failed_rentals: F64(max(wants.bikes - bikes, 0)) * wants.weight,
-      failed_returns: F64(max(wants.free_docks - (docks - bikes), 0)) * wants.weight,
-    }
-  }
+fn site(docks: u32, bikes: u32, limits: (u32, u32), need: Need = Need {}) -> Site {
+  Site { station: Station { docks, bikes, min_docks: limits.0, max_docks: limits.1 }, need }
 }
 
-fn site(docks: u32, bikes: u32, limits: (u32, u32), wants: Wants = Wants {}) -> Site {
-  Site { station: Station { docks, bikes, min_docks: limits.0, max_docks: limits.1 }, wants }
-}
+fn stations_of(sites: [Site]) -> List<Station> { sites.map(site => site.station) }
+
+fn model_of(sites: [Site]) -> Shortages { Shortages { needs: sites.map(site => site.need) } }
 
 fn plan_for(sites: [Site], dock_budget: u32, terms: Terms) -> Plan {
-  plan_with_terms(sites.map(site => site.station), dock_budget, terms)
+  with Demand = model_of(sites) { plan_with_terms(stations_of(sites), dock_budget, terms) }
+}
+
+// What the model is asked for that plan, in order.
+fn questions_for(sites: [Site], dock_budget: u32, terms: Terms) -> List<Question> {
+  with Demand = model_of(sites) {
+    earlier = Demand.estimate.calls.size
+    _ = plan_with_terms(stations_of(sites), dock_budget, terms)
+    Demand.estimate.calls[earlier..].map(
+      call => (call.args.station, call.args.docks, call.args.bikes)
+    )
+  }
 }
 
 fn jobs(planned: Plan) -> List<(Exchange, Failures)> {
@@ -37,18 +39,19 @@ fn opened(planned: Plan) -> List<(Size, u32, u32)> {
   planned.opened_sites.map(site => (site.station, site.docks_before, site.docks_after))
 }
 
+const twos = Terms { module_size: 2 }
 const threes = Terms { module_size: 3 }
 
-const one_taker = [site(10, 5, (4, 10)), site(4, 2, (4, 10), Wants { bikes: 4, free_docks: 5 })]
+const one_taker = [site(10, 5, (4, 10)), site(4, 2, (4, 10), Need { bikes: 4, empty_docks: 5 })]
 
-test "a module carries the fewest bikes that save most" with Demand = City { sites: one_taker } {
+test "a module carries the fewest bikes that save most" {
   planned = plan_for(one_taker, 7, threes)
   expect jobs(planned) == [(:module(0, 1, 3, 0), 3), (:module(0, 1, 3, 2), 2)]
   expect planned.saving_by_docks_moved == [0, 0, 0, 3, 3, 3, 5]
   expect opened(planned) == [(0, 10, 4), (1, 4, 10)]
 }
 
-test "a remainder too small for a module goes unused" with Demand = City { sites: one_taker } {
+test "a remainder too small for a module goes unused" {
   planned = plan_for(one_taker, 5, threes)
   expect jobs(planned) == [(:module(0, 1, 3, 0), 3)]
   expect planned.saving_by_docks_moved == [0, 0, 0, 3]
@@ -56,11 +59,11 @@ test "a remainder too small for a module goes unused" with Demand = City { sites
 
 const two_takers = [
   site(12, 0, (3, 12)),
-  site(3, 0, (3, 12), Wants { free_docks: 7, weight: 3.0 }),
-  site(3, 0, (3, 12), Wants { free_docks: 6, weight: 2.0 }),
+  site(3, 0, (3, 12), Need { empty_docks: 7, weight: 3.0 }),
+  site(3, 0, (3, 12), Need { empty_docks: 6, weight: 2.0 }),
 ]
 
-test "each site is listed once, in order of opening" with Demand = City { sites: two_takers } {
+test "each site is listed once, in order of opening" {
   planned = plan_for(two_takers, 9, threes)
   expect jobs(planned)
     == [(:module(0, 1, 3, 0), 9), (:module(0, 2, 3, 0), 6), (:module(0, 1, 3, 0), 3)]
@@ -68,57 +71,55 @@ test "each site is listed once, in order of opening" with Demand = City { sites:
   expect opened(planned) == [(0, 12, 3), (1, 3, 9), (2, 3, 6)]
 }
 
-test "a limit on sites that's just met changes nothing" with Demand = City { sites: two_takers } {
+test "a limit on sites that's just met changes nothing" {
   expect plan_for(two_takers, 9, Terms { ..threes, most_sites: 3 })
     == plan_for(two_takers, 9, threes)
 }
 
-test "the list goes on past a job that would open too many sites"
-    with Demand = City { sites: two_takers } {
+test "the list goes on past a job that would open too many sites" {
   planned = plan_for(two_takers, 9, Terms { ..threes, most_sites: 2 })
   expect jobs(planned) == [(:module(0, 1, 3, 0), 9), (:module(0, 1, 3, 0), 3)]
   expect planned.saving_by_docks_moved == [0, 0, 0, 9, 9, 9, 12] and planned.failures_after == 6
 }
 
-test "no dock moves with fewer than two sites" with Demand = City { sites: two_takers } {
+test "no dock moves with fewer than two sites" {
   planned = plan_for(two_takers, 9, Terms { ..threes, most_sites: u32(each(0, 1)) })
   expect planned.steps.is_empty() and planned.opened_sites.is_empty()
   expect planned.saving_by_docks_moved == [0]
 }
 
 // After the first job, four closed stations would each gain more than the open one.
-const many_takers = [site(30, 0, (0, 30)), site(0, 0, (0, 9), Wants { free_docks: 4, weight: 3.0 })]
-  + List.filled(4, site(0, 0, (0, 9), Wants { free_docks: 3, weight: 2.0 }))
+const many_takers = [site(30, 0, (0, 30)), site(0, 0, (0, 9), Need { empty_docks: 4, weight: 3.0 })]
+  + List.filled(4, site(0, 0, (0, 9), Need { empty_docks: 3, weight: 2.0 }))
 
-test "an open site is found behind better ones that can't be opened"
-    with Demand = City { sites: many_takers } {
+test "an open site is found behind better ones that can't be opened" {
   expect jobs(plan_for(many_takers, 30, Terms { ..threes, most_sites: 2 }))
     == [(:module(0, 1, 3, 0), 9), (:module(0, 1, 3, 0), 3)]
   expect jobs(plan_for(many_takers, 30, Terms { ..threes, most_sites: 3 }))
     == [(:module(0, 1, 3, 0), 9), (:module(0, 2, 3, 0), 6), (:module(0, 1, 3, 0), 3)]
 }
 
-test "the giver is listed before the taker" with Demand = City { sites: one_taker.reversed() } {
+test "the giver is listed before the taker" {
   expect opened(plan_for(one_taker.reversed(), 3, threes)) == [(1, 10, 7), (0, 4, 7)]
 }
 
-const bikes_apart = [site(4, 0, (2, 4)), site(2, 2, (2, 2)), site(2, 2, (2, 4), Wants { bikes: 4 })]
+const bikes_apart = [site(4, 0, (2, 4)), site(2, 2, (2, 2)), site(2, 2, (2, 4), Need { bikes: 4 })]
 
-test "a station that only gives bikes isn't opened" with Demand = City { sites: bikes_apart } {
+test "a station that only gives bikes isn't opened" {
   planned = plan_for(bikes_apart, 2, Terms { most_sites: 2 })
   expect jobs(planned) == [(:dock_then_bike(0, 1, 2), 1), (:dock_then_bike(0, 1, 2), 1)]
   expect opened(planned) == [(0, 4, 2), (2, 2, 4)]
 }
 
-test "larger modules never go among three stations" with Demand = City { sites: bikes_apart } {
-  expect plan_for(bikes_apart, 2, Terms { module_size: 2, most_sites: 2 }).steps.is_empty()
+test "larger modules never go among three stations" {
+  expect plan_for(bikes_apart, 2, Terms { ..twos, most_sites: 2 }).steps.is_empty()
 }
 
 test "a module stays, even where the station would be better off without it" {
   // Station 1 can only get two bikes by way of a module.
-  sites = [site(2, 2, (0, 2)), site(2, 0, (2, 4))]
+  stations = stations_of([site(2, 2, (0, 2)), site(2, 0, (2, 4))])
   with Demand = Detour {} {
-    planned = plan_for(sites, 9, Terms { module_size: 2, most_sites: 2 })
+    planned = plan_with_terms(stations, 9, Terms { ..twos, most_sites: 2 })
     expect jobs(planned) == [(:module(0, 1, 2, 2), 1)]
     expect opened(planned) == [(0, 2, 0), (1, 2, 4)]
   }
@@ -139,54 +140,55 @@ Detour is Demand {
 
 const small_gain = [
   site(6, 1, (3, 6)),
-  site(3, 0, (3, 3), Wants { bikes: 1, weight: 0.5 }),
-  site(3, 0, (3, 6), Wants { free_docks: 6 }),
+  site(3, 0, (3, 3), Need { bikes: 1, weight: 0.5 }),
+  site(3, 0, (3, 6), Need { empty_docks: 6 }),
 ]
 
-test "a bike that saves just the least saving comes before a module"
-    with Demand = City { sites: small_gain } {
+test "a bike that saves just the least saving comes before a module" {
   planned = plan_for(small_gain, 3, Terms { ..threes, least_saving: 0.5 })
   expect jobs(planned) == [(:bike(0, 1), 0.5), (:module(0, 2, 3, 0), 3)]
   expect planned.saving_by_docks_moved == [0.5, 0.5, 0.5, 3.5]
 }
 
-test "bikes still move when no site may be opened" with Demand = City { sites: small_gain } {
+test "bikes still move when no site may be opened" {
   planned = plan_for(small_gain, 3, Terms { ..threes, most_sites: 0 })
   expect jobs(planned) == [(:bike(0, 1), 0.5)] and planned.opened_sites.is_empty()
 }
 
-test "a bike that saves a millionth less is passed over" with Demand = City { sites: small_gain } {
+test "a bike that saves a millionth less is passed over" {
   planned = plan_for(small_gain, 3, Terms { ..threes, least_saving: 0.500001 })
   expect jobs(planned) == [(:module(0, 2, 3, 0), 3)]
   expect planned.saving_by_docks_moved == [0, 0, 0, 3]
 }
 
-const room_for_two = [site(10, 0, (4, 10)), site(4, 0, (4, 6), Wants { free_docks: 9 })]
+const room_for_two = [site(10, 0, (4, 10)), site(4, 0, (4, 6), Need { empty_docks: 9 })]
 
-test "a module that doesn't fit isn't offered or asked about"
-    with Demand = City { sites: room_for_two } {
+test "a module that doesn't fit isn't offered or asked about" {
   expect plan_for(room_for_two, 6, threes).steps.is_empty()
-  expect Demand.estimate.calls.all(call => call.args.station != 1 or call.args.docks == 4)
+  expect questions_for(room_for_two, 6, threes).all(((index, docks, _)) => index != 1 or docks == 4)
 }
 
-test "a smaller module does fit" with Demand = City { sites: room_for_two } {
-  planned = plan_for(room_for_two, 6, Terms { module_size: 2 })
+test "a smaller module does fit" {
+  planned = plan_for(room_for_two, 6, twos)
   expect jobs(planned) == [(:module(0, 1, 2, 0), 2)]
   expect planned.saving_by_docks_moved == [0, 0, 2]
 }
 
 test "a bad term is named before a bad station, and the model is asked nothing"
-    with Demand = City { sites: one_taker } {
-  sites = each(one_taker[..], [one_taker[0], site(3, 0, (4, 10))])
+    with Demand = model_of(one_taker) {
+  stations = stations_of(each(one_taker[..], [one_taker[0], site(3, 0, (4, 10))]))
   bad_size = Terms { module_size: each(0, 13, u32.max_value()), least_saving: each(1, 0) }
-  expect plan_for(sites, 9, bad_size) fails BadTerm.module_size
-  expect plan_for(sites, 9, Terms { least_saving: each(0.000003, 0) }) fails BadTerm.least_saving
+  expect plan_with_terms(stations, 9, bad_size) fails BadTerm.module_size
+  expect plan_with_terms(stations, 9, Terms {
+    least_saving: each(0.000003, 0),
+  }) fails BadTerm.least_saving
+
   expect Demand.estimate never called
 }
 
-const large_move = [site(12, 12, (0, 12)), site(0, 0, (0, 12), Wants { bikes: 12 })]
+const large_move = [site(12, 12, (0, 12)), site(0, 0, (0, 12), Need { bikes: 12 })]
 
-test "the largest module can travel full" with Demand = City { sites: large_move } {
+test "the largest module can travel full" {
   planned = plan_for(large_move, 12, Terms { module_size: 12, least_saving: 0.000004 })
   expect jobs(planned) == [(:module(0, 1, 12, 12), 12)]
 }
@@ -197,47 +199,47 @@ fn lines(planned: Plan) -> List<(Int, Exchange)> {
 
 const bikes_only = [
   site(6, 5, (6, 6)),
-  site(6, 0, (6, 6), Wants { bikes: 3, weight: 2.0 }),
-  site(6, 0, (6, 6), Wants { bikes: 1 }),
+  site(6, 0, (6, 6), Need { bikes: 3, weight: 2.0 }),
+  site(6, 0, (6, 6), Need { bikes: 1 }),
 ]
 
-test "alike jobs share a line of the sheet" with Demand = City { sites: bikes_only } {
+test "alike jobs share a line of the sheet" {
   expect lines(plan_for(bikes_only, 0, Terms {})) == [(3, :bike(0, 1)), (1, :bike(0, 2))]
 }
 
-test "they share it even with another job between them" with Demand = City { sites: two_takers } {
+test "they share it even with another job between them" {
   expect lines(plan_for(two_takers, 9, threes))
     == [(2, :module(0, 1, 3, 0)), (1, :module(0, 2, 3, 0))]
 }
 
-test "a plan with no jobs has an empty sheet" with Demand = City { sites: two_takers } {
+test "a plan with no jobs has an empty sheet" {
   expect lines(plan_for(two_takers, 9, Terms { ..threes, most_sites: 1 })).is_empty()
   expect lines(plan_for([], 9, threes)).is_empty()
 }
 
-test "modules with different loads aren't alike" with Demand = City { sites: one_taker } {
+test "modules with different loads aren't alike" {
   expect lines(plan_for(one_taker, 7, threes))
     == [(1, :module(0, 1, 3, 0)), (1, :module(0, 1, 3, 2))]
 }
 
-test "an exchange among three stations stays one job" with Demand = City { sites: bikes_apart } {
+test "an exchange among three stations stays one job" {
   expect lines(plan_for(bikes_apart, 2, Terms {})) == [(2, :dock_then_bike(0, 1, 2))]
 }
 
-test "the model is asked nothing for the sheet" with Demand = City { sites: two_takers } {
-  planned = plan_for(two_takers, 9, threes)
+test "the model is asked nothing for the sheet" with Demand = model_of(two_takers) {
+  planned = plan_with_terms(stations_of(two_takers), 9, threes)
   asked = Demand.estimate.calls.size
   expect lines(planned).size == 2 and Demand.estimate.calls.size == asked
 }
 
-const one_dock = [site(6, 3, (6, 6)), site(1, 0, (1, 4), Wants { bikes: 4 }), site(3, 1, (0, 3))]
+const one_dock = [site(6, 3, (6, 6)), site(1, 0, (1, 4), Need { bikes: 4 }), site(3, 1, (0, 3))]
 
-test "bikes wait for the module that makes room for them" with Demand = City { sites: one_dock } {
+test "bikes wait for the module that makes room for them" {
   expect lines(plan_for(one_dock, 3, threes))
     == [(1, :bike(0, 1)), (1, :module(2, 1, 3, 1)), (2, :bike(0, 1))]
 }
 
-test "a plan's final stations play no part in its sheet" with Demand = City { sites: bikes_only } {
+test "a plan's final stations play no part in its sheet" {
   var planned = plan_for(bikes_only, 0, Terms {})
   match each(0..3) {
     0 => planned.stations = bikes_only.map(site => site.station)
@@ -248,8 +250,7 @@ test "a plan's final stations play no part in its sheet" with Demand = City { si
   expect lines(planned) == [(3, :bike(0, 1)), (1, :bike(0, 2))]
 }
 
-test "a plan whose steps can't be done from its starting stations has no sheet"
-    with Demand = City { sites: bikes_only } {
+test "a plan whose steps can't be done from its starting stations has no sheet" {
   var planned = plan_for(bikes_only, 0, Terms {})
   match each(0..4) {
     0 => planned.starting_stations = planned.stations
@@ -263,13 +264,12 @@ test "a plan whose steps can't be done from its starting stations has no sheet"
 
 // Station 0 gives its three bikes, and then a fourth that a module has brought.
 const passed_on = [
-  site(4, 3, (2, 13), Wants { free_docks: 9, weight: 4.0 }),
-  site(9, 4, (1, 17), Wants { bikes: 10, free_docks: 7 }),
-  site(7, 5, (3, 13), Wants { bikes: 1, weight: 4.0 }),
+  site(4, 3, (2, 13), Need { empty_docks: 9, weight: 4.0 }),
+  site(9, 4, (1, 17), Need { bikes: 10, empty_docks: 7 }),
+  site(7, 5, (3, 13), Need { bikes: 1, weight: 4.0 }),
 ]
 
-test "a plan that's cut short gets the sheet of a smaller budget"
-    with Demand = City { sites: passed_on } {
+test "a plan that's cut short gets the sheet of a smaller budget" {
   var planned = plan_for(passed_on, 6, threes)
   expect planned.steps.size == 6
 
@@ -281,18 +281,16 @@ test "a plan that's cut short gets the sheet of a smaller budget"
   expect lines(planned).is_empty()
 }
 
-test "there's no sheet without a step that a later one needs"
-    with Demand = City { sites: passed_on } {
+test "there's no sheet without a step that a later one needs" {
   var planned = plan_for(passed_on, 6, threes)
   expect planned.steps.remove(3).exchange == :module(2, 0, 3, 1)
   expect planned.sheet() fails BadPlan {}
 }
 
-const one_module = [site(10, 5, (4, 10)), site(4, 0, (4, 10), Wants { free_docks: 6 })]
+const one_module = [site(10, 5, (4, 10)), site(4, 0, (4, 10), Need { empty_docks: 6 })]
 
-test "a module can be edited to travel full, but no fuller"
-    with Demand = City { sites: one_module } {
-  var planned = plan_for(one_module, 2, Terms { module_size: 2 })
+test "a module can be edited to travel full, but no fuller" {
+  var planned = plan_for(one_module, 2, twos)
   expect jobs(planned) == [(:module(0, 1, 2, 0), 2)]
 
   planned.steps[0].exchange = :module(0, 1, 2, 2)
@@ -310,11 +308,11 @@ fn plan_in_each_order<n>(sites: [Site; n], dock_budget: u32, terms: Terms) -> (P
     given[positions[at]] = site
   }
 
-  with Demand = City { sites: given } { (plan_for(given, dock_budget, terms), positions) }
+  (plan_for(given, dock_budget, terms), positions)
 }
 
 const two_sites = Terms { most_sites: 2 }
-const short_of_docks = site(10, 0, (10, 30), Wants { free_docks: 30 })
+const short_of_docks = site(10, 0, (10, 30), Need { empty_docks: 30 })
 
 test "a tie goes to the giver that had most to spare" {
   sites = [site(11, 0, (10, 11)), site(30, 0, (10, 30)), short_of_docks]
@@ -324,14 +322,14 @@ test "a tie goes to the giver that had most to spare" {
 }
 
 test "next it goes to the taker that had most room" {
-  sites = [site(30, 0, (10, 30)), site(10, 0, (10, 11), Wants { free_docks: 30 }), short_of_docks]
+  sites = [site(30, 0, (10, 30)), site(10, 0, (10, 11), Need { empty_docks: 30 }), short_of_docks]
   (planned, [a, _, c]) = plan_in_each_order(sites, 20, two_sites)
   expect lines(planned) == [(20, :empty_dock(a, c))]
   expect planned.failures_before - planned.failures_after == 20
 }
 
 test "a larger saving still comes before more room" {
-  cramped = site(10, 0, (10, 11), Wants { free_docks: 30, weight: 2.0 })
+  cramped = site(10, 0, (10, 11), Need { empty_docks: 30, weight: 2.0 })
   sites = [site(30, 0, (10, 30)), cramped, short_of_docks]
   (planned, [a, b, _]) = plan_in_each_order(sites, 20, two_sites)
   expect jobs(planned) == [(:empty_dock(a, b), 2)]
@@ -348,9 +346,9 @@ test "fewer bikes come before more docks to spare" {
   sites = [
     site(12, 0, (10, 12)),
     site(30, 29, (10, 30)),
-    site(10, 0, (10, 30), Wants { free_docks: 11 }),
+    site(10, 0, (10, 30), Need { empty_docks: 11 }),
   ]
-  (planned, [a, _, c]) = plan_in_each_order(sites, 2, Terms { module_size: 2 })
+  (planned, [a, _, c]) = plan_in_each_order(sites, 2, twos)
   expect jobs(planned) == [(:module(a, c, 2, 0), 1)]
 }
 
@@ -359,7 +357,7 @@ test "a tie among three stations goes to the giver that had most to spare" {
     site(5, 0, (4, 5)),
     site(8, 0, (4, 8)),
     site(2, 2, (2, 2)),
-    site(2, 2, (2, 4), Wants { bikes: 4 }),
+    site(2, 2, (2, 4), Need { bikes: 4 }),
   ]
   (planned, [_, b, c, d]) = plan_in_each_order(sites, 2, Terms {})
   expect jobs(planned) == [(:dock_then_bike(b, c, d), 1), (:dock_then_bike(b, c, d), 1)]
@@ -367,48 +365,45 @@ test "a tie among three stations goes to the giver that had most to spare" {
 }
 
 const small_steps = [
-  site(9, 9, (6, 9), Wants { free_docks: 6, weight: 0.1 }),
-  site(9, 0, (9, 12), Wants { bikes: 6, weight: 0.1 }),
+  site(9, 9, (6, 9), Need { empty_docks: 6, weight: 0.1 }),
+  site(9, 0, (9, 12), Need { bikes: 6, weight: 0.1 }),
 ]
 
-test "a module that's been installed doesn't come back" with Demand = City { sites: small_steps } {
+test "a module that's been installed doesn't come back" {
   planned = plan_for(small_steps, 12, Terms { ..threes, least_saving: 0.25 })
   expect jobs(planned) == [(:module(0, 1, 3, 3), 0.3)]
   expect opened(planned) == [(0, 9, 6), (1, 9, 12)]
 }
 
-test "on the default least saving, bikes do that work" with Demand = City { sites: small_steps } {
+test "on the default least saving, bikes do that work" {
   planned = plan_for(small_steps, 12, threes)
   expect lines(planned) == [(6, :bike(0, 1))]
   expect planned.saving_by_docks_moved == [1.2] and planned.opened_sites.is_empty()
 }
 
 const stopover = [
-  site(4, 3, (2, 8), Wants { bikes: 4, weight: 2.0 }),
-  site(1, 0, (0, 5), Wants { bikes: 3, free_docks: 3, weight: 3.0 }),
-  site(1, 0, (1, 3), Wants { free_docks: 4, weight: 4.0 }),
+  site(4, 3, (2, 8), Need { bikes: 4, weight: 2.0 }),
+  site(1, 0, (0, 5), Need { bikes: 3, empty_docks: 3, weight: 3.0 }),
+  site(1, 0, (1, 3), Need { empty_docks: 4, weight: 4.0 }),
 ]
 
-test "a module that's been installed doesn't go on to a third station"
-    with Demand = City { sites: stopover } {
-  planned = plan_for(stopover, 4, Terms { module_size: 2 })
+test "a module that's been installed doesn't go on to a third station" {
+  planned = plan_for(stopover, 4, twos)
   expect jobs(planned) == [(:module(0, 1, 2, 1), 4)]
   expect planned.failures_before == 29 and planned.failures_after == 25
   expect opened(planned) == [(0, 4, 2), (1, 1, 3)]
 }
 
-const one_way = [site(4, 2, (2, 4)), site(2, 0, (2, 4), Wants { free_docks: 4 })]
+const one_way = [site(4, 2, (2, 4)), site(2, 0, (2, 4), Need { empty_docks: 4 })]
 
-test "the model is asked about a module that can't come back"
-    with Demand = City { sites: one_way } {
-  expect jobs(plan_for(one_way, 2, Terms { module_size: 2 })) == [(:module(0, 1, 2, 0), 2)]
-  asked = Demand.estimate.calls.map(call => (call.args.station, call.args.docks, call.args.bikes))
+test "the model is asked about a module that can't come back" {
+  expect jobs(plan_for(one_way, 2, twos)) == [(:module(0, 1, 2, 0), 2)]
+  asked = questions_for(one_way, 2, twos)
   expect asked.size == 12 and asked.last() == (0, 4, 4)
 }
 
-test "an edited plan isn't held to the budget, the terms or one-way docks"
-    with Demand = City { sites: one_way } {
-  var planned = plan_for(one_way, 2, Terms { module_size: 2 })
+test "an edited plan isn't held to the budget, the terms or one-way docks" {
+  var planned = plan_for(one_way, 2, twos)
   dock_back = Step { exchange: :empty_dock(1, 0), saving: 0, total_saving: 0 }
   planned.steps += [dock_back, dock_back]
   expect lines(planned) == [(1, :module(0, 1, 2, 0)), (2, :empty_dock(1, 0))]
