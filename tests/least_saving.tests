@@ -1,9 +1,11 @@
-// Pins the least that an exchange has to save, which is four millionths of a rider.
+// The least that an exchange has to save, which is four millionths of a rider by default.
 
 import /docks { Step, plan }
 import /src/demand { Demand, Estimate }
 import /src/exchange { Exchange }
 import /src/station { Station, roomy }
+import /src/terms { Terms }
+import ./support/small_cities { jobs, plan_for, small_gain, threes }
 
 const start = roomy(4, 2)
 
@@ -39,7 +41,7 @@ test "an exchange that saves four millionths is listed" {
     == [Step { exchange, saving: 0.000004, total_saving: 0.000004 }]
 }
 
-test "an exchange that saves three millionths isn't" {
+test "an exchange that saves three millionths isn't listed" {
   (_, goal) = each(outcomes)
   expect steps_toward(goal, 10.0, [7.0, 10.0, 10.0]).is_empty()
 }
@@ -59,4 +61,16 @@ test "it's the rounded answers that have to differ by four millionths" {
 test "a harmful exchange isn't listed, even if every answer rounds in its favor" {
   (_, goal) = each(outcomes)
   expect steps_toward(goal, 10.501, [11.499, 10.499, 10.499]).is_empty()
+}
+
+test "a bike that saves just the least saving comes before a module" {
+  planned = plan_for(small_gain, 3, Terms { ..threes, least_saving: 0.5 })
+  expect jobs(planned) == [(:bike(0, 1), 0.5), (:module(0, 2, 3, 0), 3)]
+  expect planned.saving_by_docks_moved == [0.5, 0.5, 0.5, 3.5]
+}
+
+test "a bike that saves a millionth under the least saving is passed over" {
+  planned = plan_for(small_gain, 3, Terms { ..threes, least_saving: 0.500001 })
+  expect jobs(planned) == [(:module(0, 2, 3, 0), 3)]
+  expect planned.saving_by_docks_moved == [0, 0, 0, 3]
 }

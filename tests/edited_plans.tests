@@ -1,0 +1,77 @@
+// The crew's sheet, for a plan that the caller has changed.
+
+import /docks { BadPlan, Step }
+import /src/demand { Need }
+import /src/terms { Terms }
+import ./support/small_cities { bikes_only, jobs, lines, one_way, plan_for, site, threes, twos }
+
+test "a plan's final stations play no part in its sheet" {
+  var planned = plan_for(bikes_only, 0, Terms {})
+  match each(0..3) {
+    0 => planned.stations = bikes_only.map(site => site.station)
+    1 => planned.stations.truncate(2)
+    else => planned.stations.push(site(2, 3, (2, 2)).station)
+  }
+
+  expect lines(planned) == [(3, :bike(0, 1)), (1, :bike(0, 2))]
+}
+
+test "a plan whose steps can't be done from its starting stations has no sheet" {
+  var planned = plan_for(bikes_only, 0, Terms {})
+  match each(0..4) {
+    0 => planned.starting_stations = planned.stations
+    1 => planned.starting_stations.truncate(2)
+    2 => planned.starting_stations.push(site(2, 3, (2, 2)).station)
+    else => planned.steps[0].exchange = :bike(1, 1)
+  }
+
+  expect planned.sheet() fails BadPlan {}
+}
+
+// Station 0 gives its three bikes, and then a fourth that a module has brought.
+const passed_on = [
+  site(4, 3, (2, 13), Need { empty_docks: 9, weight: 4.0 }),
+  site(9, 4, (1, 17), Need { bikes: 10, empty_docks: 7 }),
+  site(7, 5, (3, 13), Need { bikes: 1, weight: 4.0 }),
+]
+
+test "a plan that's cut short gets the sheet of a smaller budget" {
+  var planned = plan_for(passed_on, 6, threes)
+  expect planned.steps.size == 6
+
+  planned.steps.truncate(5)
+  expect lines(planned) == [(3, :bike(0, 1)), (1, :module(2, 0, 3, 1)), (1, :bike(0, 1))]
+  expect lines(planned) == lines(plan_for(passed_on, 3, threes))
+
+  planned.steps.clear()
+  expect lines(planned).is_empty()
+}
+
+test "there's no sheet without a step that a later one needs" {
+  var planned = plan_for(passed_on, 6, threes)
+  expect planned.steps.remove(3).exchange == :module(2, 0, 3, 1)
+  expect planned.sheet() fails BadPlan {}
+}
+
+const one_module = [site(10, 5, (4, 10)), site(4, 0, (4, 10), Need { empty_docks: 6 })]
+
+test "a module can be edited to travel full, but no fuller" {
+  var planned = plan_for(one_module, 2, twos)
+  expect jobs(planned) == [(:module(0, 1, 2, 0), 2)]
+
+  planned.steps[0].exchange = :module(0, 1, 2, 2)
+  expect lines(planned) == [(1, :module(0, 1, 2, 2))]
+
+  planned.steps[0].exchange = :module(0, 1, 2, 3)
+  expect planned.sheet() fails BadPlan {}
+}
+
+test "an edited plan isn't held to the budget, the terms or one-way docks" {
+  var planned = plan_for(one_way, 2, twos)
+  dock_back = Step { exchange: :empty_dock(1, 0), saving: 0, total_saving: 0 }
+  planned.steps += [dock_back, dock_back]
+  expect lines(planned) == [(1, :module(0, 1, 2, 0)), (2, :empty_dock(1, 0))]
+
+  planned.steps.push(dock_back)
+  expect planned.sheet() fails BadPlan {}
+}
