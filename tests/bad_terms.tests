@@ -10,9 +10,7 @@ test "a bad term is named before a bad station, and the model is asked nothing"
   stations = stations_of(each(one_taker[..], [one_taker[0], site(3, 0, (4, 10))]))
   bad_size = Terms { module_size: each(0, 13, u32.max_value()), least_saving: each(1, 0) }
   expect plan_with_terms(stations, 9, bad_size) fails BadTerm.module_size
-  expect plan_with_terms(stations, 9, Terms {
-    least_saving: each(0.000003, 0),
-  }) fails BadTerm.least_saving
-
+  too_little = Terms { least_saving: each(0.000003, 0) }
+  expect plan_with_terms(stations, 9, too_little) fails BadTerm.least_saving
   expect Demand.estimate never called
 }

@@ -1,8 +1,13 @@
 // The crew's sheet, for a plan that the caller has changed.
 
-import /docks { BadPlan, Step }
-import /src/demand { Need }
+import random
+import /docks { BadPlan, Step, plan_with_terms }
+import /src/demand { Demand, Need, SquaredShortages }
+import /src/sheet { Line }
 import /src/terms { Terms }
+import ./support/crew { Job, all_jobs, work_down }
+import ./support/random_cities { docks_for, random_city, random_terms }
+import ./support/sheet_check { check_sheet }
 import ./support/small_cities { bikes_only, jobs, lines, one_way, plan_for, site, threes, twos }
 
 test "a plan's final stations play no part in its sheet" {
@@ -74,4 +79,37 @@ test "an edited plan isn't held to the budget, the terms or one-way docks" {
 
   planned.steps.push(dock_back)
   expect planned.sheet() fails BadPlan {}
+}
+
+// Cuts the list short, or strikes out, moves, repeats or replaces one of its steps.
+fn edit_at_random(edit rng: random.Rng, edit steps: List<Step>, choices: [Job]) {
+  if steps.is_empty() { return }
+  (at, other) = (rng.below(steps.size), rng.below(steps.size))
+  match rng.below(6) {
+    0 => steps.truncate(at)
+    1 => _ = steps.remove(at)
+    2 => steps.swap(at, other)
+    3 => steps.insert(other, steps[at])
+    4 if steps[at].exchange is :module(from, to, docks, _) and docks < 12 =>
+      steps[at].exchange = :module(from, to, docks, docks + u32(rng.below(2)))
+    else => steps[at].exchange = choices[rng.below(choices.size)].exchange
+  }
+}
+
+test "an edited plan gets a safe sheet if its steps can be done, and otherwise none" (seed: u32) {
+  var rng = random.new(seed)
+  terms = random_terms(edit rng)
+  (stations, needs) = random_city(edit rng, 2 + rng.below(4), docks_for(terms))
+  planned = with Demand = SquaredShortages { needs } { plan_with_terms(stations, 99, terms) }
+  choices = all_jobs(stations.size, terms.module_size)
+  for _ in 0..10 {
+    var edited = copy planned
+    for _ in 0..=rng.below(2) { edit_at_random(edit rng, edit edited.steps, choices) }
+
+    in_order = edited.steps.map(step => Line { exchange: step.exchange, times: 1 })
+    match work_down(stations, in_order) {
+      some(finished) => check_sheet(stations, edited, finished)
+      none => expect edited.sheet() fails BadPlan {}
+    }
+  }
 }

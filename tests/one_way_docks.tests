@@ -7,6 +7,7 @@ import ./support/small_cities {
   jobs, lines, one_way, opened, plan_for, questions_for, site, stations_of, threes, twos,
 }
 
+// Station 1 gains from having two bikes, and most of all if it has just two docks.
 type Detour {}
 
 Detour is Demand {

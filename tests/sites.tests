@@ -1,7 +1,11 @@
 // Which sites a plan opens, and how a limit on them changes it.
 
-import /src/demand { Need }
+import random
+import /docks { plan_with_terms }
+import /src/demand { Demand, Need }
 import /src/terms { Terms }
+import ./support/models { Arbitrary }
+import ./support/random_cities { docks_for, random_stations, random_terms }
 import ./support/small_cities {
   bikes_apart, jobs, one_taker, opened, plan_for, site, small_gain, threes, two_takers,
 }
@@ -55,4 +59,15 @@ test "an open site is found behind better ones that can't be opened" {
     == [(:module(0, 1, 3, 0), 9), (:module(0, 1, 3, 0), 3)]
   expect jobs(plan_for(many_takers, 30, Terms { ..threes, most_sites: 3 }))
     == [(:module(0, 1, 3, 0), 9), (:module(0, 2, 3, 0), 6), (:module(0, 1, 3, 0), 3)]
+}
+
+test "a limit on sites that the plan keeps anyway changes nothing, even in a tie" (seed: u32) {
+  var rng = random.new(seed)
+  terms = Terms { ..random_terms(edit rng), most_sites: none }
+  stations = random_stations(edit rng, 20, docks_for(terms))
+  with Demand = Arbitrary.new(edit rng, stations.size, docks_for(terms)) {
+    unlimited = plan_with_terms(stations, 99, terms)
+    most_sites = u32(unlimited.opened_sites.size)
+    expect plan_with_terms(stations, 99, Terms { ..terms, most_sites }) == unlimited
+  }
 }
