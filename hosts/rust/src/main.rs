@@ -39,30 +39,36 @@ const fn site(
     }
 }
 
-fn main() -> Result<(), Box<dyn Error>> {
-    let args: Vec<String> = std::env::args().skip(1).collect();
-    let (dock_budget, options) = args.split_first().ok_or(USAGE)?;
-    let dock_budget = dock_budget.parse().map_err(|_| USAGE)?;
-    let wants_sheet = options.iter().any(|option| option == "--sheet");
-    let terms: Vec<_> = options.iter().filter(|option| *option != "--sheet").cloned().collect();
-    let stations = CITY.map(|site| site.station);
-    let model = Model(CITY.map(|site| site.rates).to_vec());
-    let plan = if terms.is_empty() {
-        plan(&stations, dock_budget, &model)?
-    } else {
-        plan_with_terms(&stations, dock_budget, &read_terms(&terms)?, &model)
-            .map_err(|error| error.to_string())?
-    };
+/// What the command line asks for.
+struct Request {
+    dock_budget: u32,
+    /// It's `None` if no term was given.
+    terms: Option<Terms>,
+    wants_sheet: bool,
+}
 
-    if wants_sheet {
-        print_sheet(&plan.sheet()?);
-    } else {
-        print_plan(&plan);
-        if !terms.is_empty() {
-            print_opened_sites(&plan);
-        }
-    }
-    Ok(())
+fn main() -> Result<(), String> {
+    // Rust prints the `Debug` form of what `main` returns, which would leave out the library's
+    // message. So every error becomes text here.
+    run().map_err(|error| error.to_string())
+}
+
+fn run() -> Result<(), Box<dyn Error>> {
+    let args: Vec<String> = std::env::args().skip(1).collect();
+    let request = read_request(&args)?;
+    let plan = plan_city(&request)?;
+    print_report(&request, &plan)
+}
+
+fn read_request(args: &[String]) -> Result<Request, String> {
+    let (dock_budget, options) = args.split_first().ok_or(USAGE)?;
+    let (sheet_flags, term_options): (Vec<_>, Vec<_>) =
+        options.iter().cloned().partition(|option| option == "--sheet");
+    Ok(Request {
+        dock_budget: dock_budget.parse().map_err(|_| USAGE)?,
+        terms: if term_options.is_empty() { None } else { Some(read_terms(&term_options)?) },
+        wants_sheet: !sheet_flags.is_empty(),
+    })
 }
 
 /// The library checks the terms' ranges.
@@ -82,6 +88,27 @@ fn read_terms(options: &[String]) -> Result<Terms, String> {
 
 fn read_value<T: FromStr>(name: &str, value: &str) -> Result<T, String> {
     value.parse().map_err(|_| format!("{name} can't be {value}"))
+}
+
+fn plan_city(request: &Request) -> Result<Plan, Box<dyn Error>> {
+    let stations = CITY.map(|site| site.station);
+    let model = Model(CITY.map(|site| site.rates).to_vec());
+    Ok(match &request.terms {
+        None => plan(&stations, request.dock_budget, &model)?,
+        Some(terms) => plan_with_terms(&stations, request.dock_budget, terms, &model)?,
+    })
+}
+
+fn print_report(request: &Request, plan: &Plan) -> Result<(), Box<dyn Error>> {
+    if request.wants_sheet {
+        print_sheet(&plan.sheet()?);
+    } else {
+        print_plan(plan);
+        if request.terms.is_some() {
+            print_opened_sites(plan);
+        }
+    }
+    Ok(())
 }
 
 fn print_plan(plan: &Plan) {
