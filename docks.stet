@@ -238,8 +238,6 @@ export fn plan_with_terms(stations: [Station], dock_budget: u32, terms: Terms) -
     prove network.agrees_with(network.model())
     proof network.no_part_exceeds_the_whole(0)
     prove failures_in(network.model(), network.layout()) >= 0
-    prove list.agrees_with(network.model())
-    prove failures_before.units == failures_in(network.model(), layout_of(stations))
     prove failures_in(network.model(), network.layout())
       == failures_before.units - list.total_saving.units - offer.saving.units
     prove list.total_saving.units + offer.saving.units <= failures_before.units

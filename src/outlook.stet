@@ -97,9 +97,9 @@ pub fn Outlook.new(
   var savings = List<Failures?>()
   for done in 0..change_count(module_size) {
     invariant answers.has_every_answer() and answers.has_answers_of(old answers)
-
-    // The prover can find these for itself, but takes most of a minute.
     invariant savings.size == done
+
+    // Each saving so far is the model's own, for the change at that position.
     invariant every model: Model {
       if is_answered_by(model) and (old answers).agree_with(model) {
         answers.agree_with(model)

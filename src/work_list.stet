@@ -9,7 +9,7 @@ import ./rules {
   is_among, is_best_after, is_safe_order, is_within_limits, jobs_of, keeps_each_role,
   keeps_to_allowed_sites, keeps_totals_and_limits, keeps_totals_and_limits_midway,
   keeps_whole_modules, layout_of, moves_whole_modules, opened_by, opens_what_it_changes, reverses,
-  saved_by, saves_as_listed, saving_of, shows_each_role, starts_unchanged, terms_allow,
+  saved_by, saves_as_listed, saving_of, shows_each_role, terms_allow,
 }
 import ./station { Station }
 import ./terms { Terms }
@@ -63,7 +63,6 @@ spec fn WorkList.may_go_on_with(self, exchange: Exchange) -> Bool {
 pub fn WorkList.new(start: [Station], dock_budget: u32, terms: Terms) -> WorkList {
   proved require terms.flaw() is none, is_within_limits(layout_of(start), start)
 
-  proof starts_unchanged(start, terms.module_size)
   WorkList { start, dock_budget, terms, steps: [], total_saving: 0, docks_left: dock_budget }
 }
 
@@ -90,6 +89,9 @@ pub fn WorkList.push(edit self, offer: Offer) {
   proof opens_what_it_changes(@layout(), exchange, @start, opened_by(@jobs()))
   proof keeps_each_role(@layout(), @start, @jobs(), exchange)
   @docks_left -= exchange.docks_moved()
+
+  // `plan_with_terms` proves that this fits. That rests on the model's calls, so it doesn't count
+  // as a proof of a plain sum's guard.
   @total_saving = @total_saving.checked_add(saving)
     else panic("no more can be saved than there was to begin with")
   @steps.push(Step { exchange, saving, total_saving: @total_saving })

@@ -79,7 +79,7 @@ spec fn Network.can_replace(self, better: Exchange, rival: Exchange) -> Bool {
 
 proof fn Network.leaders_are_no_worse(self, rival: Exchange) {
   require @is_on_offer(rival)
-  claim @can_replace(@among_leaders(rival), rival) by { cases rival }
+  claim @can_replace(@among_leaders(rival), rival)
 
   stops = rival.stops()
   last = stops[stops.size - 1]

@@ -3,13 +3,6 @@
 
 part of rules
 
-pub proof fn starts_unchanged(stations: [Station], module_size: u32) {
-  require module_size > 0
-  claim has_changed_by_modules(layout_of(stations), stations, module_size)
-  claim has_changed_only_at(layout_of(stations), stations, [])
-  claim shows_each_role(layout_of(stations), stations, [])
-}
-
 pub proof fn keeps_whole_modules(
   layout: [Stock],
   exchange: Exchange,
@@ -68,7 +61,5 @@ pub proof fn keeps_each_role(
   prove every index: Size {
     more = docks_gained(after, stations, index) - docks_gained(layout, stations, index)
     (more < 0) == (giver_in(next) == index) and (more > 0) == (taker_in(next) == index)
-  } by {
-    cases next
   }
 }
