@@ -74,7 +74,7 @@ By modules: Bike { from: 0, to: 1 } saves 1.000000
 By modules: Module { from: 0, to: 1, docks: 3, bikes: 3 } saves 3.000000
 ```
 
-A plan also has `saving_by_docks_moved`, `opened_sites`, `starting_stations`, the final `stations`, `failures_before` and `failures_after`.
+A plan also has `saving_by_docks_moved`, `opened_sites`, `starting_stations`, the final `stations`, `failures_before` and `failures_after`. A job has `docks_moved()` and `bikes_moved()`.
 
 `plan_with_terms` takes three **terms**, whose defaults give the same plan as `plan`.
 
@@ -128,7 +128,8 @@ The proofs take your model's rounded answers as the truth, and don't cover a cal
 - The steps keep to the budget, whole modules and the limit on sites. No station both gives and takes docks, so no opened site ends with the docks that it started with.
 - Each step is chosen, and the list ends, as "How it chooses" says. It isn't proved that the final layout is the best.
 - Each step saves just what it shows, which is at least the least saving. The plan's totals, stations and opened sites (in order of opening, giver first) are right too. Item n of `saving_by_docks_moved` is what you save by following the list as far as n docks allow.
-- Planning fails with each of its four errors just when that fault is the first that it meets. The first three name the term, the station or the answer at fault. A bad term or station is refused before the model is asked anything.
+- Planning fails with `BadTerm`, `BadStation` or `BadEstimate` just when that's the first fault that it meets, and names the term, the station or the answer. The first two come before any question to the model.
+- A city whose total is too large gets no plan, and no other city gets `TooManyFailures`.
 - The model is never asked the same thing twice, and after a job it's only asked about that job's stations. Each question has numbers that the site allows, within one job of the station's own.
 - Planning ends, as long as your model answers.
 
